@@ -1,0 +1,35 @@
+/* A steady-state hydraulic solver for water distribution networks. README.md describes the file.
+ *
+ * Heights and pressures are in metres of water, flows in litres a second, and valve openings in
+ * whole percent. Nodes, links and valves are each numbered from 0, in the order of the file.
+ *
+ * The library has no way to report trouble once a network is loaded. It aborts the process. */
+#ifndef HYDRAULIC_H
+#define HYDRAULIC_H
+
+#include <stddef.h>
+#include <stdio.h>
+
+typedef struct HydNetwork HydNetwork;
+
+typedef struct {
+  const char *name;
+  double elevation, min_pressure, max_pressure;
+} HydNode;
+
+typedef struct {
+  const char *name;
+  int opening, min_opening, max_opening, hourly_step;
+} HydValve;
+
+/* Reads a network file. If it isn't valid, returns NULL and sets *error, which the caller frees. */
+HydNetwork *hyd_load(FILE *file, char **error);
+void hyd_free(HydNetwork *network);
+
+size_t hyd_node_count(const HydNetwork *network);
+size_t hyd_link_count(const HydNetwork *network);
+size_t hyd_valve_count(const HydNetwork *network);
+const HydNode *hyd_node(const HydNetwork *network, size_t node);
+const HydValve *hyd_valve(const HydNetwork *network, size_t valve);
+
+#endif

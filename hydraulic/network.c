@@ -1,0 +1,29 @@
+/* A loaded network. */
+#include <stdlib.h>
+#include "internal.h"
+
+void hyd_fatal(const char *reason) {
+  fprintf(stderr, "hydraulic: %s\n", reason);
+  abort();
+}
+
+void *hyd_allocate(size_t count, size_t size) {
+  void *memory = calloc(count ? count : 1, size);
+  if (!memory) hyd_fatal("out of memory");
+  return memory;
+}
+
+void hyd_free(HydNetwork *network) {
+  free(network->text);
+  free(network->nodes);
+  free(network->reservoirs);
+  free(network->links);
+  free(network->valves);
+  free(network);
+}
+
+size_t hyd_node_count(const HydNetwork *network) { return network->node_count; }
+size_t hyd_link_count(const HydNetwork *network) { return network->link_count; }
+size_t hyd_valve_count(const HydNetwork *network) { return network->valve_count; }
+const HydNode *hyd_node(const HydNetwork *network, size_t node) { return &network->nodes[node]; }
+const HydValve *hyd_valve(const HydNetwork *network, size_t valve) { return &network->valves[valve]; }
