@@ -3,7 +3,8 @@
  * Heights and pressures are in metres of water, flows in litres a second, and valve openings in
  * whole percent. Nodes, links and valves are each numbered from 0, in the order of the file.
  *
- * The library has no way to report trouble once a network is loaded. It aborts the process. */
+ * The library has no way to report trouble while it solves. On a case that's too hard for it, such
+ * as one that doesn't converge within the file's limit on iterations, it aborts the process. */
 #ifndef HYDRAULIC_H
 #define HYDRAULIC_H
 
@@ -31,5 +32,11 @@ size_t hyd_link_count(const HydNetwork *network);
 size_t hyd_valve_count(const HydNetwork *network);
 const HydNode *hyd_node(const HydNetwork *network, size_t node);
 const HydValve *hyd_valve(const HydNetwork *network, size_t valve);
+
+/* Solves for the given opening of each valve and demand at each node. Fills in a pressure for each
+ * node and a flow for each link, and returns the pumps' total power in kW. It changes nothing in
+ * the network, and the same arguments always give the same answer. */
+double hyd_solve(const HydNetwork *network, const int *openings, const double *demands,
+                 double *pressures, double *flows);
 
 #endif

@@ -23,6 +23,14 @@ typedef struct {
   };
 } Link;
 
+/* Where a symmetric matrix with a row for each node keeps its lower half. A row is stored from its
+ * first nonzero column to the diagonal, which also leaves room for the Cholesky factor. */
+typedef struct {
+  size_t rows, cells;
+  size_t *first;    /* Each row's first column. */
+  size_t *diagonal; /* Each row's last cell. */
+} Envelope;
+
 struct HydNetwork {
   char *text; /* The file, cut into words. Every name points into it. */
   HydNode *nodes;
@@ -31,7 +39,17 @@ struct HydNetwork {
   HydValve *valves;
   size_t node_count, reservoir_count, link_count, valve_count;
   int max_iterations;
+  Envelope envelope;
 };
+
+Envelope envelope_new(const HydNetwork *network);
+void envelope_free(Envelope *envelope);
+
+/* The cell of one node, or of two that a link joins. */
+size_t envelope_cell(const Envelope *envelope, size_t a, size_t b);
+
+/* Replaces each node's right-hand side with its unknown, and the matrix with its factor. */
+void envelope_solve(const Envelope *envelope, double *matrix, double *values);
 
 _Noreturn void hyd_fatal(const char *reason);
 

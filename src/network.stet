@@ -9,3 +9,6 @@ pub data Node { name: Text, min_pressure: F64, max_pressure: F64 }
 pub data Valve { name: Text, min_opening: Opening, max_opening: Opening, hourly_step: Opening }
 
 pub data Network { nodes: List<Node>, valves: List<Valve> }
+
+// Sets one valve, which is named by its position in the network.
+pub data Move { valve: Size, to: Opening }

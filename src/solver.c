@@ -1,7 +1,8 @@
 // Answers the port in solver.stet. The command makes one call at a time, so a Model has no lock.
 // files: hydraulic
-// cc: -Ihydraulic hydraulic/load.c hydraulic/network.c -lm
+// cc: -Ihydraulic hydraulic/envelope.c hydraulic/load.c hydraulic/network.c hydraulic/solve.c -lm
 #include "stet.h"
+#include <math.h>
 #include <stdlib.h>
 #include "hydraulic.h"
 
@@ -51,4 +52,27 @@ static IntList solver_Model_openings(Model *self) {
   for (size_t i = 0; i < hyd_valve_count(self->network); i++)
     stet_push(&openings, hyd_valve(self->network, i)->opening);
   return openings;
+}
+
+static int *openings_after(Model *self, MoveList moves) {
+  size_t count = hyd_valve_count(self->network);
+  int *openings = stet_allocate(count * sizeof *openings);
+  for (size_t i = 0; i < count; i++) openings[i] = hyd_valve(self->network, i)->opening;
+  for (size_t i = 0; i < moves.size; i++) {
+    if ((size_t)moves.data[i].valve >= count) abort();
+    openings[moves.data[i].valve] = (int)moves.data[i].to;
+  }
+  return openings;
+}
+
+static F64List new_numbers(size_t count) { return (F64List){stet_allocate(count * sizeof(double)), count}; }
+
+static Solution solver_Model_solve(Model *self, MoveList moves, F64Slice demands) {
+  if (demands.size != hyd_node_count(self->network)) abort();
+  Solution solution = {.pressures = new_numbers(demands.size), .flows = new_numbers(hyd_link_count(self->network))};
+  double kilowatts = hyd_solve(self->network, openings_after(self, moves), demands.data, solution.pressures.data,
+                               solution.flows.data);
+  if (!(kilowatts * 1000 < (double)INT64_MAX)) abort();
+  solution.watt_hours = llround(kilowatts * 1000);
+  return solution;
 }

@@ -1,10 +1,14 @@
 // The C hydraulic solver in hydraulic/. solver.c answers the port, in a process of its own.
 
 import glue
-import ./network { Network, Opening }
+import ./network { Move, Network, Opening }
 
 // A network that the solver has loaded.
 pub foreign type Model
+
+// Each node's pressure in metres, each link's flow in litres a second, and the pumps' energy over
+// an hour. That's in whole watt-hours, so that rounding noise doesn't count as a saving.
+pub data Solution { pressures: List<F64>, flows: List<F64>, watt_hours: Int }
 
 pub port Solver {
   // Takes the network file's text.
@@ -14,4 +18,10 @@ pub port Solver {
 
   // The opening that the solver holds for each valve.
   Model.openings(self) readonly -> List<Opening>
+
+  // Solves as if `moves` had been made, and leaves the valves alone. Takes a demand for each node.
+  // On a hard case, the solver crashes.
+  Model.solve(self, moves: [Move], demands: [F64]) readonly -> Solution
+    guarded claim result.pressures.size == demands.size
+    guarded claim result.pressures.all(pressure => pressure.is_finite())
 }

@@ -1,4 +1,8 @@
 // These tests call the real C solver.
+import math { pi }
+import random
+import sim
+import tasks
 import ./network { Node, Valve }
 
 const town: Str = embed "../example/town.net"
@@ -61,4 +65,108 @@ test "a damaged file is loaded or refused, and never crashes the solver" (at: u1
   index = Int(at) % damaged.size
   if byte is some(other) { damaged[index] = other } else { damaged.truncate(index) }
   expect not load_error(damaged.utf8_lossy()).is_empty()
+}
+
+fn is_near(a: F64, b: F64) -> Bool { (a - b).abs() < 0.001 }
+
+test "one pipe loses the head that the Hazen-Williams formula gives" {
+  model = Model.load("reservoir r 100\nnode a 20 0 99\npipe p r a 1000 300 100")
+  solution = model.solve([], [100.0])
+  expect is_near(solution.pressures[0], 80.0 - 10.4467)
+  expect is_near(solution.flows[0], 100.0) and solution.watt_hours == 0
+}
+
+test "a pump at its design point gives its design head and power" {
+  solution = Model.load("reservoir r 0\nnode a 0 0 99\npump p r a 40 50 75").solve([], [40.0])
+  expect is_near(solution.pressures[0], 50.0) and solution.watt_hours == 26_160
+}
+
+test "halving a valve's opening quadruples its loss, and a trial moves nothing" {
+  model = Model.load("reservoir r 50\nnode a 0 0 99\nvalve v r a 100 2 0 100 5 100")
+  expect is_near(model.solve([], [20.0]).pressures[0], 50.0 - 0.661)
+  expect is_near(model.solve([Move { valve: 0, to: 50 }], [20.0]).pressures[0], 50.0 - 4.0 * 0.661)
+  expect model.solve([Move { valve: 0, to: 0 }], [20.0]).pressures[0] < 0.0
+  expect model.openings() == [100]
+}
+
+type Part = pipe(length: F64) | valve(opening: Int) | pump(flow: F64)
+data Link { from: Int, to: Int, part: Part }
+
+fn Link.line(self, name: Int) -> Text {
+  ends = "l{name} n{@from} n{@to}"
+  match @part {
+    :pipe(length) => "pipe {ends} {length} 150 110\n"
+    :valve(opening) => "valve {ends} 100 4 0 100 5 {opening}\n"
+    :pump(flow) => "pump {ends} {flow} 30 80\n"
+  }
+}
+
+// Whether a flow in litres a second and a drop in head fit the textbook law of this part.
+fn Part.is_obeyed(self, flow: F64, drop: F64) -> Bool {
+  rate = flow / 1000.0
+  match self {
+    :pipe(length) => {
+      per_metre = 10.667 * (rate.abs() / 110.0).pow(1.852) / F64(0.15).pow(4.871)
+      is_near(drop, length * if flow < 0.0 { -per_metre } else { per_metre })
+    }
+    :valve(0) => flow.abs() < 0.01
+    :valve(opening) => {
+      speed = rate / (pi * 0.05 * 0.05 * F64(opening) / 100.0)
+      is_near(drop, 4.0 * speed * speed.abs() / (2.0 * 9.81))
+    }
+    :pump(_) if drop < -40.0 => flow.abs() < 0.01
+    :pump(design) => flow > -0.01 and is_near(-drop, 40.0 - 10.0 * (flow / design).powi(2))
+  }
+}
+
+// Places 0 and 1 are reservoirs. Pipes join each node to an earlier place, and then any parts add
+// loops.
+fn random_links(edit rng: random.Rng, places: Int) -> List<Link> {
+  var links = List<Link>()
+  for to in 2..places {
+    links.push(Link { from: rng.below(to), to, part: :pipe(F64(1 + rng.below(900))) })
+  }
+
+  for _ in 0..rng.below(places) {
+    from = rng.below(places)
+    part: Part = match rng.below(4) {
+      0 => :pipe(F64(1 + rng.below(900)))
+      1 => :pump(F64(1 + rng.below(50)))
+      else => :valve(rng.below(11) * 10)
+    }
+
+    links.push(Link { from, to: (from + 1 + rng.below(places - 1)) % places, part })
+  }
+
+  links
+}
+
+test "in any network, water is conserved and each link obeys its law" (seed: u64) {
+  var rng = random.new(seed)
+  places = 3 + rng.below(40)
+  links = random_links(edit rng, places)
+  demands = List.filled_by(places - 2, _ => F64(rng.below(4)))
+  var file = "reservoir n0 50\nreservoir n1 95\n"
+  for place in 2..places { file.add("node n{place} 7 0 99\n") }
+  for name, link in links { file.add(link.line(name)) }
+
+  solution = Model.load(file).solve([], demands)
+  var heads: List<F64> = [50.0, 95.0], inflows = List.filled(places, 0.0)
+  for pressure in solution.pressures { heads.push(pressure + 7.0) }
+  for at, link in links {
+    expect link.part.is_obeyed(solution.flows[at], heads[link.from] - heads[link.to])
+    inflows[link.from] -= solution.flows[at]
+    inflows[link.to] += solution.flows[at]
+  }
+
+  for at, demand in demands { expect is_near(inflows[at + 2], demand) }
+}
+
+test "an answer without one finite pressure for each node is stopped" {
+  sim.allow_panics(1)
+  model = Model.load("reservoir r 50\nnode a 0 0 99\npipe p r a 10 100 100")
+  none_at_all = List<F64>()
+  pressures = each(none_at_all, [1.0, 2.0], [F64.infinity()], [F64.infinity() * 0.0])
+  Solver.solve.answer_next(Solution { pressures, flows: [1.0], watt_hours: 0 })
+  expect tasks.isolated(() => model.solve([], [1.0])) fails tasks.StopReport { .. }
 }

@@ -1,0 +1,144 @@
+/* Finds heads and flows by Newton's method, in the form of Todini and Pilati's gradient algorithm. */
+#include <math.h>
+#include <stdbool.h>
+#include <stdlib.h>
+#include <string.h>
+#include "internal.h"
+
+#define GRAVITY 9.81
+#define PIPE_EXPONENT 1.852
+
+/* Metres of head lost for each m3/s. The least keeps a still link's gradient above zero. The most
+ * stands for a shut valve or a pump's check valve, which leak 0.0001 L/s under 100 m of head. */
+#define LEAST_RESISTANCE 1e-3
+#define SHUT_RESISTANCE 1e9
+
+#define HEAD_TOLERANCE 1e-9
+#define FLOW_TOLERANCE 1e-9
+
+typedef struct {
+  double resistance; /* The factor of the flow's power in the head loss. */
+  double flow;
+  double conductance; /* The change in flow for each metre of head. */
+  double head_error;  /* The drop in head along the link, less its loss at this flow. */
+} LinkState;
+
+typedef struct {
+  double head, gradient;
+} Loss;
+
+static double area(double diameter) { return M_PI * diameter * diameter / 4; }
+
+/* A pump's curve passes through its design point, and gives a third more head at no flow. */
+static double shutoff_head(const Link *pump) { return pump->pump.head * 4 / 3; }
+
+/* Its efficiency is a parabola that peaks at the design flow, which makes its power linear. */
+static double pump_power(const Link *pump, double flow) {
+  double design_power = GRAVITY * pump->pump.flow * pump->pump.head / pump->pump.efficiency;
+  return design_power * (2 + fmax(flow, 0) / pump->pump.flow) / 3;
+}
+
+static LinkState first_guess(const Link *link, const int *openings) {
+  LinkState state = {0};
+  if (link->kind == PIPE) { /* Hazen-Williams. */
+    state.resistance = 10.667 * link->pipe.length
+      / (pow(link->pipe.roughness, PIPE_EXPONENT) * pow(link->pipe.diameter, 4.871));
+    state.flow = 0.3 * area(link->pipe.diameter);
+  } else if (link->kind == PUMP) {
+    state.resistance = link->pump.head / 3 / (link->pump.flow * link->pump.flow);
+    state.flow = link->pump.flow;
+  } else {
+    double open_area = area(link->valve.diameter) * openings[link->valve.number] / 100;
+    state.resistance = open_area > 0 ? link->valve.loss / (2 * GRAVITY * open_area * open_area) : INFINITY;
+    state.flow = 0.3 * open_area;
+  }
+  return state;
+}
+
+static Loss head_loss(const Link *link, const LinkState *state) {
+  double flow = state->flow, gain = link->kind == PUMP ? shutoff_head(link) : 0;
+  if (isinf(state->resistance) || (link->kind == PUMP && flow < 0))
+    return (Loss){SHUT_RESISTANCE * flow - gain, SHUT_RESISTANCE};
+
+  double exponent = link->kind == PIPE ? PIPE_EXPONENT : 2;
+  double slope = state->resistance * pow(fabs(flow), exponent - 1);
+  if (slope < LEAST_RESISTANCE) return (Loss){LEAST_RESISTANCE * flow - gain, LEAST_RESISTANCE};
+  return (Loss){slope * flow - gain, exponent * slope};
+}
+
+/* Measures each link's error and each node's surplus of water. Returns whether all are negligible. */
+static bool measure(const HydNetwork *network, const double *demands, const double *heads, LinkState *states,
+                    double *surplus) {
+  bool is_solved = true;
+  for (size_t i = 0; i < network->node_count; i++) surplus[i] = -demands[i] / 1000;
+  for (size_t i = 0; i < network->link_count; i++) {
+    const Link *link = &network->links[i];
+    LinkState *state = &states[i];
+    Loss loss = head_loss(link, state);
+    state->conductance = 1 / loss.gradient;
+    state->head_error = heads[link->from] - heads[link->to] - loss.head;
+    double rounding = 1e-13 * (fabs(heads[link->from]) + fabs(heads[link->to]));
+    is_solved &= fabs(state->head_error) <= HEAD_TOLERANCE + rounding;
+    if (link->from < network->node_count) surplus[link->from] -= state->flow;
+    if (link->to < network->node_count) surplus[link->to] += state->flow;
+  }
+  for (size_t i = 0; i < network->node_count; i++) is_solved &= fabs(surplus[i]) <= FLOW_TOLERANCE;
+  return is_solved;
+}
+
+/* Takes one Newton step. `rise` holds each node's surplus, and then its change in head. Solving for
+ * the change, and not the head itself, lets the next step mend this one's rounding. */
+static void improve(const HydNetwork *network, double *heads, LinkState *states, double *rise, double *matrix) {
+  const Envelope *envelope = &network->envelope;
+  size_t nodes = network->node_count;
+  memset(matrix, 0, envelope->cells * sizeof *matrix);
+  for (size_t i = 0; i < network->link_count; i++) {
+    size_t from = network->links[i].from, to = network->links[i].to;
+    double conductance = states[i].conductance, correction = conductance * states[i].head_error;
+    if (from < nodes) {
+      matrix[envelope_cell(envelope, from, from)] += conductance;
+      rise[from] -= correction;
+    }
+    if (to < nodes) {
+      matrix[envelope_cell(envelope, to, to)] += conductance;
+      rise[to] += correction;
+    }
+    if (from < nodes && to < nodes) matrix[envelope_cell(envelope, from, to)] -= conductance;
+  }
+
+  envelope_solve(envelope, matrix, rise);
+  for (size_t i = 0; i < nodes; i++) heads[i] += rise[i];
+  for (size_t i = 0; i < network->link_count; i++) {
+    const Link *link = &network->links[i];
+    states[i].flow += states[i].conductance * (states[i].head_error + (rise[link->from] - rise[link->to]));
+  }
+}
+
+double hyd_solve(const HydNetwork *network, const int *openings, const double *demands, double *pressures,
+                 double *flows) {
+  size_t nodes = network->node_count, places = nodes + network->reservoir_count;
+  double *heads = hyd_allocate(places, sizeof(double));
+  double *work = hyd_allocate(places, sizeof(double)); /* A reservoir's entry stays 0. */
+  double *matrix = hyd_allocate(network->envelope.cells, sizeof(double));
+  LinkState *states = hyd_allocate(network->link_count, sizeof(LinkState));
+  for (size_t i = 0; i < places; i++)
+    heads[i] = i < nodes ? network->nodes[i].elevation : network->reservoirs[i - nodes].head;
+  for (size_t i = 0; i < network->link_count; i++) states[i] = first_guess(&network->links[i], openings);
+
+  for (int iteration = 0; !measure(network, demands, heads, states, work); iteration++) {
+    if (iteration == network->max_iterations) hyd_fatal("the flows don't converge");
+    improve(network, heads, states, work, matrix);
+  }
+
+  double power = 0;
+  for (size_t i = 0; i < nodes; i++) pressures[i] = heads[i] - network->nodes[i].elevation;
+  for (size_t i = 0; i < network->link_count; i++) {
+    flows[i] = states[i].flow * 1000;
+    if (network->links[i].kind == PUMP) power += pump_power(&network->links[i], states[i].flow);
+  }
+  free(heads);
+  free(work);
+  free(matrix);
+  free(states);
+  return power;
+}
