@@ -5,14 +5,14 @@
 
 Envelope envelope_new(const HydNetwork *network) {
   size_t rows = network->node_count;
-  Envelope envelope = {.rows = rows};
+  Envelope envelope = {.rows = rows, .row_of = order_nodes(network)};
   envelope.first = hyd_allocate(rows, sizeof(size_t));
   envelope.diagonal = hyd_allocate(rows, sizeof(size_t));
 
   for (size_t row = 0; row < rows; row++) envelope.first[row] = row;
   for (const Link *link = network->links; link < network->links + network->link_count; link++) {
     if (link->from >= rows || link->to >= rows) continue;
-    size_t a = link->from, b = link->to;
+    size_t a = envelope.row_of[link->from], b = envelope.row_of[link->to];
     if (a < envelope.first[b]) envelope.first[b] = a;
     if (b < envelope.first[a]) envelope.first[a] = b;
   }
@@ -24,11 +24,14 @@ Envelope envelope_new(const HydNetwork *network) {
 }
 
 void envelope_free(Envelope *envelope) {
+  free(envelope->row_of);
   free(envelope->first);
   free(envelope->diagonal);
 }
 
 size_t envelope_cell(const Envelope *envelope, size_t a, size_t b) {
+  a = envelope->row_of[a];
+  b = envelope->row_of[b];
   return a > b ? envelope->diagonal[a] - (a - b) : envelope->diagonal[b] - (b - a);
 }
 
@@ -58,8 +61,7 @@ static void factor(const Envelope *envelope, double *matrix) {
   }
 }
 
-void envelope_solve(const Envelope *envelope, double *matrix, double *values) {
-  factor(envelope, matrix);
+static void substitute(const Envelope *envelope, double *matrix, double *values) {
   for (size_t row = 0; row < envelope->rows; row++) {
     const double *cells = row_cells(envelope, matrix, row);
     values[row] = (values[row] - dot(cells, values, envelope->first[row], row)) / cells[row];
@@ -69,4 +71,13 @@ void envelope_solve(const Envelope *envelope, double *matrix, double *values) {
     values[row] /= cells[row];
     for (size_t column = envelope->first[row]; column < row; column++) values[column] -= cells[column] * values[row];
   }
+}
+
+void envelope_solve(const Envelope *envelope, double *matrix, double *values) {
+  double *by_row = hyd_allocate(envelope->rows, sizeof(double));
+  for (size_t node = 0; node < envelope->rows; node++) by_row[envelope->row_of[node]] = values[node];
+  factor(envelope, matrix);
+  substitute(envelope, matrix, by_row);
+  for (size_t node = 0; node < envelope->rows; node++) values[node] = by_row[envelope->row_of[node]];
+  free(by_row);
 }

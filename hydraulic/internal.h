@@ -27,6 +27,7 @@ typedef struct {
  * first nonzero column to the diagonal, which also leaves room for the Cholesky factor. */
 typedef struct {
   size_t rows, cells;
+  size_t *row_of;   /* Each node's row. */
   size_t *first;    /* Each row's first column. */
   size_t *diagonal; /* Each row's last cell. */
 } Envelope;
@@ -41,6 +42,9 @@ struct HydNetwork {
   int max_iterations;
   Envelope envelope;
 };
+
+/* Returns a row for each node, such that linked nodes have nearby rows. The caller frees it. */
+size_t *order_nodes(const HydNetwork *network);
 
 Envelope envelope_new(const HydNetwork *network);
 void envelope_free(Envelope *envelope);

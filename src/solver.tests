@@ -170,3 +170,15 @@ test "an answer without one finite pressure for each node is stopped" {
   Solver.solve.answer_next(Solution { pressures, flows: [1.0], watt_hours: 0 })
   expect tasks.isolated(() => model.solve([], [1.0])) fails tasks.StopReport { .. }
 }
+
+// In the file's order, the matrix would have millions of cells, and this would run out of time.
+test "a long main is solved quickly, however its nodes are listed" {
+  size = 10_007
+  var file = "reservoir n0 90\n"
+  for at in 1..size {
+    file.add("node n{at * 5003 % size} 0 0 99\npipe p{at} n{at - 1} n{at} 1 300 100\n")
+  }
+
+  solution = Model.load(file).solve([], List.filled(size - 1, 0.01))
+  expect is_near(solution.flows[0], 100.06) and is_near(solution.flows[size - 2], 0.01)
+}
