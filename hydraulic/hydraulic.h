@@ -8,6 +8,7 @@
 #ifndef HYDRAULIC_H
 #define HYDRAULIC_H
 
+#include <stdbool.h>
 #include <stddef.h>
 #include <stdio.h>
 
@@ -32,6 +33,9 @@ size_t hyd_link_count(const HydNetwork *network);
 size_t hyd_valve_count(const HydNetwork *network);
 const HydNode *hyd_node(const HydNetwork *network, size_t node);
 const HydValve *hyd_valve(const HydNetwork *network, size_t valve);
+
+/* Sets every valve's opening. If any is outside its valve's limits, sets none and returns false. */
+bool hyd_set_valves(HydNetwork *network, const int *openings);
 
 /* Solves for the given opening of each valve and demand at each node. Fills in a pressure for each
  * node and a flow for each link, and returns the pumps' total power in kW. It changes nothing in

@@ -1,4 +1,4 @@
-/* A loaded network. */
+/* A loaded network, and its valve settings. */
 #include <stdlib.h>
 #include "internal.h"
 
@@ -28,3 +28,11 @@ size_t hyd_link_count(const HydNetwork *network) { return network->link_count; }
 size_t hyd_valve_count(const HydNetwork *network) { return network->valve_count; }
 const HydNode *hyd_node(const HydNetwork *network, size_t node) { return &network->nodes[node]; }
 const HydValve *hyd_valve(const HydNetwork *network, size_t valve) { return &network->valves[valve]; }
+
+bool hyd_set_valves(HydNetwork *network, const int *openings) {
+  HydValve *valves = network->valves;
+  for (size_t i = 0; i < network->valve_count; i++)
+    if (openings[i] < valves[i].min_opening || openings[i] > valves[i].max_opening) return false;
+  for (size_t i = 0; i < network->valve_count; i++) valves[i].opening = openings[i];
+  return true;
+}

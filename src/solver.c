@@ -8,6 +8,7 @@
 
 struct Model {
   HydNetwork *network;
+  int64_t change_count;
 };
 
 static void solver_free_Model(Model *self) {
@@ -65,14 +66,25 @@ static int *openings_after(Model *self, MoveList moves) {
   return openings;
 }
 
+static int64_t solver_Model_change_count(Model *self) { return self->change_count; }
+
+static StetOutcome solver_Model_set_valves(Model *self, int64_t change_count, MoveList moves, StetOutcome ok(void)) {
+  if (change_count != self->change_count) return fail_with_Refusal(Refusal_out_of_step);
+  if (!hyd_set_valves(self->network, openings_after(self, moves))) return fail_with_Refusal(Refusal_past_limit);
+  self->change_count++;
+  return ok();
+}
+
 static F64List new_numbers(size_t count) { return (F64List){stet_allocate(count * sizeof(double)), count}; }
 
-static Solution solver_Model_solve(Model *self, MoveList moves, F64Slice demands) {
+static StetOutcome solver_Model_solve(Model *self, int64_t change_count, MoveList moves, F64Slice demands,
+                                      StetOutcome ok(Solution result)) {
+  if (change_count != self->change_count) return fail_with_Refusal(Refusal_out_of_step);
   if (demands.size != hyd_node_count(self->network)) abort();
   Solution solution = {.pressures = new_numbers(demands.size), .flows = new_numbers(hyd_link_count(self->network))};
   double kilowatts = hyd_solve(self->network, openings_after(self, moves), demands.data, solution.pressures.data,
                                solution.flows.data);
   if (!(kilowatts * 1000 < (double)INT64_MAX)) abort();
   solution.watt_hours = llround(kilowatts * 1000);
-  return solution;
+  return ok(solution);
 }

@@ -71,21 +71,24 @@ fn is_near(a: F64, b: F64) -> Bool { (a - b).abs() < 0.001 }
 
 test "one pipe loses the head that the Hazen-Williams formula gives" {
   model = Model.load("reservoir r 100\nnode a 20 0 99\npipe p r a 1000 300 100")
-  solution = model.solve([], [100.0])
+  solution = model.solve(0, [], [100.0])
   expect is_near(solution.pressures[0], 80.0 - 10.4467)
   expect is_near(solution.flows[0], 100.0) and solution.watt_hours == 0
 }
 
 test "a pump at its design point gives its design head and power" {
-  solution = Model.load("reservoir r 0\nnode a 0 0 99\npump p r a 40 50 75").solve([], [40.0])
+  solution = Model.load("reservoir r 0\nnode a 0 0 99\npump p r a 40 50 75").solve(0, [], [40.0])
   expect is_near(solution.pressures[0], 50.0) and solution.watt_hours == 26_160
 }
 
 test "halving a valve's opening quadruples its loss, and a trial moves nothing" {
   model = Model.load("reservoir r 50\nnode a 0 0 99\nvalve v r a 100 2 0 100 5 100")
-  expect is_near(model.solve([], [20.0]).pressures[0], 50.0 - 0.661)
-  expect is_near(model.solve([Move { valve: 0, to: 50 }], [20.0]).pressures[0], 50.0 - 4.0 * 0.661)
-  expect model.solve([Move { valve: 0, to: 0 }], [20.0]).pressures[0] < 0.0
+  expect is_near(model.solve(0, [], [20.0]).pressures[0], 50.0 - 0.661)
+  expect is_near(
+    model.solve(0, [Move { valve: 0, to: 50 }], [20.0]).pressures[0],
+    50.0 - 4.0 * 0.661,
+  )
+  expect model.solve(0, [Move { valve: 0, to: 0 }], [20.0]).pressures[0] < 0.0
   expect model.openings() == [100]
 }
 
@@ -150,7 +153,7 @@ test "in any network, water is conserved and each link obeys its law" (seed: u64
   for place in 2..places { file.add("node n{place} 7 0 99\n") }
   for name, link in links { file.add(link.line(name)) }
 
-  solution = Model.load(file).solve([], demands)
+  solution = Model.load(file).solve(0, [], demands)
   var heads: List<F64> = [50.0, 95.0], inflows = List.filled(places, 0.0)
   for pressure in solution.pressures { heads.push(pressure + 7.0) }
   for at, link in links {
@@ -168,7 +171,7 @@ test "an answer without one finite pressure for each node is stopped" {
   none_at_all = List<F64>()
   pressures = each(none_at_all, [1.0, 2.0], [F64.infinity()], [F64.infinity() * 0.0])
   Solver.solve.answer_next(Solution { pressures, flows: [1.0], watt_hours: 0 })
-  expect tasks.isolated(() => model.solve([], [1.0])) fails tasks.StopReport { .. }
+  expect tasks.isolated(() => model.solve(0, [], [1.0])) fails tasks.StopReport { .. }
 }
 
 // In the file's order, the matrix would have millions of cells, and this would run out of time.
@@ -179,6 +182,27 @@ test "a long main is solved quickly, however its nodes are listed" {
     file.add("node n{at * 5003 % size} 0 0 99\npipe p{at} n{at - 1} n{at} 1 300 100\n")
   }
 
-  solution = Model.load(file).solve([], List.filled(size - 1, 0.01))
+  solution = Model.load(file).solve(0, [], List.filled(size - 1, 0.01))
   expect is_near(solution.flows[0], 100.06) and is_near(solution.flows[size - 2], 0.01)
+}
+
+test "a change that's accepted is held, and solved as its trial was" {
+  model = Model.load(town)
+  demands = [2.0, 12.0, 8.0, 6.0, 4.0]
+  moves = [Move { valve: 1, to: 30 }]
+  trial = model.solve(0, moves, demands)
+  expect trial != model.solve(0, [], demands)
+
+  model.set_valves(0, moves)
+  expect model.openings() == [20, 30] and model.change_count() == 1
+  expect model.solve(1, [], demands) == trial
+}
+
+test "a change that's refused moves no valve" {
+  model = Model.load(town)
+  fine = Move { valve: 0, to: 22 }
+  expect model.set_valves(0, [fine, Move { valve: 1, to: each(9, 91) }]) fails :past_limit
+  expect model.set_valves(1, [fine]) fails :out_of_step
+  expect model.solve(1, [], [0.0; 5]) fails :out_of_step
+  expect model.openings() == [20, 25] and model.change_count() == 0
 }
