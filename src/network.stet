@@ -12,3 +12,50 @@ pub data Network { nodes: List<Node>, valves: List<Valve> }
 
 // Sets one valve, which is named by its position in the network.
 pub data Move { valve: Size, to: Opening }
+
+pub fn Valve.lowest_after(self, held: Opening) -> Int { max(@min_opening, held - @hourly_step) }
+
+pub fn Valve.highest_after(self, held: Opening) -> Int { min(@max_opening, held + @hourly_step) }
+
+pub spec fn within_limits(valves: [Valve], setting: [Opening]) -> Bool {
+  setting.size == valves.size and every at in 0..valves.size {
+    valves[at].min_opening <= setting[at] <= valves[at].max_opening
+  }
+}
+
+pub spec fn within_step(valves: [Valve], held: [Opening], setting: [Opening]) -> Bool {
+  held.size == valves.size and setting.size == valves.size and every at in 0..valves.size {
+    -valves[at].hourly_step <= setting[at] - held[at] <= valves[at].hourly_step
+  }
+}
+
+pub spec fn within_bands(nodes: [Node], pressures: [F64]) -> Bool {
+  pressures.size == nodes.size and every at in 0..nodes.size {
+    nodes[at].min_pressure <= pressures[at] <= nodes[at].max_pressure
+  }
+}
+
+// Whether the valves may go from `held` to `setting` in one hour.
+pub fn Network.allows(self, held: [Opening], setting: [Opening]) -> Bool {
+  claim result == (within_limits(@valves, setting) and within_step(@valves, held, setting))
+
+  if held.size != @valves.size or setting.size != @valves.size { return false }
+  for at, valve in @valves {
+    if not (valve.lowest_after(held[at]) <= setting[at] <= valve.highest_after(held[at])) {
+      return false
+    }
+  }
+
+  true
+}
+
+pub fn Network.is_balanced(self, pressures: [F64]) -> Bool {
+  claim result == within_bands(@nodes, pressures)
+
+  if pressures.size != @nodes.size { return false }
+  for at, node in @nodes {
+    if not (node.min_pressure <= pressures[at] <= node.max_pressure) { return false }
+  }
+
+  true
+}
