@@ -1,0 +1,134 @@
+// The night's dealings with the solver: trying settings, applying one, and recovering from crashes.
+// Each call is isolated, since a crash of the solver is a panic in its caller.
+
+import reopen
+import tasks
+import ./journal { Journal, leads_to }
+import ./network { Move, Network, Opening, within_bands, within_limits, within_step }
+import ./solver { Model, Solution, Solver }
+
+// A call that crashes twice is taken to be too hard for the solver, and not just unlucky.
+const call_attempts = 2
+const recovery_attempts = 5
+const recovery_pause = 2s
+
+pub type Session {
+  model: Model,
+  pub readonly network: Network,
+  pub readonly journal: Journal,
+  pub readonly recoveries: Int = 0,
+  needs_recovery: Bool = false,
+}
+  // No valve is ever outside its limits.
+  claim within_limits(@network.valves, @journal.openings)
+
+// The solver's answer for a setting. Only this module can make one.
+pub type Trial { pub readonly setting: List<Opening>, pub readonly solution: Solution }
+
+pub type SolverDown {}
+
+// A reload repeats this load with the same text, so an edit to the file can't change the network
+// under the recorded changes.
+pub fn Session.load(file: Str) -> Session {
+  model = reopen.after_crash(() => Model.load(file))
+  network = model.network()
+  loaded = model.openings()
+  if not network.allows(loaded, loaded) { panic("the solver checks a file's openings") }
+  Session { model, network, journal: Journal.new(loaded) }
+}
+
+// Returns none if the solver keeps crashing on this setting.
+pub fn Session.solve(edit self, setting: [Opening], demands: [F64]) -> Trial? {
+  require setting.size == @journal.openings.size, demands.size == @network.nodes.size
+  claim identical(@network, old @network) and @journal == old @journal
+  claim if succeeds and result is some(trial) { trial.setting == setting }
+  claim before Solver.solve(_, _, trial_moves, _) {
+    leads_to(old @journal.openings, trial_moves, setting)
+  }
+
+  moves = @journal.moves_to(setting)
+  @recover_if_needed()
+  for _ in 0..call_attempts {
+    solution = tasks.isolated(() => @model.solve(@journal.changes.size, moves, demands)) catch _ {
+      @recover()
+      continue
+    }
+
+    return Trial { setting, solution }
+  }
+
+  none
+}
+
+// The only way that a valve moves.
+pub fn Session.apply(edit self, trial: Trial) {
+  proved require within_limits(@network.valves, trial.setting)
+  proved require within_step(@network.valves, @journal.openings, trial.setting)
+  proved require within_bands(@network.nodes, trial.solution.pressures)
+  claim identical(@network, old @network)
+  claim if succeeds { @journal.openings == trial.setting } else { @journal == old @journal }
+
+  // A change is recorded only once the solver has accepted it.
+  claim before Journal.record(_, change) { last offer(moves: change.moves) returned true }
+
+  if trial.setting == @journal.openings { return }
+  @recover_if_needed()
+  for _ in 0..call_attempts {
+    pending = @journal.propose(trial.setting)
+    if offer(@model, @journal.changes.size, pending.moves) {
+      @journal.record(take pending)
+      return
+    }
+
+    pending.roll_back()
+    @recover()
+  }
+
+  fail SolverDown {}
+}
+
+// Returns whether the solver accepted the moves.
+fn offer(model: Model, change_count: Size, moves: [Move]) -> Bool {
+  claim if result { Solver.set_valves(_, change_count, moves) returned _ }
+
+  tasks.isolated(() => model.set_valves(change_count, moves)) catch _ { return false }
+  true
+}
+
+fn Session.recover_if_needed(edit self) {
+  if @needs_recovery { @recover() }
+}
+
+fn Session.recover(edit self) {
+  claim identical(@network, old @network) and @journal == old @journal
+  claim if succeeds { replay returned true } else { @needs_recovery }
+
+  @needs_recovery = true
+  for attempt in 0..recovery_attempts {
+    if attempt > 0 { _ = tasks.sleep(recovery_pause) }
+    is_restored = tasks.isolated(() => replay(@model, @journal)) catch _ { false }
+    if is_restored {
+      @needs_recovery = false
+      @recoveries += 1
+      return
+    }
+  }
+
+  fail SolverDown {}
+}
+
+// The first call after a crash reloads the network. Sends the changes that the solver then lacks,
+// in order, and returns whether it ends up with the journal's openings.
+fn replay(model: Model, journal: Journal) -> Bool {
+  claim before Solver.set_valves(_, at, moves) {
+    at < journal.changes.size and moves == journal.changes[at]
+  }
+
+  claim if succeeds and result {
+    last Solver.openings returned held and held == journal.openings
+  }
+
+  for at in model.change_count()..journal.changes.size { model.set_valves(at, journal.changes[at]) }
+
+  model.openings() == journal.openings
+}

@@ -1,0 +1,102 @@
+import sim
+import ./flaky { Fault, FlakySolver, Process, SolverProcess, town }
+
+with Process = SolverProcess {}, Solver = FlakySolver {}
+
+const demands: List<F64> = [2.0, 12.0, 8.0, 6.0, 4.0]
+
+// Returns false if the solver couldn't try the setting.
+fn Session.move_to(edit self, setting: [Opening]) -> Bool {
+  trial = @solve(setting, demands) else return false
+  @apply(trial)
+  true
+}
+
+// The town after two changes.
+fn started() -> Session {
+  sim.allow_panics(1000)
+  var session = Session.load(town)
+  expect session.move_to([18, 25]) and session.move_to([16, 27])
+  session
+}
+
+const two_changes: List<List<Move>> = [
+  [Move { valve: 0, to: 18 }],
+  [Move { valve: 0, to: 16 }, Move { valve: 1, to: 27 }],
+]
+
+test "after a crash, the changes are replayed in order and the answer is the same" {
+  var session = started()
+  expected = session.solve([17, 27], demands)?.solution
+
+  Process.plan([each(:died_idle, :crashes_before, :crashes_after)])
+  expect session.solve([17, 27], demands)?.solution == expected and expected is not none
+  expect Process.accepted() == two_changes and session.model.openings() == [16, 27]
+  expect session.recoveries == 1
+}
+
+test "a crash at any point of a replay starts it again" {
+  var session = started()
+  calm = List.filled(each(0..4), Fault.nothing)
+  Process.plan([Fault.crashes_before] + calm + [each(Fault.died_idle, Fault.crashes_after)])
+  expect session.solve([17, 27], demands) is not none
+  expect Process.accepted() == two_changes
+}
+
+test "a setting that always crashes the solver is given up, with the valves restored" {
+  var session = started()
+  Process.make_hard([17, 27])
+  expect session.solve([17, 27], demands) is none
+  expect Process.accepted() == two_changes
+}
+
+test "a change that's lost in a crash is sent again, and recorded once" {
+  var session = started()
+  Process.plan([:nothing, each(:died_idle, :crashes_before, :crashes_after)])
+  expect session.move_to([16, 28])
+  expect session.journal.changes == two_changes + [[Move { valve: 1, to: 28 }]]
+  expect Process.accepted() == session.journal.changes
+}
+
+test "a change that the solver refuses isn't recorded" {
+  var session = started()
+  Process.refuse_changes()
+  expect session.move_to([16, 28]) fails SolverDown {}
+  expect session.journal.changes == two_changes and session.model.openings() == [16, 27]
+}
+
+test "a solver that stays down is restored when it does come back" {
+  var session = started()
+  Process.set_down(true)
+  expect session.move_to([16, 28]) fails SolverDown {}
+
+  Process.set_down(false)
+  expect session.solve([16, 28], demands) is not none
+  expect Process.accepted() == two_changes
+}
+
+test "a solver that comes back with other openings isn't used" {
+  var session = started()
+  Process.restart()
+  for _ in 0..2 { Process.accept([Move { valve: 0, to: 70 }]) }
+  expect session.recover() fails SolverDown {}
+  expect session.solve([16, 28], demands) fails SolverDown {}
+}
+
+type Small = Int where 16 <= it <= 20
+
+test "whatever crashes, the solver holds just what was applied" (
+  faults: List<Fault>,
+  targets: List<Small>,
+) {
+  var session = started(), applied: List<Opening> = [16, 27]
+  Process.plan(faults)
+  for target in targets {
+    if (session.move_to([target, 27]) catch _ { false }) { applied = [target, 27] }
+    expect session.journal.openings == applied
+  }
+
+  Process.plan([])
+  expect session.solve(applied, demands) is not none
+  expect session.model.openings() == applied and Process.accepted() == session.journal.changes
+}
