@@ -8,8 +8,8 @@ reservoir  hill    92
 
 #     name     elevation  min  max
 node  station  12         30   70
-node  market   18         30   55
-node  harbour  8          30   62
+node  market   18         30   60
+node  harbour  8          30   69
 node  school   30         30   55
 node  heights  40         25   55
 

@@ -1,0 +1,71 @@
+import sim
+import ./flaky { FlakySolver, Process, SolverProcess, town }
+import ./network { Move }
+import ./solver { Model, Solver }
+
+with Process = SolverProcess {}, Solver = FlakySolver {}
+
+const evening: List<F64> = [2.0, 12.0, 8.0, 6.0, 4.0]
+
+fn searched(file: Str, demands: [F64], time_limit: Duration = 1h) -> Search {
+  var session = Session.load(file)
+  var search = Search.new(session, demands, time_limit)
+  search.run(edit session)
+  search
+}
+
+// The town's lowest energy, by trying all that its file allows from the openings 20 and 25.
+fn lowest_energy(demands: [F64]) -> Int? {
+  model = Model.load(town)
+  bands = [(30.0, 70.0), (30.0, 60.0), (30.0, 69.0), (30.0, 55.0), (25.0, 55.0)]
+  var energies = List<Int>()
+  for north in 15..=25 {
+    for east in 17..=33 {
+      solution =
+        model.solve(0, [Move { valve: 0, to: north }, Move { valve: 1, to: east }], demands)
+      in_band = List.filled_by(5, at => bands[at].0 <= solution.pressures[at] <= bands[at].1)
+      if not in_band.has(false) { energies.push(solution.watt_hours) }
+    }
+  }
+
+  energies.min()
+}
+
+test "the best setting has the lowest energy of all that work" {
+  scale = each(0.0, 0.5, 0.8, 1.0, 1.5, 2.0, 2.5, 4.0)
+  demands = evening.map(demand => demand * scale)
+  search = searched(town, demands)
+  expect search.choice.best?.solution.watt_hours == lowest_energy(demands)
+  expect search.tried == 11 * 17
+}
+
+test "the town has a best setting in the evening, and none in a flood of demand" {
+  expect lowest_energy(evening) is not none and lowest_energy([90.0; 5]) is none
+}
+
+// A node that's fed by gravity alone, so every setting takes the same energy.
+fn gravity(min_pressure: F64) -> Text {
+  "reservoir r 50\nnode a 0 {min_pressure} 60\nvalve v r a 100 2 0 100 20 50"
+}
+
+test "at equal energy, the valves move no more than they have to" {
+  expect searched(gravity(40.0), [20.0]).choice.best?.setting == [50]
+  expect searched(gravity(48.0), [20.0]).choice.best?.setting == [58]
+}
+
+test "a setting that crashes the solver is passed over" {
+  sim.allow_panics(10)
+  Process.make_hard([58])
+  search = searched(gravity(48.0), [20.0])
+  expect search.choice.best?.setting == [59] and search.unsolved == 1
+}
+
+test "a network with no valves is still checked" {
+  search = searched("reservoir r 50\nnode a 0 20 60\npipe p r a 10 100 100", [1.0])
+  expect search.choice.best is not none and search.tried == 1
+}
+
+test "a search that's out of time keeps the best so far" {
+  search = searched(gravity(40.0), [20.0], time_limit: 0s)
+  expect search.ran_out_of_time and search.tried == 1 and search.choice.best?.setting == [50]
+}
