@@ -59,3 +59,14 @@ pub fn Network.is_balanced(self, pressures: [F64]) -> Bool {
 
   true
 }
+
+// How far a pressure is above this node's band, or below it if negative.
+pub fn Node.miss(self, pressure: F64) -> F64 {
+  if pressure < @min_pressure {
+    pressure - @min_pressure
+  } else if pressure > @max_pressure {
+    pressure - @max_pressure
+  } else {
+    0.0
+  }
+}

@@ -1,8 +1,11 @@
 // Proposes the settings to try in an hour.
 
-import ./choice { Choice }
+import ./choice { Choice, cost }
 import ./network { Opening }
 import ./session { Session, Trial }
+
+// If the valves allow more settings than this, only some are tried.
+const most_to_try_all = 5000
 
 pub type Search {
   pub readonly choice: Choice,
@@ -26,7 +29,7 @@ pub fn Search.run(edit self, edit session: Session) {
   claim identical(@choice.network, old @choice.network) and @choice.held == old @choice.held
 
   @unchanged = @attempt(edit session, @choice.held)
-  @try_all(edit session)
+  if @has_few_settings() { @try_all(edit session) } else { @descend(edit session) }
 }
 
 fn Search.attempt(edit self, edit session: Session, setting: [Opening]) -> Trial? {
@@ -54,6 +57,16 @@ fn Search.highest(self, valve: Size) -> Opening {
   @choice.network.valves[valve].highest_after(@choice.held[valve])
 }
 
+fn Search.has_few_settings(self) -> Bool {
+  var count = 1
+  for valve in 0..@choice.held.size {
+    count *= @highest(valve) - @lowest(valve) + 1
+    if count > most_to_try_all { return false }
+  }
+
+  true
+}
+
 // Counts through every allowed setting, like an odometer.
 fn Search.try_all(edit self, edit session: Session) {
   var setting = List.filled_by(@choice.held.size, valve => @lowest(valve))
@@ -69,4 +82,75 @@ fn Search.try_all(edit self, edit session: Session) {
     if valve == setting.size { return }
     setting[valve] += 1
   }
+}
+
+// A setting that a descent has reached. Lower is better: first the metres by which the pressures
+// miss their bands, and then the cost. There's no score if the solver crashed on it.
+type Point { setting: List<Opening>, score: (F64, (Int, Int))? }
+
+fn Search.score(self, trial: Trial) -> (F64, (Int, Int)) {
+  var miss = 0.0
+  for at, node in @choice.network.nodes { miss += node.miss(trial.solution.pressures[at]).abs() }
+  (miss, cost(@choice.held, trial))
+}
+
+// Starts from the valves as they are, and follows any move that helps, with ever shorter strides.
+fn Search.descend(edit self, edit session: Session) {
+  var point = Point { setting: @choice.held, score: @unchanged.map(trial => @score(trial)) }
+  var stride: Int = @choice.network.valves.map(valve => valve.hourly_step).max() else return
+  while stride > 0 and @has_time() {
+    has_moved =
+      @move_each(edit session, edit point, stride) or @move_pairs(edit session, edit point, stride)
+    if not has_moved { stride /= 2 }
+  }
+}
+
+fn Search.move_each(edit self, edit session: Session, edit point: Point, stride: Int) -> Bool {
+  var has_moved = false
+  for valve in 0..point.setting.size {
+    for by in [stride, -stride] {
+      setting = @nudged(point.setting, valve, by) else continue
+      if @move_if_better(edit session, edit point, setting) { has_moved = true }
+    }
+  }
+
+  has_moved
+}
+
+// At the edge of a band, one valve can often open further only if another closes.
+fn Search.move_pairs(edit self, edit session: Session, edit point: Point, stride: Int) -> Bool {
+  var has_moved = false
+  for opens in 0..point.setting.size {
+    for closes in 0..point.setting.size {
+      if opens == closes { continue }
+      opened = @nudged(point.setting, opens, stride) else break
+      setting = @nudged(opened, closes, -stride) else continue
+      if @move_if_better(edit session, edit point, setting) { has_moved = true }
+    }
+  }
+
+  has_moved
+}
+
+// Moves one valve as far that way as this hour allows. Returns none if it can't move at all.
+fn Search.nudged(self, setting: [Opening], valve: Size, by: Int) -> List<Opening>? {
+  to = (setting[valve] + by).clamp(@lowest(valve), @highest(valve))
+  if to == setting[valve] { return none }
+  var moved = copy setting
+  moved[valve] = to
+  moved
+}
+
+fn Search.move_if_better(
+  edit self,
+  edit session: Session,
+  edit point: Point,
+  setting: [Opening],
+) -> Bool {
+  if not @has_time() { return false }
+  trial = @attempt(edit session, setting) else return false
+  score = @score(trial)
+  is_better = point.score is not some(current) or score < current
+  if is_better { point = Point { setting, score } }
+  is_better
 }

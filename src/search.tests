@@ -69,3 +69,38 @@ test "a search that's out of time keeps the best so far" {
   search = searched(gravity(40.0), [20.0], time_limit: 0s)
   expect search.ran_out_of_time and search.tried == 1 and search.choice.best?.setting == [50]
 }
+
+test "on the town, a descent comes within 1% of the lowest energy" {
+  scale = each(0.0, 0.3, 0.5, 0.6, 0.7, 0.8, 1.0, 1.5, 1.8, 2.0, 4.0)
+  demands = evening.map(demand => demand * scale)
+  var session = Session.load(town)
+  var search = Search.new(session, demands, 1h)
+  search.descend(edit session)
+
+  found = search.choice.best?.solution.watt_hours
+  lowest = lowest_energy(demands)
+  expect (found is none) == (lowest is none)
+  if found is some(energy) and lowest is some(least) { expect energy * 100 <= least * 101 }
+}
+
+test "with many valves, each finds its own narrow band" {
+  var file = "reservoir r 50\n"
+  for at in 0..12 {
+    // These bands hold only the openings 58 and 43.
+    band = if at % 2 == 0 { "48.0 48.05" } else { "46.4 46.5" }
+    file.add("node n{at} 0 {band}\nvalve v{at} r n{at} 100 2 0 100 10 50\n")
+  }
+
+  search = searched(file, [20.0; 12])
+  expect search.choice.best?.setting == List.filled_by(12, at => if at % 2 == 0 { 58 } else { 43 })
+  expect search.tried < 2000
+}
+
+test "a descent goes on when the solver crashes on the valves as they are" {
+  sim.allow_panics(100)
+  Process.make_hard([50])
+  var session = Session.load(gravity(48.0))
+  var search = Search.new(session, [20.0], 1h)
+  search.descend(edit session)
+  expect search.choice.best?.setting == [58]
+}
