@@ -1,0 +1,69 @@
+// One hour's work: search for a setting, and apply the best that works.
+
+import ./network { Opening, within_bands, within_limits, within_step }
+import ./search { Search }
+import ./session { Session, Trial }
+
+// The moves have to come while most of their hour is still ahead.
+pub const search_time = 15m
+
+pub type Outcome = balanced(Trial) | no_setting_works(unchanged: Trial?) | solver_down
+
+// What an hour's log entry is made from.
+pub data Round {
+  outcome: Outcome,
+  before: List<Opening>,
+  tried: Int,
+  unsolved: Int,
+  ran_out_of_time: Bool,
+  recoveries: Int,
+  changes_replayed: Size,  // In each recovery.
+}
+
+pub fn rebalance(edit session: Session, demands: [F64]) -> Round {
+  require demands.size == session.network.nodes.size
+  claim identical(session.network, old session.network)
+  claim within_limits(session.network.valves, session.journal.openings)
+  claim within_step(session.network.valves, old session.journal.openings, session.journal.openings)
+  claim result.before == old session.journal.openings
+  claim if result.outcome is :balanced(trial) {
+    session.journal.openings == trial.setting
+      and within_bands(session.network.nodes, trial.solution.pressures)
+  } else {
+    session.journal == old session.journal
+  }
+
+  before = copy session.journal.openings
+  earlier_recoveries = session.recoveries
+  changes_replayed = session.journal.changes.size
+  var search = Search.new(session, demands, search_time)
+  outcome = settle(edit session, edit search) catch _ { Outcome.solver_down }
+  Round {
+    outcome,
+    before,
+    tried: search.tried,
+    unsolved: search.unsolved,
+    ran_out_of_time: search.ran_out_of_time,
+    recoveries: session.recoveries - earlier_recoveries,
+    changes_replayed,
+  }
+}
+
+fn settle(edit session: Session, edit search: Search) -> Outcome {
+  proved require identical(search.choice.network, session.network)
+  proved require search.choice.held == session.journal.openings
+
+  // It's balanced just when some trial worked, and none of those took less energy.
+  claim if succeeds {
+    if result is :balanced(trial) {
+      every energy in search.choice.energies { trial.solution.watt_hours <= energy }
+    } else {
+      search.choice.energies.is_empty()
+    }
+  }
+
+  search.run(edit session)
+  best = search.choice.best else return :no_setting_works(search.unchanged)
+  session.apply(best)
+  :balanced(best)
+}

@@ -1,0 +1,66 @@
+import sim
+import ./flaky { Fault, FlakySolver, Process, SolverProcess, town }
+import ./solver { Solver }
+
+with Process = SolverProcess {}, Solver = FlakySolver {}
+
+const evening: List<F64> = [2.0, 12.0, 8.0, 6.0, 4.0]
+
+test "the valves open a step an hour, as long as that saves energy" {
+  var session = Session.load(town)
+  busy = evening.map(demand => demand * 1.5)
+  expect rebalance(edit session, busy).outcome is :balanced(_)
+  expect session.journal.openings == [25, 33]
+  expect rebalance(edit session, busy).before == [25, 33]
+  expect session.journal.openings == [30, 41]
+}
+
+test "if no setting works, the valves stay as they were" {
+  var session = Session.load(town)
+  expect rebalance(edit session, [90.0; 5]).outcome is :no_setting_works(some(held))
+    and held.setting == [20, 25]
+  expect session.journal.openings == [20, 25] and Process.accepted().is_empty()
+}
+
+test "if the solver stays down, the valves stay as they were" {
+  sim.allow_panics(100)
+  var session = Session.load(town)
+  Process.set_down(true)
+  expect rebalance(edit session, evening).outcome is :solver_down
+  expect session.journal.openings == [20, 25]
+}
+
+type Load = Int where 0 <= it <= 30
+data Hour { tenths_of_evening: Load, faults: List<Fault> }
+
+// This judges each hour by what the solver holds, and by the numbers in the town's file.
+test "no night of demands and crashes breaks a rule" (hours: [Hour; 3]) {
+  sim.allow_panics(1000)
+  var session = Session.load(town), held: List<Opening> = [20, 25]
+  for hour in hours {
+    demands = evening.map(demand => demand * F64(hour.tenths_of_evening) / 10.0)
+    Process.plan(hour.faults)
+    round = rebalance(edit session, demands)
+    Process.plan([])
+
+    // Any call restores a solver that was down.
+    trial = session.solve(session.journal.openings, demands) else panic("the solver is up")
+    var now: List<Opening> = [20, 25]
+    for change in Process.accepted() {
+      for move in change { now[move.valve] = move.to }
+    }
+
+    expect 5 <= now[0] <= 80 and (now[0] - held[0]).abs() <= 5
+    expect 10 <= now[1] <= 90 and (now[1] - held[1]).abs() <= 8
+    if round.outcome is :balanced(chosen) {
+      expect chosen.setting == now and chosen.solution == trial.solution
+      for at, least in [30.0, 30.0, 30.0, 30.0, 25.0] {
+        expect trial.solution.pressures[at] >= least
+      }
+    } else {
+      expect now == held
+    }
+
+    held = now
+  }
+}
