@@ -1,0 +1,47 @@
+const ten = "2027-01-07T22:00:00Z"
+
+fn read(rows: Str) -> List<F64> {
+  hour = time.parse(ten) else panic("that's a time")
+  nodes = ["a", "b"].map(name => Node { name, min_pressure: 20.0, max_pressure: 60.0 })
+  demands_at("hour,node,demand\n{rows}", hour, nodes)
+}
+
+fn problem(rows: Str) -> Text {
+  _ = read(rows) catch e { return e.reason }
+  "it was read"
+}
+
+test "the hour's rows are found in any order and any time zone" {
+  expect read("{ten},b,2.5\n2027-01-07T23:00:00Z,a,9\n2027-01-07T23:00:00+01:00, a , 0\n")
+    == [0.0, 2.5]
+}
+
+test "a bad demand in another hour doesn't spoil this one" {
+  expect read("{ten},a,1\n{ten},b,2\n2027-01-07T23:00:00Z,c,\n") == [1.0, 2.0]
+}
+
+test "an hour needs just one demand for each node" {
+  expect problem("") == "it has no demands for this hour"
+  expect problem("2027-01-06T22:00:00Z,a,1\n") == "it has no demands for this hour"
+  expect problem("{ten},a,1\n") == "b has no demand for this hour"
+  expect problem("{ten},a,1\n{ten},a,1\n") == "a has two demands for this hour"
+  expect problem("{ten},a,1\n{ten},b,1\n{ten},c,1\n") == "the network has no node named c"
+}
+
+test "a demand has to be a number in range" {
+  demand = each("", "lots", "-1", "nan", "inf", "1e999", "100001")
+  expect problem("{ten},a,{demand}\n") == "the demand at a has to be a number from 0 to 100000"
+}
+
+test "a time needs its date and offset" {
+  expect problem("22:00,a,1\n") == `"22:00" isn't a time such as 2027-01-07T22:00:00+01:00`
+  expect problem("2027-01-07T22:00:00,a,1\n").contains("isn't a time")
+}
+
+test "a damaged forecast is read in full or refused" (at: u8, byte: u8?) {
+  var rows = copy "{ten},a,1.5\n{ten},b,20\n".bytes
+  index = Int(at) % rows.size
+  if byte is some(other) { rows[index] = other } else { rows.truncate(index) }
+  demands = read(rows.utf8_lossy()) catch _ { return }
+  expect demands.size == 2 and demands.all(demand => 0.0 <= demand <= 100_000.0)
+}
