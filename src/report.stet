@@ -1,0 +1,89 @@
+// Words an hour's entry in the log for the morning shift.
+
+import unicode
+import ./network { Network, Node, Opening }
+import ./rebalance { Round, search_time }
+
+// The details are whole lines, and are indented.
+pub data Entry { is_balanced: Bool, headline: Text, details: Text = "" }
+
+// For an hour that ended before any setting was tried.
+pub fn skipped(reason: Str) -> Entry { unbalanced(reason, "") }
+
+fn unbalanced(reason: Str, details: Str) -> Entry {
+  Entry { is_balanced: false, headline: "UNBALANCED, no valve moved: {reason}", details }
+}
+
+pub fn describe(network: Network, round: Round) -> Entry {
+  claim result.is_balanced == (round.outcome is :balanced(_))
+
+  effort = effort_lines(round)
+  match round.outcome {
+    :balanced(trial) => {
+      moves = move_rows(network, round.before, trial.setting)
+      energy = (F64(trial.solution.watt_hours) / 1000.0).to_fixed(3)
+      Entry {
+        is_balanced: true,
+        headline: "balanced, {Int(moves.size).with_noun("valve", "valves")} moved, {energy} kWh",
+        details: effort + indented(moves) + pressure_lines(network, trial.solution.pressures),
+      }
+    }
+    :no_setting_works(unchanged) => {
+      pressures = if unchanged is some(trial) {
+        pressure_lines(network, trial.solution.pressures)
+      } else {
+        "  There are no pressures, since the solver crashes on the valves as they are.\n"
+      }
+
+      unbalanced("no setting tried holds every node in its band", effort + pressures)
+    }
+    :solver_down => unbalanced("the solver isn't working", effort)
+  }
+}
+
+fn effort_lines(round: Round) -> Text {
+  var lines = "  Tried {round.tried.with_noun("setting", "settings")}.\n"
+  if round.ran_out_of_time { lines.add("  The search was stopped after {search_time}.\n") }
+  if round.recoveries > 0 {
+    crashes = round.recoveries.with_noun("crash", "crashes")
+    changes = Int(round.changes_replayed).with_noun("change", "changes")
+    lines.add("  Recovered from {crashes} of the solver by reloading and replaying {changes}.\n")
+  }
+
+  if round.unsolved > 0 {
+    lines.add(
+      "  Passed over {round.unsolved.with_noun("setting", "settings")} that kept crashing it.\n"
+    )
+  }
+
+  lines
+}
+
+fn move_rows(network: Network, before: [Opening], after: [Opening]) -> List<List<Text>> {
+  var rows = List<List<Text>>()
+  for at, valve in network.valves {
+    if before[at] == after[at] { continue }
+    rows.push(["valve {valve.name}", "{before[at]}% -> {after[at]}%"])
+  }
+
+  rows
+}
+
+fn pressure_lines(network: Network, pressures: [F64]) -> Text {
+  var rows = List<List<Text>>()
+  for at, node in network.nodes {
+    rows.push(["node {node.name}", "{pressures[at].to_fixed(2)} m", band(node, pressures[at])])
+  }
+
+  indented(rows)
+}
+
+fn band(node: Node, pressure: F64) -> Text {
+  miss = node.miss(pressure)
+  warning = if miss < 0.0 { " LOW" } else if miss > 0.0 { " HIGH" } else { "" }
+  "({node.min_pressure} to {node.max_pressure}){warning}"
+}
+
+fn indented(rows: [List<Text>]) -> Text {
+  unicode.format_table(rows, [:left, :right]).lines().map(line => "  {line}\n").join("")
+}
