@@ -1,0 +1,27 @@
+// The log file. Trouble with it mustn't stop the balancing, so what can't be written is kept, and
+// goes out with the next entry.
+
+import io
+
+// Another program's lock on the log mustn't hold up the night.
+const lock_wait = 5s
+
+pub type Logbook { path: Path, unwritten: Text = "" }
+
+// Fails if the first line can't be written, while the operator is still there to see it.
+pub fn Logbook.open(path: Path, first_line: Str) -> Logbook {
+  io.append_lines(path, "{first_line}\n", wait: lock_wait)
+  Logbook { path }
+}
+
+pub fn Logbook.add(edit self, lines: Str) {
+  @unwritten.add(lines)
+  io.append_lines(@path, @unwritten, wait: lock_wait) catch e {
+    io.print_error("rebalancer: the log is behind: {e}")
+    return
+  }
+
+  @unwritten.clear()
+}
+
+pub fn Logbook.unwritten_text(self) -> Str { @unwritten }
