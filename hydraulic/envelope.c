@@ -40,10 +40,18 @@ static double *row_cells(const Envelope *envelope, double *matrix, size_t row) {
   return matrix + (envelope->diagonal[row] - row);
 }
 
+/* Most of a large network's time is spent here. Four sums don't have to wait for each other. */
 static double dot(const double *a, const double *b, size_t from, size_t to) {
-  double sum = 0;
-  for (size_t i = from; i < to; i++) sum += a[i] * b[i];
-  return sum;
+  double sums[4] = {0};
+  size_t i = from;
+  for (; i + 4 <= to; i += 4) {
+    sums[0] += a[i] * b[i];
+    sums[1] += a[i + 1] * b[i + 1];
+    sums[2] += a[i + 2] * b[i + 2];
+    sums[3] += a[i + 3] * b[i + 3];
+  }
+  for (; i < to; i++) sums[0] += a[i] * b[i];
+  return (sums[0] + sums[1]) + (sums[2] + sums[3]);
 }
 
 static void factor(const Envelope *envelope, double *matrix) {
