@@ -3,6 +3,7 @@
 import ./choice { Choice, cost }
 import ./network { Opening }
 import ./session { Session, Trial }
+import ./solver { Solver }
 
 // If the valves allow more settings than this, only some are tried.
 const most_to_try_all = 5000
@@ -27,6 +28,7 @@ pub fn Search.new(session: Session, demands: [F64], time_limit: Duration) -> Sea
 pub fn Search.run(edit self, edit session: Session) {
   claim identical(session.network, old session.network) and session.journal == old session.journal
   claim identical(@choice.network, old @choice.network) and @choice.held == old @choice.held
+  claim never uses Solver except [Search.attempt]
 
   @unchanged = @attempt(edit session, @choice.held)
   if @has_few_settings() { @try_all(edit session) } else { @descend(edit session) }

@@ -42,8 +42,14 @@ pub fn Session.solve(edit self, setting: [Opening], demands: [F64]) -> Trial? {
   require setting.size == @journal.openings.size, demands.size == @network.nodes.size
   claim identical(@network, old @network) and @journal == old @journal
   claim if succeeds and result is some(trial) { trial.setting == setting }
-  claim before Solver.solve(_, _, trial_moves, _) {
-    leads_to(old @journal.openings, trial_moves, setting)
+
+  // The solver is asked about this setting and these demands, and the trial holds its answer.
+  claim before Solver.solve(_, _, asked_moves, asked_demands) {
+    leads_to(old @journal.openings, asked_moves, setting) and identical(asked_demands, demands)
+  }
+
+  claim if succeeds and result is some(trial) {
+    any Solver.solve(_, _, _, _) returned answer { identical(answer, trial.solution) }
   }
 
   moves = @journal.moves_to(setting)
