@@ -6,6 +6,10 @@
 - **Does a setting work if a node is above its maximum pressure?** No. Every node has to be inside
   its band, so an hour is unbalanced even if a move would have brought the pressures closer. A
   network that needs more than one hourly step to get into its bands stays unbalanced.
+- **Should an hour look ahead?** It doesn't. Opening the valves for one hour's lowest energy can leave
+  them more than a step from any setting that works when demand then falls quickly.
+- **Where do the valves start if the command itself is restarted?** At the network file's openings.
+  The recorded changes last only as long as the command, so update the file from the log first.
 - **Is the hourly step for each hour of the schedule, or for any 60 minutes?** For each hour of the
   schedule. An hour that runs late can be followed by the next in less than 60 minutes.
 
@@ -17,3 +21,25 @@
 5. Of the settings tried that hold every node in its band, the one with the lowest energy is kept.
 6. If no setting works, the valves stay as they were, and the log says that the hour is unbalanced.
 7. A valve change is recorded for replay only once the solver has accepted it.
+
+## Other rules
+- An hour's moves are one change, which the solver accepts whole or not at all. Trying a setting
+  moves nothing, and isn't recorded.
+- Energy is compared in whole watt-hours. At equal energy, the setting that moves the valves least
+  wins.
+- A setting that crashes the solver twice is passed over, and the search goes on.
+- If five attempts at recovery fail, two seconds apart, the hour is unbalanced. So is one whose
+  change the solver twice fails to accept. The next hour tries again.
+- A search stops after 15 minutes, and the best setting so far is applied.
+- An hour is unbalanced if its forecast can't be read, leaves out a node, repeats one, names an
+  unknown one, or has a demand outside 0 to 100,000 L/s. Trouble with the first hour's forecast is
+  also a warning at the start.
+- An hour that's over before it can be run, as after a suspend, is unbalanced, and isn't caught up.
+  A `--from` whose hour is over is refused, except in a rehearsal.
+- An entry that can't be written to the log goes out with the next. Any that are left after the last
+  of `--hours` are printed on standard error. A signal ends the command at once, and loses them.
+- The log can't be the network file or the forecast.
+- Pumps always run, at one speed, and never pass water backwards. One that delivers nothing still
+  draws two thirds of its design power. Reservoirs keep their level.
+- A node gets all of its demand, so one that can't be supplied shows a negative pressure.
+- A network is refused if a node has no path to a reservoir, or if a number is beyond 100,000.
