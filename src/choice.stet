@@ -6,12 +6,15 @@ import ./session { Trial }
 pub type Choice {
   pub readonly network: Network,
   pub readonly held: List<Opening>,
+  pub readonly demands: List<F64>,
   pub readonly best: Trial?,
 
   // The energy of each trial so far that works.
   pub readonly energies: ProofOnly<List<Int>>,
 }
-  claim if @best is some(trial) { works(@network, @held, trial) }
+  claim if @best is some(trial) {
+    works(@network, @held, trial) and identical(trial.demands, @demands)
+  }
   claim every energy in @energies { @best is some(trial) and trial.solution.watt_hours <= energy }
 
 pub spec fn works(network: Network, held: [Opening], trial: Trial) -> Bool {
@@ -20,12 +23,17 @@ pub spec fn works(network: Network, held: [Opening], trial: Trial) -> Bool {
     and within_bands(network.nodes, trial.solution.pressures)
 }
 
-pub fn Choice.new(network: Network, held: [Opening]) -> Choice {
-  Choice { network, held, best: none, energies: proof_only([]) }
+pub spec fn is_same_hour(a: Choice, b: Choice) -> Bool {
+  identical(a.network, b.network) and a.held == b.held and identical(a.demands, b.demands)
+}
+
+pub fn Choice.new(network: Network, held: [Opening], demands: [F64]) -> Choice {
+  Choice { network, held, demands, best: none, energies: proof_only([]) }
 }
 
 pub fn Choice.consider(edit self, trial: Trial) {
-  claim identical(@network, old @network) and @held == old @held
+  proved require identical(trial.demands, @demands)
+  claim is_same_hour(self, old self)
   claim if works(@network, @held, trial) {
     @energies == old @energies + [trial.solution.watt_hours]
   } else {

@@ -28,10 +28,14 @@ pub fn rebalance(edit session: Session, demands: [F64]) -> Round {
   claim result.before == old session.journal.openings
   claim if result.outcome is :balanced(trial) {
     session.journal.openings == trial.setting
+      and identical(trial.demands, demands)
       and within_bands(session.network.nodes, trial.solution.pressures)
   } else {
     session.journal == old session.journal
   }
+
+  // Nothing is applied on the strength of an answer for other demands.
+  claim before Session.apply(_, trial) { identical(trial.demands, demands) }
 
   before = copy session.journal.openings
   earlier_recoveries = session.recoveries

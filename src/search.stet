@@ -1,6 +1,6 @@
 // Proposes the settings to try in an hour.
 
-import ./choice { Choice, cost }
+import ./choice { Choice, cost, is_same_hour }
 import ./network { Opening }
 import ./session { Session, Trial }
 import ./solver { Solver }
@@ -16,18 +16,17 @@ pub type Search {
 
   // The answer for the valves as they are.
   pub readonly unchanged: Trial? = none,
-  demands: List<F64>,
   deadline: MonotonicTime,
 }
 
 pub fn Search.new(session: Session, demands: [F64], time_limit: Duration) -> Search {
-  choice = Choice.new(session.network, session.journal.openings)
-  Search { choice, demands, deadline: Clock.monotonic() + time_limit }
+  choice = Choice.new(session.network, session.journal.openings, demands)
+  Search { choice, deadline: Clock.monotonic() + time_limit }
 }
 
 pub fn Search.run(edit self, edit session: Session) {
   claim identical(session.network, old session.network) and session.journal == old session.journal
-  claim identical(@choice.network, old @choice.network) and @choice.held == old @choice.held
+  claim is_same_hour(@choice, old @choice)
   claim never uses Solver except [Search.attempt]
 
   @unchanged = @attempt(edit session, @choice.held)
@@ -40,7 +39,7 @@ fn Search.attempt(edit self, edit session: Session, setting: [Opening]) -> Trial
     last Choice.consider(_, seen) returned _ and identical(seen, trial)
   }
 
-  answer = session.solve(setting, @demands)
+  answer = session.solve(setting, @choice.demands)
   @tried += 1
   if answer is some(trial) { @choice.consider(trial) } else { @unsolved += 1 }
   answer

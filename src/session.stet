@@ -22,8 +22,12 @@ pub type Session {
   // No valve is ever outside its limits.
   claim within_limits(@network.valves, @journal.openings)
 
-// The solver's answer for a setting. Only this module can make one.
-pub type Trial { pub readonly setting: List<Opening>, pub readonly solution: Solution }
+// The solver's answer for a setting under some demands. Only this module can make one.
+pub type Trial {
+  pub readonly setting: List<Opening>,
+  pub readonly demands: ProofOnly<List<F64>>,
+  pub readonly solution: Solution,
+}
 
 pub type SolverDown {}
 
@@ -41,7 +45,9 @@ pub fn Session.load(file: Str) -> Session {
 pub fn Session.solve(edit self, setting: [Opening], demands: [F64]) -> Trial? {
   require setting.size == @journal.openings.size, demands.size == @network.nodes.size
   claim identical(@network, old @network) and @journal == old @journal
-  claim if succeeds and result is some(trial) { trial.setting == setting }
+  claim if succeeds and result is some(trial) {
+    trial.setting == setting and identical(trial.demands, demands)
+  }
 
   // The solver is asked about this setting and these demands, and the trial holds its answer.
   claim before Solver.solve(_, _, asked_moves, asked_demands) {
@@ -60,7 +66,7 @@ pub fn Session.solve(edit self, setting: [Opening], demands: [F64]) -> Trial? {
       continue
     }
 
-    return Trial { setting, solution }
+    return Trial { setting, demands: proof_only(demands), solution }
   }
 
   none
