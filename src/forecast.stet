@@ -15,14 +15,43 @@ pub type BadForecast { pub readonly reason: Text }
 
 fn bad(reason: Str) -> BadForecast { BadForecast { reason } }
 
+spec fn is_about(row: Row, hour: Moment, name: Str) -> Bool {
+  time.parse(row.hour.trim()) == hour and row.node.trim() == name
+}
+
+// There's a row for this hour and node, and `demand` is the number in every such row.
+spec fn states(rows: [Row], hour: Moment, name: Str, demand: F64) -> Bool {
+  rows.any(row => is_about(row, hour, name)) and every row in rows {
+    if is_about(row, hour, name) {
+      row.demand is some(text) and identical(text.trim().to_float(), some(demand))
+    }
+  }
+}
+
+// Whether `demands` are just what the forecast says for this hour, in the order of `nodes`.
+pub spec fn gives(forecast: Str, hour: Moment, nodes: [Node], demands: [F64]) -> Bool {
+  demands.size == nodes.size
+    and csv.decode<Row>(forecast, ',') returns rows
+    and every at, node in nodes { states(rows, hour, node.name, demands[at]) }
+}
+
 // Returns a demand for each node. A node that's left out isn't taken to draw nothing, since a file
 // that's cut short would then make an unsafe setting look safe.
 pub fn demands_at(forecast: Str, hour: Moment, nodes: [Node]) -> List<F64> {
-  claim if succeeds { result.size == nodes.size }
+  claim if succeeds { gives(forecast, hour, nodes, result) }
+  claim if succeeds { result.all(demand => 0.0 <= demand <= 100_000.0) }
 
   var by_node = Map<Text, F64>()
   rows = csv.decode<Row>(forecast, ',') catch e { fail bad("{e}") }
-  for row in rows {
+  for at, row in rows {
+    invariant every name, demand in by_node {
+      states(rows[..at], hour, name, demand) and 0.0 <= demand <= 100_000.0
+    }
+
+    invariant every done in rows[..at] {
+      if time.parse(done.hour.trim()) == hour { by_node.has(done.node.trim()) }
+    }
+
     start = time.parse(row.hour.trim())
       else fail bad("\"{row.hour}\" isn't a time such as 2027-01-07T22:00:00+01:00")
 
@@ -35,7 +64,15 @@ pub fn demands_at(forecast: Str, hour: Moment, nodes: [Node]) -> List<F64> {
 
   if by_node.is_empty() { fail bad("it has no demands for this hour") }
   var demands = List<F64>()
-  for node in nodes {
+  for at, node in nodes {
+    invariant every name, demand in by_node {
+      states(rows, hour, name, demand) and 0.0 <= demand <= 100_000.0
+    }
+
+    invariant demands.size == at and every done, demand in demands {
+      states(rows, hour, nodes[done].name, demand) and 0.0 <= demand <= 100_000.0
+    }
+
     demands.push(
       by_node.swap_remove(node.name) else fail bad("{node.name} has no demand for this hour")
     )

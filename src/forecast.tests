@@ -1,3 +1,5 @@
+import random
+
 const ten = "2027-01-07T22:00:00Z"
 
 fn read(rows: Str) -> List<F64> {
@@ -15,6 +17,23 @@ test "the hour's rows are found in any order and any time zone" {
   expect read("{ten},b,2.5\n2027-01-07T23:00:00Z,a,9\n2027-01-07T23:00:00+01:00, a , 0\n")
     == [0.0, 2.5]
 }
+
+type Tenths = Int where 0 <= it <= 1_000_000
+
+// The claims would allow every forecast to be refused.
+test "a complete hour is read, among others in any order" (a: Tenths, b: Tenths, seed: u64) {
+  demands = [F64(a) / 10.0, F64(b) / 10.0]
+  var rows: List<Text> = ["{ten},a,{demands[0]}\n", "{ten},b,{demands[1]}\n"]
+  for other in ["2027-01-07T21:00:00Z", "2027-01-07T22:30:00Z", "2027-01-07T22:00:00+01:00"] {
+    rows.append(["{other},a,7\n", "{other},b,8\n"])
+  }
+
+  var rng = random.new(seed)
+  rng.shuffle(edit rows)
+  expect read(rows.join("")) == demands
+}
+
+expect read("{ten},a,0\n{ten},b,100000\n") == [0.0, 100_000.0]
 
 test "a bad demand in another hour doesn't spoil this one" {
   expect read("{ten},a,1\n{ten},b,2\n2027-01-07T23:00:00Z,c,\n") == [1.0, 2.0]
