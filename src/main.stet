@@ -14,6 +14,7 @@ import ./network { within_step }
 import ./rebalance { rebalance }
 import ./report { Entry }
 import ./session { Session }
+import ./solver { Solver }
 
 // Keeps a water network balanced overnight, by moving its throttling valves once an hour.
 data Options {
@@ -36,6 +37,22 @@ const exit_cannot_start: u8 = 2
 const exit_log_incomplete: u8 = 3
 
 type Night { session: Session, logbook: Logbook, local: Zone, first_hour: Moment }
+
+// The claims on `run_hour` cover the whole night, since there's no other way to move a valve, and
+// the valves never go back to the file's openings.
+claim never uses Solver.set_valves except [session.offer, session.replay]
+claim never uses session.offer except [Session.apply]
+claim never uses Session.apply except [run_hour]
+claim never uses run_hour except [Night.run]
+claim before Night.run(_, _) { not Night.run called }
+claim before Session.load(_) { not Session.load called }
+
+// Whether `demands` are what the latest reading of the forecast file gave for `hour`.
+spec fn is_forecast(options: Options, hour: Moment, session: Session, demands: [F64]) -> Bool {
+  last io.read_text(path, _) returned text
+    and path == options.forecast.path()
+    and forecast.gives(text, hour, session.network.nodes, demands)
+}
 
 fn next_full_hour(now: Moment, local: Zone) -> Moment {
   into_hour = (now.micros() + local.offset_at(now).seconds * 1_000_000).floor_mod(1h.micros())
@@ -79,6 +96,10 @@ fn run_hour(options: Options, hour: Moment, edit session: Session) -> Entry {
   claim within_step(session.network.valves, old session.journal.openings, session.journal.openings)
   claim result.is_balanced or session.journal == old session.journal
 
+  // What's applied was solved for this hour's demands, as they were read in this call.
+  claim before Session.apply(_, trial) { is_forecast(options, hour, old session, trial.demands) }
+  claim Session.apply.calls.size <= 1
+
   if not options.rehearse {
     if clock.sleep_until(hour) is not :woke { panic("nothing cancels main's task") }
 
@@ -95,6 +116,10 @@ fn run_hour(options: Options, hour: Moment, edit session: Session) -> Entry {
 
 // Returns whether every hour was balanced.
 fn Night.run(edit self, options: Options) -> Bool {
+  // The hours are run in order, and none is repeated or left out.
+  claim before run_hour(_, hour, _) { hour == old @first_hour + 1h * run_hour.calls.size }
+  claim if options.hours is some(hours) { run_hour.calls.size == hours }
+
   var hours_done = 0, all_balanced = true
   while options.hours != hours_done {
     hour = @first_hour + 1h * hours_done
