@@ -9,13 +9,15 @@ pub type Choice {
   pub readonly demands: List<F64>,
   pub readonly best: Trial?,
 
-  // The energy of each trial so far that works.
-  pub readonly energies: ProofOnly<List<Int>>,
+  // Every trial that has been considered.
+  pub readonly trials: ProofOnly<List<Trial>>,
 }
+  claim every trial in @trials { identical(trial.demands, @demands) }
   claim if @best is some(trial) {
-    works(@network, @held, trial) and identical(trial.demands, @demands)
+    is_best(@network, @held, @trials, trial) and identical(trial.demands, @demands)
+  } else {
+    none_works(@network, @held, @trials)
   }
-  claim every energy in @energies { @best is some(trial) and trial.solution.watt_hours <= energy }
 
 pub spec fn works(network: Network, held: [Opening], trial: Trial) -> Bool {
   within_limits(network.valves, trial.setting)
@@ -23,35 +25,52 @@ pub spec fn works(network: Network, held: [Opening], trial: Trial) -> Bool {
     and within_bands(network.nodes, trial.solution.pressures)
 }
 
+pub spec fn none_works(network: Network, held: [Opening], trials: [Trial]) -> Bool {
+  every trial in trials { not works(network, held, trial) }
+}
+
+// How far the valves move, all told.
+pub spec fn travel(held: [Opening], setting: [Opening]) -> Int {
+  range_list(0, min(held.size, setting.size)).sum(at => (setting[at] - held[at]).abs())
+}
+
+// It works, and no trial that works takes less energy, or as much with less travel.
+pub spec fn is_best(network: Network, held: [Opening], trials: [Trial], best: Trial) -> Bool {
+  works(network, held, best) and every other in trials {
+    if works(network, held, other) {
+      best.solution.watt_hours < other.solution.watt_hours
+        or (best.solution.watt_hours == other.solution.watt_hours
+          and travel(held, best.setting) <= travel(held, other.setting))
+    }
+  }
+}
+
 pub spec fn is_same_hour(a: Choice, b: Choice) -> Bool {
   identical(a.network, b.network) and a.held == b.held and identical(a.demands, b.demands)
 }
 
 pub fn Choice.new(network: Network, held: [Opening], demands: [F64]) -> Choice {
-  Choice { network, held, demands, best: none, energies: proof_only([]) }
+  Choice { network, held, demands, best: none, trials: proof_only([]) }
 }
 
 pub fn Choice.consider(edit self, trial: Trial) {
   proved require identical(trial.demands, @demands)
   claim is_same_hour(self, old self)
-  claim if works(@network, @held, trial) {
-    @energies == old @energies + [trial.solution.watt_hours]
-  } else {
-    identical(self, old self)
-  }
+  claim identical(@trials, old @trials + [trial])
+  claim works(@network, @held, trial) or identical(@best, old @best)
 
+  @trials = proof_only(@trials + [trial])
   if not @network.allows(@held, trial.setting) { return }
   if not @network.is_balanced(trial.solution.pressures) { return }
   is_better = @best is not some(best) or cost(@held, trial) < cost(@held, best)
   if is_better { @best = trial }
-  @energies = proof_only(@energies + [trial.solution.watt_hours])
 }
 
 // Lower is better. At equal energy, the setting that moves the valves least wins.
 pub fn cost(held: [Opening], trial: Trial) -> (Int, Int) {
-  claim result.0 == trial.solution.watt_hours
+  claim result.0 == trial.solution.watt_hours and result.1 == travel(held, trial.setting)
 
-  var travel = 0
-  for at, opening in trial.setting { travel += (opening - held[at]).abs() }
-  (trial.solution.watt_hours, travel)
+  var moved = 0
+  for at, opening in trial.setting { moved += (opening - held[at]).abs() }
+  (trial.solution.watt_hours, moved)
 }

@@ -1,5 +1,6 @@
 // One hour's work: search for a setting, and apply the best that works.
 
+import ./choice { is_best, none_works }
 import ./network { Opening, within_bands, within_limits, within_step }
 import ./search { Search }
 import ./session { Session, Trial }
@@ -18,6 +19,7 @@ pub data Round {
   ran_out_of_time: Bool,
   recoveries: Int,
   changes_replayed: Size,  // In each recovery.
+  trials: ProofOnly<List<Trial>>,
 }
 
 pub fn rebalance(edit session: Session, demands: [F64]) -> Round {
@@ -32,6 +34,14 @@ pub fn rebalance(edit session: Session, demands: [F64]) -> Round {
       and within_bands(session.network.nodes, trial.solution.pressures)
   } else {
     session.journal == old session.journal
+  }
+
+  // The best trial is the one applied, and the log says that none works only if that's so.
+  claim every trial in result.trials { identical(trial.demands, demands) }
+  claim match result.outcome {
+    :balanced(trial) => is_best(session.network, result.before, result.trials, trial)
+    :no_setting_works(_) => none_works(session.network, result.before, result.trials)
+    :solver_down => settle failed _
   }
 
   // Nothing is applied on the strength of an answer for other demands.
@@ -50,21 +60,13 @@ pub fn rebalance(edit session: Session, demands: [F64]) -> Round {
     ran_out_of_time: search.ran_out_of_time,
     recoveries: session.recoveries - earlier_recoveries,
     changes_replayed,
+    trials: search.choice.trials,
   }
 }
 
 fn settle(edit session: Session, edit search: Search) -> Outcome {
   proved require identical(search.choice.network, session.network)
   proved require search.choice.held == session.journal.openings
-
-  // It's balanced just when some trial worked, and none of those took less energy.
-  claim if succeeds {
-    if result is :balanced(trial) {
-      every energy in search.choice.energies { trial.solution.watt_hours <= energy }
-    } else {
-      search.choice.energies.is_empty()
-    }
-  }
 
   search.run(edit session)
   best = search.choice.best else return :no_setting_works(search.unchanged)

@@ -53,6 +53,17 @@ test "at equal energy, the valves move no more than they have to" {
   expect searched(gravity(48.0), [20.0]).choice.best?.setting == [58]
 }
 
+test "at equal energy, the least travel is counted over all the valves" {
+  // A step of the wide valve does as much as four of the narrow one, so [46, 48] works too.
+  file = """
+    reservoir r 50
+    node a 0 48 60
+    valve wide r a 100 2 0 100 10 40
+    valve narrow r a 50 2 0 100 10 40
+    """
+  expect searched(file, [20.0]).choice.best?.setting == [48, 40]
+}
+
 test "a setting that crashes the solver is passed over" {
   sim.allow_panics(10)
   Process.make_hard([58])
