@@ -1,6 +1,6 @@
 // Decides which of an hour's trials to keep. The search may propose anything.
 
-import ./network { Network, Opening, within_bands, within_limits, within_step }
+import ./network { Network, Opening, is_allowed, within_bands }
 import ./session { Trial }
 
 pub type Choice {
@@ -20,8 +20,7 @@ pub type Choice {
   }
 
 pub spec fn works(network: Network, held: [Opening], trial: Trial) -> Bool {
-  within_limits(network.valves, trial.setting)
-    and within_step(network.valves, held, trial.setting)
+  is_allowed(network.valves, held, trial.setting)
     and within_bands(network.nodes, trial.solution.pressures)
 }
 

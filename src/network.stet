@@ -29,6 +29,10 @@ pub spec fn within_step(valves: [Valve], held: [Opening], setting: [Opening]) ->
   }
 }
 
+pub spec fn is_allowed(valves: [Valve], held: [Opening], setting: [Opening]) -> Bool {
+  within_limits(valves, setting) and within_step(valves, held, setting)
+}
+
 pub spec fn within_bands(nodes: [Node], pressures: [F64]) -> Bool {
   pressures.size == nodes.size and every at in 0..nodes.size {
     nodes[at].min_pressure <= pressures[at] <= nodes[at].max_pressure
@@ -37,7 +41,7 @@ pub spec fn within_bands(nodes: [Node], pressures: [F64]) -> Bool {
 
 // Whether the valves may go from `held` to `setting` in one hour.
 pub fn Network.allows(self, held: [Opening], setting: [Opening]) -> Bool {
-  claim result == (within_limits(@valves, setting) and within_step(@valves, held, setting))
+  claim result == is_allowed(@valves, held, setting)
 
   if held.size != @valves.size or setting.size != @valves.size { return false }
   for at, valve in @valves {

@@ -1,7 +1,8 @@
 // Proposes the settings to try in an hour.
 
 import ./choice { Choice, cost, is_same_hour }
-import ./network { Opening }
+import ./network { Opening, is_allowed, within_limits }
+import ./odometer
 import ./session { Session, Trial }
 import ./solver { Solver }
 
@@ -18,6 +19,7 @@ pub type Search {
   pub readonly unchanged: Trial? = none,
   deadline: MonotonicTime,
 }
+  claim within_limits(@choice.network.valves, @choice.held)
 
 pub fn Search.new(session: Session, demands: [F64], time_limit: Duration) -> Search {
   choice = Choice.new(session.network, session.journal.openings, demands)
@@ -30,7 +32,11 @@ pub fn Search.run(edit self, edit session: Session) {
   claim never uses Solver except [Search.attempt]
 
   @unchanged = @attempt(edit session, @choice.held)
-  if @has_few_settings() { @try_all(edit session) } else { @descend(edit session) }
+  if odometer.has_at_most(@choice.network.valves, @choice.held, most_to_try_all) {
+    @try_all(edit session)
+  } else {
+    @descend(edit session)
+  }
 }
 
 fn Search.attempt(edit self, edit session: Session, setting: [Opening]) -> Trial? {
@@ -58,30 +64,13 @@ fn Search.highest(self, valve: Size) -> Opening {
   @choice.network.valves[valve].highest_after(@choice.held[valve])
 }
 
-fn Search.has_few_settings(self) -> Bool {
-  var count = 1
-  for valve in 0..@choice.held.size {
-    count *= @highest(valve) - @lowest(valve) + 1
-    if count > most_to_try_all { return false }
-  }
-
-  true
-}
-
-// Counts through every allowed setting, like an odometer.
 fn Search.try_all(edit self, edit session: Session) {
-  var setting = List.filled_by(@choice.held.size, valve => @lowest(valve))
+  var setting = odometer.first(@choice.network.valves, @choice.held)
   while @has_time() {
+    invariant is_allowed(@choice.network.valves, @choice.held, setting)
+
     if setting != @choice.held { _ = @attempt(edit session, setting) }
-
-    var valve = 0
-    while valve < setting.size and setting[valve] == @highest(valve) {
-      setting[valve] = @lowest(valve)
-      valve += 1
-    }
-
-    if valve == setting.size { return }
-    setting[valve] += 1
+    if not odometer.advance(@choice.network.valves, @choice.held, edit setting) { return }
   }
 }
 

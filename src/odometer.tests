@@ -1,0 +1,32 @@
+fn valve(min_opening: Opening, max_opening: Opening, hourly_step: Opening) -> Valve {
+  Valve { name: "v", min_opening, max_opening, hourly_step }
+}
+
+fn all_settings(valves: [Valve], held: [Opening]) -> List<List<Opening>> {
+  var setting = first(valves, held)
+  var settings: List<List<Opening>> = [setting]
+  while advance(valves, held, edit setting) { settings.push(setting) }
+  settings
+}
+
+test "it counts through the settings, within each valve's step and limits" {
+  valves = [valve(0, 100, 1), valve(30, 30, 5), valve(10, 90, 0), valve(89, 90, 5)]
+  held: List<Opening> = [50, 30, 40, 90]
+  expect all_settings(valves, held) == [
+    [49, 30, 40, 89],
+    [50, 30, 40, 89],
+    [51, 30, 40, 89],
+    [49, 30, 40, 90],
+    [50, 30, 40, 90],
+    [51, 30, 40, 90],
+  ]
+  expect has_at_most(valves, held, 6) and not has_at_most(valves, held, 5)
+}
+
+test "with no valves, there's one setting" {
+  expect all_settings([], []).size == 1 and has_at_most([], [], 1)
+}
+
+test "many valves don't overflow the count" {
+  expect not has_at_most(List.filled(100, valve(0, 100, 100)), List.filled(100, Opening(50)), 5000)
+}
