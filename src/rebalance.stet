@@ -1,8 +1,9 @@
 // One hour's work: search for a setting, and apply the best that works.
 
 import ./choice { is_best, none_works }
-import ./network { Opening, within_bands, within_limits, within_step }
-import ./search { Search }
+import ./network { Opening, is_allowed, within_bands, within_limits, within_step }
+import ./odometer { setting_count }
+import ./search { Search, was_tried }
 import ./session { Session, Trial }
 
 // The moves have to come while most of their hour is still ahead.
@@ -20,6 +21,7 @@ pub data Round {
   recoveries: Int,
   changes_replayed: Size,  // In each recovery.
   trials: ProofOnly<List<Trial>>,
+  passed_over: ProofOnly<List<List<Opening>>>,
 }
 
 pub fn rebalance(edit session: Session, demands: [F64]) -> Round {
@@ -40,8 +42,25 @@ pub fn rebalance(edit session: Session, demands: [F64]) -> Round {
   claim every trial in result.trials { identical(trial.demands, demands) }
   claim match result.outcome {
     :balanced(trial) => is_best(session.network, result.before, result.trials, trial)
-    :no_setting_works(_) => none_works(session.network, result.before, result.trials)
+    :no_setting_works(unchanged) => none_works(session.network, result.before, result.trials)
+      and if unchanged is some(trial) {
+        trial.setting == result.before and identical(trial.demands, demands)
+      }
     :solver_down => settle failed _
+  }
+
+  // With up to 5,000 settings, the trials leave out only as many as the log says were passed over.
+  claim result.unsolved == result.passed_over.size
+    and result.tried == result.trials.size + result.unsolved
+  claim if result.outcome is not :solver_down and not result.ran_out_of_time {
+    valves = session.network.valves
+    if setting_count(valves, result.before, valves.size) <= 5000 {
+      every setting: List<Opening> {
+        if is_allowed(valves, result.before, setting) {
+          was_tried(result.trials, result.passed_over, setting)
+        }
+      }
+    }
   }
 
   // Nothing is applied on the strength of an answer for other demands.
@@ -61,6 +80,7 @@ pub fn rebalance(edit session: Session, demands: [F64]) -> Round {
     recoveries: session.recoveries - earlier_recoveries,
     changes_replayed,
     trials: search.choice.trials,
+    passed_over: search.passed_over,
   }
 }
 

@@ -2,7 +2,7 @@
 
 import ./choice { Choice, cost, is_same_hour }
 import ./network { Opening, is_allowed, within_limits }
-import ./odometer
+import ./odometer { precedes, setting_count }
 import ./session { Session, Trial }
 import ./solver { Solver }
 
@@ -13,6 +13,7 @@ pub type Search {
   pub readonly choice: Choice,
   pub readonly tried: Int = 0,
   pub readonly unsolved: Int = 0,  // The settings that kept crashing the solver.
+  pub readonly passed_over: ProofOnly<List<List<Opening>>> = proof_only([]),
   pub readonly ran_out_of_time: Bool = false,
 
   // The answer for the valves as they are.
@@ -20,6 +21,21 @@ pub type Search {
   deadline: MonotonicTime,
 }
   claim within_limits(@choice.network.valves, @choice.held)
+  claim @unsolved == @passed_over.size and @tried == @choice.trials.size + @unsolved
+
+pub spec fn was_tried(trials: [Trial], passed_over: [List<Opening>], setting: [Opening]) -> Bool {
+  trials.any(trial => trial.setting == setting) or passed_over.any(hard => hard == setting)
+}
+
+spec fn Search.has_tried(self, setting: [Opening]) -> Bool {
+  was_tried(@choice.trials, @passed_over, setting)
+}
+
+spec fn Search.has_tried_all(self) -> Bool {
+  every setting: List<Opening> {
+    if is_allowed(@choice.network.valves, @choice.held, setting) { @has_tried(setting) }
+  }
+}
 
 pub fn Search.new(session: Session, demands: [F64], time_limit: Duration) -> Search {
   choice = Choice.new(session.network, session.journal.openings, demands)
@@ -30,6 +46,14 @@ pub fn Search.run(edit self, edit session: Session) {
   claim identical(session.network, old session.network) and session.journal == old session.journal
   claim is_same_hour(@choice, old @choice)
   claim never uses Solver except [Search.attempt]
+  claim if succeeds and @unchanged is some(trial) {
+    trial.setting == @choice.held and identical(trial.demands, @choice.demands)
+  }
+
+  claim if succeeds and not @ran_out_of_time {
+    valves = @choice.network.valves
+    if setting_count(valves, @choice.held, valves.size) <= 5000 { @has_tried_all() }
+  }
 
   @unchanged = @attempt(edit session, @choice.held)
   if odometer.has_at_most(@choice.network.valves, @choice.held, most_to_try_all) {
@@ -45,13 +69,41 @@ fn Search.attempt(edit self, edit session: Session, setting: [Opening]) -> Trial
     last Choice.consider(_, seen) returned _ and identical(seen, trial)
   }
 
+  // A setting is passed over only if the solver gave no answer for it.
+  claim Session.solve.calls.size == 1
+  claim if succeeds {
+    last Session.solve(_, asked, _) returned answer
+      and asked == setting
+      and identical(answer, result)
+  }
+
+  claim if succeeds and result is none {
+    @passed_over == old @passed_over + [setting]
+  } else {
+    @passed_over == old @passed_over
+  }
+
+  claim if succeeds { @has_tried(setting) }
+  claim every other: List<Opening> {
+    if (old self).has_tried(other) { @has_tried(other) }
+  }
+
   answer = session.solve(setting, @choice.demands)
   @tried += 1
-  if answer is some(trial) { @choice.consider(trial) } else { @unsolved += 1 }
+  if answer is some(trial) {
+    @choice.consider(trial)
+  } else {
+    @unsolved += 1
+    @passed_over = proof_only(@passed_over + [setting])
+  }
+
   answer
 }
 
 fn Search.has_time(edit self) -> Bool {
+  claim result == not @ran_out_of_time
+  claim result or old @ran_out_of_time or (last Clock.monotonic returned now and now >= @deadline)
+
   if Clock.monotonic() >= @deadline { @ran_out_of_time = true }
   not @ran_out_of_time
 }
@@ -65,9 +117,19 @@ fn Search.highest(self, valve: Size) -> Opening {
 }
 
 fn Search.try_all(edit self, edit session: Session) {
+  proved require @has_tried(@choice.held)
+  claim if succeeds and not @ran_out_of_time { @has_tried_all() }
+
   var setting = odometer.first(@choice.network.valves, @choice.held)
   while @has_time() {
     invariant is_allowed(@choice.network.valves, @choice.held, setting)
+    invariant @has_tried(@choice.held)
+    invariant every other: List<Opening> {
+      if is_allowed(@choice.network.valves, @choice.held, other)
+          and precedes(other, setting, setting.size) {
+        @has_tried(other)
+      }
+    }
 
     if setting != @choice.held { _ = @attempt(edit session, setting) }
     if not odometer.advance(@choice.network.valves, @choice.held, edit setting) { return }

@@ -76,6 +76,28 @@ test "a network with no valves is still checked" {
   expect search.choice.best is not none and search.tried == 1
 }
 
+// Two nodes, each with its own valve. At 20 L/s, only 58% and 43% hold them in their bands.
+fn narrow_bands(first_limits: Str, second_limits: Str) -> Text {
+  """
+    reservoir r 50
+    node a 0 48.0 48.05
+    node b 0 46.4 46.5
+    valve va r a 100 2 {first_limits} 100 30
+    valve vb r b 100 2 {second_limits} 100 30
+    """
+}
+
+test "all of 5,000 settings are tried, even if only the last works" {
+  file = narrow_bands("9 58", "24 43") + "\nnode c 0 42.5 43\nvalve vc r c 100 2 26 30 5 28"
+  search = searched(file, [20.0; 3])
+  expect search.tried == 50 * 20 * 5 and search.choice.best?.setting == [58, 43, 30]
+}
+
+test "with more than 5,000 settings, the search is a descent" {
+  search = searched(narrow_bands("1 82", "1 61"), [20.0; 2])
+  expect search.tried < 100 and search.choice.best?.setting == [58, 43]
+}
+
 test "a search that's out of time keeps the best so far" {
   search = searched(gravity(40.0), [20.0], time_limit: 0s)
   expect search.ran_out_of_time and search.tried == 1 and search.choice.best?.setting == [50]

@@ -58,18 +58,27 @@ pub fn Session.solve(edit self, setting: [Opening], demands: [F64]) -> Trial? {
     any Solver.solve(_, _, _, _) returned answer { identical(answer, trial.solution) }
   }
 
+  // It gives up only after asking twice, and getting no answer.
+  claim if succeeds and result is none {
+    ask.calls.size == 2 and every ask returned answer { answer is none }
+  }
+
   moves = @journal.moves_to(setting)
   @recover_if_needed()
   for _ in 0..call_attempts {
-    solution = tasks.isolated(() => @model.solve(@journal.changes.size, moves, demands)) catch _ {
-      @recover()
-      continue
+    if ask(@model, @journal.changes.size, moves, demands) is some(solution) {
+      return Trial { setting, demands: proof_only(demands), solution }
     }
 
-    return Trial { setting, demands: proof_only(demands), solution }
+    @recover()
   }
 
   none
+}
+
+// Returns none if the solver crashed, or had lost its changes.
+fn ask(model: Model, change_count: Size, moves: [Move], demands: [F64]) -> Solution? {
+  tasks.isolated(() => model.solve(change_count, moves, demands)) catch _ { return none }
 }
 
 // The only way that a valve moves.
