@@ -100,6 +100,14 @@ fn run_hour(options: Options, hour: Moment, edit session: Session) -> Entry {
   claim before Session.apply(_, trial) { is_forecast(options, hour, old session, trial.demands) }
   claim Session.apply.calls.size <= 1
 
+  // It's applied only after waiting for the hour, and seeing that the hour isn't over.
+  claim before Session.apply(_, _) {
+    options.rehearse
+      or (clock.sleep_until(hour) returned :woke
+        and last Clock.now returned now
+        and now < hour + 1h)
+  }
+
   if not options.rehearse {
     if clock.sleep_until(hour) is not :woke { panic("nothing cancels main's task") }
 
@@ -110,7 +118,7 @@ fn run_hour(options: Options, hour: Moment, edit session: Session) -> Entry {
   }
 
   demands = read_demands(options, hour, session) catch e { return report.skipped("{e}") }
-  round = rebalance(edit session, demands)
+  round = rebalance(edit session, demands, if options.rehearse { none } else { hour + 1h })
   report.describe(session.network, round)
 }
 

@@ -3,6 +3,9 @@ import server/scenarios {
   CommandResult, hour, move_clock, read_file, remove_file, run_command, set_disk_fault,
   start_command, wait, write_file,
 }
+import sim
+import ./network { Move }
+import ./solver { Model, Solution }
 
 // At 20 L/s, the node needs the valve to be 58% open, and at 22 L/s, 64%.
 const street = "reservoir r 50\nnode a 0 48 60\nvalve v r a 100 2 0 100 10 50\n"
@@ -96,6 +99,29 @@ test "hours that pass in a suspend are logged, and not caught up" with scenarios
     move_clock(3h)
     expect process.wait_for_exit(5m) == 1
     expect log_text().count("the hour was over") == 2 and moves_logged() == ["50% -> 58%"]
+  })
+}
+
+// Takes 30 seconds for each setting, so an hour's search of the street takes over ten minutes.
+data SlowSolver {}
+
+SlowSolver is Solver {
+  forward load, network, openings, change_count, set_valves
+
+  fn solve(self, model: Model, change_count: Size, moves: [Move], demands: [F64]) -> Solution {
+    Sim.delay(30_000)
+    model.solve(change_count, moves, demands)
+  }
+}
+
+test "a setting that's found after its hour isn't applied" with scenarios, Solver = SlowSolver {} {
+  with_tool(() => {
+    first = forecast_tonight([20, 18])
+    move_clock(first + 55m - Clock.now())
+    process = start_command("net forecast log --from {first} --hours 2")
+    expect process.wait_for_exit(1h) == 1
+    expect log_text().count("UNBALANCED, no valve moved: the hour was over before its search") == 1
+    expect moves_logged() == ["50% -> 52%"]
   })
 }
 

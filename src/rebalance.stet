@@ -9,7 +9,7 @@ import ./session { Session, Trial }
 // The moves have to come while most of their hour is still ahead.
 pub const search_time = 15m
 
-pub type Outcome = balanced(Trial) | no_setting_works(unchanged: Trial?) | solver_down
+pub type Outcome = balanced(Trial) | no_setting_works(unchanged: Trial?) | solver_down | too_late
 
 // What an hour's log entry is made from.
 pub data Round {
@@ -24,7 +24,8 @@ pub data Round {
   passed_over: ProofOnly<List<List<Opening>>>,
 }
 
-pub fn rebalance(edit session: Session, demands: [F64]) -> Round {
+// The demands only hold until `hour_ends`, which is none in a rehearsal.
+pub fn rebalance(edit session: Session, demands: [F64], hour_ends: Moment? = none) -> Round {
   require demands.size == session.network.nodes.size
   claim identical(session.network, old session.network)
   claim within_limits(session.network.valves, session.journal.openings)
@@ -47,6 +48,7 @@ pub fn rebalance(edit session: Session, demands: [F64]) -> Round {
         trial.setting == result.before and identical(trial.demands, demands)
       }
     :solver_down => settle failed _
+    :too_late => hour_ends is some(end) and last Clock.now returned now and now >= end
   }
 
   // With up to 5,000 settings, the trials leave out only as many as the log says were passed over.
@@ -65,12 +67,13 @@ pub fn rebalance(edit session: Session, demands: [F64]) -> Round {
 
   // Nothing is applied on the strength of an answer for other demands.
   claim before Session.apply(_, trial) { identical(trial.demands, demands) }
+  claim Session.apply.calls.size <= 1
 
   before = copy session.journal.openings
   earlier_recoveries = session.recoveries
   changes_replayed = session.journal.changes.size
   var search = Search.new(session, demands, search_time)
-  outcome = settle(edit session, edit search) catch _ { Outcome.solver_down }
+  outcome = settle(edit session, edit search, hour_ends) catch _ { Outcome.solver_down }
   Round {
     outcome,
     before,
@@ -84,12 +87,13 @@ pub fn rebalance(edit session: Session, demands: [F64]) -> Round {
   }
 }
 
-fn settle(edit session: Session, edit search: Search) -> Outcome {
+fn settle(edit session: Session, edit search: Search, hour_ends: Moment?) -> Outcome {
   proved require identical(search.choice.network, session.network)
   proved require search.choice.held == session.journal.openings
 
   search.run(edit session)
   best = search.choice.best else return :no_setting_works(search.unchanged)
+  if hour_ends is some(end) and Clock.now() >= end { return :too_late }
   session.apply(best)
   :balanced(best)
 }
