@@ -9,6 +9,7 @@ import system
 import time
 import zone { Zone }
 import ./forecast
+import ./journal { Journal }
 import ./logbook { Logbook }
 import ./network { within_step }
 import ./rebalance { rebalance }
@@ -42,6 +43,7 @@ type Night { session: Session, logbook: Logbook, local: Zone, first_hour: Moment
 // the valves never go back to the file's openings.
 claim never uses Solver.set_valves except [session.offer, session.replay]
 claim never uses session.offer except [Session.apply]
+claim never uses Journal.record except [Session.apply]
 claim never uses Session.apply except [run_hour]
 claim never uses run_hour except [Night.run]
 claim before Night.run(_, _) { not Night.run called }
@@ -95,6 +97,7 @@ fn read_demands(options: Options, hour: Moment, session: Session) -> List<F64> {
 fn run_hour(options: Options, hour: Moment, edit session: Session) -> Entry {
   claim within_step(session.network.valves, old session.journal.openings, session.journal.openings)
   claim result.is_balanced or session.journal == old session.journal
+  claim result.is_balanced == (Session.apply returned _)
 
   // What's applied was solved for this hour's demands, as they were read in this call.
   claim before Session.apply(_, trial) { is_forecast(options, hour, old session, trial.demands) }

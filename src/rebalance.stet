@@ -68,6 +68,7 @@ pub fn rebalance(edit session: Session, demands: [F64], hour_ends: Moment? = non
   // Nothing is applied on the strength of an answer for other demands.
   claim before Session.apply(_, trial) { identical(trial.demands, demands) }
   claim Session.apply.calls.size <= 1
+  claim (result.outcome is :balanced(_)) == (Session.apply returned _)
 
   before = copy session.journal.openings
   earlier_recoveries = session.recoveries

@@ -5,7 +5,14 @@ import ./network { Network, Node, Opening }
 import ./rebalance { Round, search_time }
 
 // The details are whole lines, and are indented.
-pub data Entry { is_balanced: Bool, headline: Text, details: Text = "" }
+pub type Entry {
+  pub readonly is_balanced: Bool,
+  pub readonly headline: Text,
+  pub readonly details: Text,
+}
+  claim @headline.starts_with(
+    if @is_balanced { "balanced, " } else { "UNBALANCED, no valve moved" }
+  )
 
 // For an hour that ended before any setting was tried.
 pub fn skipped(reason: Str) -> Entry { unbalanced(reason, "") }

@@ -50,12 +50,21 @@ pub fn Session.solve(edit self, setting: [Opening], demands: [F64]) -> Trial? {
   }
 
   // The solver is asked about this setting and these demands, and the trial holds its answer.
-  claim before Solver.solve(_, _, asked_moves, asked_demands) {
-    leads_to(old @journal.openings, asked_moves, setting) and identical(asked_demands, demands)
+  claim before Solver.solve(_, change_count, asked_moves, asked_demands) {
+    change_count == old @journal.changes.size
+      and leads_to(old @journal.openings, asked_moves, setting)
+      and identical(asked_demands, demands)
   }
 
   claim if succeeds and result is some(trial) {
     any Solver.solve(_, _, _, _) returned answer { identical(answer, trial.solution) }
+  }
+
+  // After a crash, it recovers before it goes on.
+  claim after ask returned none { Session.recover called }
+  claim before ask(_, _, _, _) {
+    (not old @needs_recovery or Session.recover returned _)
+      and after ask returned none { Session.recover returned _ }
   }
 
   // It gives up only after asking twice, and getting no answer.
@@ -91,6 +100,15 @@ pub fn Session.apply(edit self, trial: Trial) {
 
   // A change is recorded only once the solver has accepted it.
   claim before Journal.record(_, change) { last offer(moves: change.moves) returned true }
+  claim after offer returned true { Journal.record called }
+
+  // The solver is offered just this setting, and only once it has recovered from any crash.
+  claim before offer(_, change_count, moves) {
+    change_count == old @journal.changes.size
+      and leads_to(old @journal.openings, moves, trial.setting)
+      and (not old @needs_recovery or Session.recover returned _)
+      and after offer returned false { Session.recover returned _ }
+  }
 
   if trial.setting == @journal.openings { return }
   @recover_if_needed()
@@ -110,6 +128,7 @@ pub fn Session.apply(edit self, trial: Trial) {
 
 // Returns whether the solver accepted the moves.
 fn offer(model: Model, change_count: Size, moves: [Move]) -> Bool {
+  claim before Solver.set_valves(_, count, sent) { count == change_count and sent == moves }
   claim if result { Solver.set_valves(_, change_count, moves) returned _ }
 
   tasks.isolated(() => model.set_valves(change_count, moves)) catch _ { return false }
@@ -122,6 +141,7 @@ fn Session.recover_if_needed(edit self) {
 
 fn Session.recover(edit self) {
   claim identical(@network, old @network) and @journal == old @journal
+  claim before replay(_, replayed) { replayed == old @journal }
   claim if succeeds { replay returned true } else { @needs_recovery }
 
   @needs_recovery = true
