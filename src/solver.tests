@@ -81,6 +81,13 @@ test "a pump at its design point gives its design head and power" {
   expect is_near(solution.pressures[0], 50.0) and solution.watt_hours == 26_160
 }
 
+test "a pump that can't lift the water passes none back, and still draws power" {
+  file =
+    "reservoir r 0\nreservoir hill 90\nnode a 0 0 99\npump p r a 40 50 75\npipe q hill a 10 300 100"
+  solution = Model.load(file).solve(0, [], [1.0])
+  expect is_near(solution.flows[0], 0.0) and solution.watt_hours == 26_160 * 2 / 3
+}
+
 test "halving a valve's opening quadruples its loss, and a trial moves nothing" {
   model = Model.load("reservoir r 50\nnode a 0 0 99\nvalve v r a 100 2 0 100 5 100")
   expect is_near(model.solve(0, [], [20.0]).pressures[0], 50.0 - 0.661)
@@ -122,6 +129,13 @@ fn Part.is_obeyed(self, flow: F64, drop: F64) -> Bool {
   }
 }
 
+// A pump draws two thirds of its design power at no flow, and the rest in proportion to its flow.
+fn Part.watts(self, flow: F64) -> F64 {
+  :pump(design) = self else return 0.0
+  design_watts = 9.81 * design * 30.0 / 0.8
+  design_watts * 2.0 / 3.0 + design_watts / 3.0 * max(flow, 0.0) / design
+}
+
 // Places 0 and 1 are reservoirs. Pipes join each node to an earlier place, and then any parts add
 // loops.
 fn random_links(edit rng: random.Rng, places: Int) -> List<Link> {
@@ -149,20 +163,23 @@ test "in any network, water is conserved and each link obeys its law" (seed: u64
   places = 3 + rng.below(40)
   links = random_links(edit rng, places)
   demands = List.filled_by(places - 2, _ => F64(rng.below(4)))
+  elevations = List.filled_by(places - 2, _ => F64(rng.below(40) - 10))
   var file = "reservoir n0 50\nreservoir n1 95\n"
-  for place in 2..places { file.add("node n{place} 7 0 99\n") }
+  for at, elevation in elevations { file.add("node n{at + 2} {elevation} 0 99\n") }
   for name, link in links { file.add(link.line(name)) }
 
   solution = Model.load(file).solve(0, [], demands)
-  var heads: List<F64> = [50.0, 95.0], inflows = List.filled(places, 0.0)
-  for pressure in solution.pressures { heads.push(pressure + 7.0) }
+  var heads: List<F64> = [50.0, 95.0], inflows = List.filled(places, 0.0), watts = 0.0
+  for at, pressure in solution.pressures { heads.push(pressure + elevations[at]) }
   for at, link in links {
     expect link.part.is_obeyed(solution.flows[at], heads[link.from] - heads[link.to])
     inflows[link.from] -= solution.flows[at]
     inflows[link.to] += solution.flows[at]
+    watts += link.part.watts(solution.flows[at])
   }
 
   for at, demand in demands { expect is_near(inflows[at + 2], demand) }
+  expect (F64(solution.watt_hours) - watts).abs() < 0.501
 }
 
 test "an answer without one finite pressure for each node is stopped" {
@@ -196,6 +213,13 @@ test "a change that's accepted is held, and solved as its trial was" {
   model.set_valves(0, moves)
   expect model.openings() == [20, 30] and model.change_count() == 1
   expect model.solve(1, [], demands) == trial
+}
+
+test "a valve can be set to either of its limits" {
+  model = Model.load(town)
+  (north, east) = (each(Opening(5), 80), each(Opening(10), 90))
+  model.set_valves(0, [Move { valve: 0, to: north }, Move { valve: 1, to: east }])
+  expect model.openings() == [north, east]
 }
 
 test "a change that's refused moves no valve" {
