@@ -1,5 +1,6 @@
-// A solver that crashes on cue. A real crash fails a test, so test/crash.sh covers those. This one
+// A solver that crashes on cue. A real crash fails a test, so test/crash.py covers those. This one
 // holds the valve settings itself, loses them as the real one does, and has the real one solve.
+import sim
 import ./network { Move, Network, Opening }
 import ./solver { Model, Refusal, Solution, Solver }
 
@@ -106,5 +107,17 @@ pub FlakySolver is Solver {
         demands,
       )
     })
+  }
+}
+
+// Takes 30 seconds for each setting.
+pub data SlowSolver {}
+
+pub SlowSolver is Solver {
+  forward load, network, openings, change_count, set_valves
+
+  fn solve(self, model: Model, change_count: Size, moves: [Move], demands: [F64]) -> Solution {
+    Sim.delay(30_000)
+    model.solve(change_count, moves, demands)
   }
 }

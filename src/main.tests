@@ -3,9 +3,7 @@ import server/scenarios {
   CommandResult, hour, move_clock, read_file, remove_file, run_command, set_disk_fault,
   start_command, wait, write_file,
 }
-import sim
-import ./network { Move }
-import ./solver { Model, Solution }
+import ./flaky { SlowSolver }
 
 // At 20 L/s, the node needs the valve to be 58% open, and at 22 L/s, 64%.
 const street = "reservoir r 50\nnode a 0 48 60\nvalve v r a 100 2 0 100 10 50\n"
@@ -102,18 +100,7 @@ test "hours that pass in a suspend are logged, and not caught up" with scenarios
   })
 }
 
-// Takes 30 seconds for each setting, so an hour's search of the street takes over ten minutes.
-data SlowSolver {}
-
-SlowSolver is Solver {
-  forward load, network, openings, change_count, set_valves
-
-  fn solve(self, model: Model, change_count: Size, moves: [Move], demands: [F64]) -> Solution {
-    Sim.delay(30_000)
-    model.solve(change_count, moves, demands)
-  }
-}
-
+// The street's 21 settings take over ten minutes.
 test "a setting that's found after its hour isn't applied" with scenarios, Solver = SlowSolver {} {
   with_tool(() => {
     first = forecast_tonight([20, 18])

@@ -1,5 +1,5 @@
 import sim
-import ./flaky { FlakySolver, Process, SolverProcess }
+import ./flaky { FlakySolver, Process, SlowSolver, SolverProcess }
 import ./rebalance { rebalance }
 import ./session { Session }
 import ./solver { Solver }
@@ -14,8 +14,8 @@ const two_streets = """
   valve fixed r low 100 2 0 100 0 50
   """
 
-fn entry_for(demands: [F64]) -> Text {
-  var session = Session.load(two_streets)
+fn entry_for(demands: [F64], file: Str = two_streets) -> Text {
+  var session = Session.load(file)
   round = rebalance(edit session, demands)
   entry = describe(session.network, round)
   "{entry.headline}\n{entry.details.trim_end()}"
@@ -50,4 +50,30 @@ test "crashes are counted" {
       Passed over 1 setting that kept crashing it.
       There are no pressures, since the solver crashes on the valves as they are.
     """
+}
+
+test "the headline gives the pumps' energy in kWh" {
+  expect entry_for([40.0], "reservoir r 0\nnode a 0 0 99\npump p r a 40 50 75") == """
+    balanced, 0 valves moved, 26.160 kWh
+      Tried 1 setting.
+      node a  50.00 m  (0 to 99)
+    """
+}
+
+test "an hour in which the solver won't take the change is unbalanced" {
+  Process.refuse_changes()
+  expect entry_for([20.0, 20.0]).lines().first_items(2)
+    == ["UNBALANCED, no valve moved: the solver isn't working", "  Tried 21 settings."]
+}
+
+test "a search stops after 15 minutes, and applies the best so far" with Solver = SlowSolver {} {
+  // After the opening that it holds, it gets through those from 30% to 58%.
+  expect entry_for([20.0], "reservoir r 50\nnode a 0 48 48.5\nvalve v r a 100 2 30 100 50 80")
+    == """
+      balanced, 1 valve moved, 0.000 kWh
+        Tried 30 settings.
+        The search was stopped after 900s.
+        valve v  80% -> 58%
+        node a  48.04 m  (48 to 48.5)
+      """
 }

@@ -1,5 +1,5 @@
 import sim
-import ./flaky { FlakySolver, Process, SolverProcess, town }
+import ./flaky { FlakySolver, Process, SlowSolver, SolverProcess, town }
 import ./network { Move }
 import ./solver { Model, Solver }
 
@@ -101,6 +101,20 @@ test "with more than 5,000 settings, the search is a descent" {
 test "a search that's out of time keeps the best so far" {
   search = searched(gravity(40.0), [20.0], time_limit: 0s)
   expect search.ran_out_of_time and search.tried == 1 and search.choice.best?.setting == [50]
+}
+
+test "a descent stops as soon as it's out of time" with Solver = SlowSolver {} {
+  search = searched(narrow_bands("1 82", "1 61"), [20.0; 2], time_limit: 1m)
+  expect search.ran_out_of_time and search.tried == 2
+}
+
+// At these demands, moving one valve at a time stops at the edge of a band, 14 Wh short.
+test "a descent opens one valve as it closes another" {
+  demands = evening.map(demand => demand * 0.5)
+  var session = Session.load(town)
+  var search = Search.new(session, demands, 1h)
+  search.descend(edit session)
+  expect search.choice.best is some(best) and lowest_energy(demands) == best.solution.watt_hours
 }
 
 test "on the town, a descent comes within 1% of the lowest energy" {

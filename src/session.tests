@@ -75,6 +75,15 @@ test "a solver that stays down is restored when it does come back" {
   expect Process.accepted() == two_changes
 }
 
+test "recovery is tried five times, two seconds apart" {
+  var session = started()
+  crashes = each(0..=5)
+  Process.plan(List.filled(crashes, Fault.crashes_before))
+  began = Clock.monotonic()
+  if crashes < 5 { session.recover() } else { expect session.recover() fails SolverDown {} }
+  expect Clock.monotonic() - began == 2s * min(crashes, 4)
+}
+
 test "a solver that comes back with other openings isn't used" {
   var session = started()
   Process.restart()
