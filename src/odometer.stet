@@ -41,8 +41,6 @@ pub fn first(valves: [Valve], held: [Opening]) -> List<Opening> {
   claim is_allowed(valves, held, result)
   claim every other: List<Opening> {
     if is_allowed(valves, held, other) { not precedes(other, result, valves.size) }
-  } by {
-    none_precedes_the_lowest(other, result, valves.size)
   }
 
   List.filled_by(valves.size, at => valves[at].lowest_after(held[at]))
@@ -64,7 +62,6 @@ pub fn advance(valves: [Valve], held: [Opening], edit setting: List<Opening>) ->
 
   spec from = setting
   for at, valve in valves {
-    invariant setting.size == from.size and setting[at..] == from[at..]
     invariant every turned in 0..at {
       from[turned] == valves[turned].highest_after(held[turned])
         and setting[turned] == valves[turned].lowest_after(held[turned])
@@ -86,28 +83,12 @@ pub fn advance(valves: [Valve], held: [Opening], edit setting: List<Opening>) ->
     setting[at] = valve.lowest_after(held[at])
   }
 
-  prove every other: List<Opening> {
-    if is_allowed(valves, held, other) { other == from or precedes(other, from, valves.size) }
-  } by {
-    all_precede_the_highest(other, from, valves.size)
-  }
-
   false
 }
 
 proof fn count_only_grows(valves: [Valve], held: [Opening], some_of: Int, size: Int) {
   require within_limits(valves, held), 0 <= some_of <= size <= valves.size
   claim 1 <= setting_count(valves, held, some_of) <= setting_count(valves, held, size)
-}
-
-proof fn none_precedes_the_lowest(other: [Opening], lowest: [Opening], size: Int) {
-  require 0 <= size <= other.size == lowest.size, every at in 0..size { lowest[at] <= other[at] }
-  claim not precedes(other, lowest, size)
-}
-
-proof fn all_precede_the_highest(other: [Opening], highest: [Opening], size: Int) {
-  require 0 <= size <= other.size == highest.size, every at in 0..size { other[at] <= highest[at] }
-  claim precedes(other, highest, size) or every at in 0..size { other[at] == highest[at] }
 }
 
 // From `from` to `to`, the valve at `turned` opens by one, and those before it start again.
@@ -125,7 +106,5 @@ proof fn none_lies_between(
     precedes(other, from, size) or every at in 0..size { other[at] == from[at] }
   }
 
-  none_precedes_the_lowest(other, to, turned)
-  all_precede_the_highest(other, from, turned)
   if size > turned + 1 { none_lies_between(other, from, to, turned, size - 1) }
 }

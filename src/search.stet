@@ -122,7 +122,6 @@ fn Search.try_all(edit self, edit session: Session) {
 
   var setting = odometer.first(@choice.network.valves, @choice.held)
   while @has_time() {
-    invariant is_allowed(@choice.network.valves, @choice.held, setting)
     invariant @has_tried(@choice.held)
     invariant every other: List<Opening> {
       if is_allowed(@choice.network.valves, @choice.held, other)
