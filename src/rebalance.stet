@@ -1,6 +1,6 @@
 // One hour's work: search for a setting, and apply the best that works.
 
-import ./choice { is_best, none_works }
+import ./choice { Choice, is_best, none_works }
 import ./network { Opening, is_allowed, within_bands, within_limits, within_step }
 import ./odometer { setting_count }
 import ./search { Search, was_tried }
@@ -50,6 +50,10 @@ pub fn rebalance(edit session: Session, demands: [F64], hour_ends: Moment? = non
     :solver_down => settle failed _
     :too_late => hour_ends is some(end) and last Clock.now returned now and now >= end
   }
+
+  // Every answer from the solver goes to the hour's one Choice.
+  claim never uses Session.solve except [Search.attempt]
+  claim Choice.new.calls.size == 1
 
   // With up to 5,000 settings, the trials leave out only as many as the log says were passed over.
   claim result.unsolved == result.passed_over.size

@@ -34,11 +34,27 @@ pub type SolverDown {}
 // A reload repeats this load with the same text, so an edit to the file can't change the network
 // under the recorded changes.
 pub fn Session.load(file: Str) -> Session {
+  // The limits, bands and openings that the other claims go by are the solver's own.
+  claim if succeeds {
+    any Solver.network returned reported { identical(reported, result.network) }
+      and any Solver.openings returned held { held == result.journal.openings }
+  }
+
   model = reopen.after_crash(() => Model.load(file))
   network = model.network()
   loaded = model.openings()
   if not network.allows(loaded, loaded) { panic("the solver checks a file's openings") }
   Session { model, network, journal: Journal.new(loaded) }
+}
+
+spec fn has_recovered_from_asks(was_owed: Bool) -> Bool {
+  (not was_owed or Session.recover returned _)
+    and after ask returned none { Session.recover returned _ }
+}
+
+spec fn has_recovered_from_offers(was_owed: Bool) -> Bool {
+  (not was_owed or Session.recover returned _)
+    and after offer returned false { Session.recover returned _ }
 }
 
 // Returns none if the solver keeps crashing on this setting.
@@ -60,12 +76,9 @@ pub fn Session.solve(edit self, setting: [Opening], demands: [F64]) -> Trial? {
     any Solver.solve(_, _, _, _) returned answer { identical(answer, trial.solution) }
   }
 
-  // After a crash, it recovers before it goes on.
-  claim after ask returned none { Session.recover called }
-  claim before ask(_, _, _, _) {
-    (not old @needs_recovery or Session.recover returned _)
-      and after ask returned none { Session.recover returned _ }
-  }
+  // After a crash, it recovers before it goes on, or else leaves that to the next call.
+  claim before ask(_, _, _, _) { has_recovered_from_asks(old @needs_recovery) }
+  claim @needs_recovery or has_recovered_from_asks(old @needs_recovery)
 
   // It gives up only after asking twice, and getting no answer.
   claim if succeeds and result is none {
@@ -106,9 +119,10 @@ pub fn Session.apply(edit self, trial: Trial) {
   claim before offer(_, change_count, moves) {
     change_count == old @journal.changes.size
       and leads_to(old @journal.openings, moves, trial.setting)
-      and (not old @needs_recovery or Session.recover returned _)
-      and after offer returned false { Session.recover returned _ }
+      and has_recovered_from_offers(old @needs_recovery)
   }
+
+  claim @needs_recovery or has_recovered_from_offers(old @needs_recovery)
 
   if trial.setting == @journal.openings { return }
   @recover_if_needed()
