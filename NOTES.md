@@ -17,7 +17,8 @@
 1. After the solver crashes and recovers, its valves are set just as they were before the crash.
 2. No valve is ever set below its minimum opening or above its maximum.
 3. No valve moves by more than its step in one hour.
-4. A setting that leaves any node below its minimum pressure is never applied.
+4. A setting that leaves any node below its minimum pressure, under that hour's forecast demands, is
+   never applied.
 5. Of the settings tried that hold every node in its band, the one with the lowest energy is kept.
 6. If no setting works, the valves stay as they were, and the log says that the hour is unbalanced.
 7. A valve change is recorded for replay only once the solver has accepted it.
@@ -26,7 +27,7 @@
 - An hour's moves are one change, which the solver accepts whole or not at all. Trying a setting
   moves nothing, and isn't recorded.
 - Energy is compared in whole watt-hours. At equal energy, the setting that moves the valves least
-  wins.
+  wins, adding up their moves in percent.
 - A setting that crashes the solver twice is passed over, and the search goes on.
 - If five attempts at recovery fail, two seconds apart, the hour is unbalanced. So is one whose
   change the solver twice fails to accept. The next hour tries again.
