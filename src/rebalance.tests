@@ -64,3 +64,14 @@ test "no night of demands and crashes breaks a rule" (hours: [Hour; 3]) {
     held = now
   }
 }
+
+test "a recovery that outlasts the hour doesn't carry its change into the next" {
+  sim.allow_panics(2)
+  var session = Session.load(town)
+
+  // The solver answers for all 187 settings. Then it crashes on the change, and stays down for 2 s.
+  Process.plan(List.filled(187, Fault.nothing) + [:crashes_before, :crashes_before])
+  round = rebalance(edit session, evening, Clock.now() + 1s)
+  expect round.outcome is :too_late and round.recoveries == 1
+  expect session.journal.openings == [20, 25] and Process.accepted().is_empty()
+}
