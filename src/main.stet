@@ -56,6 +56,13 @@ spec fn is_forecast(options: Options, hour: Moment, session: Session, demands: [
     and forecast.gives(text, hour, session.network.nodes, demands)
 }
 
+// Whether the clock was before `end` when it was read after the latest trial and recovery.
+spec fn is_still_before(end: Moment) -> Bool {
+  (last Clock.now returned now and now < end)
+    and (after Session.solve returned _ { Clock.now called })
+    and (after Session.recover returned _ { Clock.now called })
+}
+
 fn next_full_hour(now: Moment, local: Zone) -> Moment {
   into_hour = (now.micros() + local.offset_at(now).seconds * 1_000_000).floor_mod(1h.micros())
   if into_hour == 0 { now } else { now + 1h - 1us * into_hour }
@@ -110,6 +117,10 @@ fn run_hour(options: Options, hour: Moment, edit session: Session) -> Entry {
         and last Clock.now returned now
         and now < hour + 1h)
   }
+
+  // Nor can a long search or a recovery carry a move past the end of the hour. Every change that
+  // the solver accepts is recorded, so this covers them all.
+  claim before Journal.record(_, _) { options.rehearse or is_still_before(hour + 1h) }
 
   if not options.rehearse {
     if clock.sleep_until(hour) is not :woke { panic("nothing cancels main's task") }
