@@ -36,8 +36,8 @@
   unknown one, or has a demand outside 0 to 100,000 L/s. Trouble with the first hour's forecast is
   also a warning at the start.
 - An hour that's over before it can be run, as after a suspend, is unbalanced, and isn't caught up.
-  So is one that's over by the end of its search, since the setting found is for demands that have
-  passed. A `--from` whose hour is over is refused, except in a rehearsal.
+  So is one that ends during its search or a recovery, since the setting found is for demands that
+  have passed. A `--from` whose hour is over is refused, except in a rehearsal.
 - An entry that can't be written to the log goes out with the next. Any that are left after the last
   of `--hours` are printed on standard error. A signal ends the command at once, and loses them.
 - The log can't be the network file or the forecast.

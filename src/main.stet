@@ -107,11 +107,11 @@ fn run_hour(options: Options, hour: Moment, edit session: Session) -> Entry {
   claim result.is_balanced == (Session.apply returned _)
 
   // What's applied was solved for this hour's demands, as they were read in this call.
-  claim before Session.apply(_, trial) { is_forecast(options, hour, old session, trial.demands) }
+  claim before Session.apply(_, trial, _) { is_forecast(options, hour, old session, trial.demands) }
   claim Session.apply.calls.size <= 1
 
   // It's applied only after waiting for the hour, and seeing that the hour isn't over.
-  claim before Session.apply(_, _) {
+  claim before Session.apply(_, _, _) {
     options.rehearse
       or (clock.sleep_until(hour) returned :woke
         and last Clock.now returned now

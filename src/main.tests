@@ -107,7 +107,7 @@ test "a setting that's found after its hour isn't applied" with scenarios, Solve
     move_clock(first + 55m - Clock.now())
     process = start_command("net forecast log --from {first} --hours 2")
     expect process.wait_for_exit(1h) == 1
-    expect log_text().count("UNBALANCED, no valve moved: the hour was over before its search") == 1
+    expect log_text().count("UNBALANCED, no valve moved: the hour was over before its setting") == 1
     expect moves_logged() == ["50% -> 52%"]
   })
 }

@@ -4,7 +4,7 @@ import ./choice { Choice, is_best, none_works }
 import ./network { Opening, is_allowed, within_bands, within_limits, within_step }
 import ./odometer { setting_count }
 import ./search { Search, was_tried }
-import ./session { Session, Trial }
+import ./session { HourOver, Session, Trial }
 
 // The moves have to come while most of their hour is still ahead.
 pub const search_time = 15m
@@ -70,7 +70,7 @@ pub fn rebalance(edit session: Session, demands: [F64], hour_ends: Moment? = non
   }
 
   // Nothing is applied on the strength of an answer for other demands.
-  claim before Session.apply(_, trial) { identical(trial.demands, demands) }
+  claim before Session.apply(_, trial, _) { identical(trial.demands, demands) }
   claim Session.apply.calls.size <= 1
   claim (result.outcome is :balanced(_)) == (Session.apply returned _)
 
@@ -98,7 +98,6 @@ fn settle(edit session: Session, edit search: Search, hour_ends: Moment?) -> Out
 
   search.run(edit session)
   best = search.choice.best else return :no_setting_works(search.unchanged)
-  if hour_ends is some(end) and Clock.now() >= end { return :too_late }
-  session.apply(best)
+  session.apply(best, hour_ends) catch HourOver(_) { return :too_late }
   :balanced(best)
 }

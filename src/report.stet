@@ -44,7 +44,7 @@ pub fn describe(network: Network, round: Round) -> Entry {
 
       unbalanced("no setting tried holds every node in its band", effort + pressures)
     }
-    :too_late => unbalanced("the hour was over before its search ended", effort)
+    :too_late => unbalanced("the hour was over before its setting could be applied", effort)
     :solver_down => unbalanced("the solver isn't working", effort)
   }
 }

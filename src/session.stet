@@ -30,6 +30,7 @@ pub type Trial {
 }
 
 pub type SolverDown {}
+pub type HourOver {}
 
 // A reload repeats this load with the same text, so an edit to the file can't change the network
 // under the recorded changes.
@@ -103,8 +104,13 @@ fn ask(model: Model, change_count: Size, moves: [Move], demands: [F64]) -> Solut
   tasks.isolated(() => model.solve(change_count, moves, demands)) catch _ { return none }
 }
 
-// The only way that a valve moves.
-pub fn Session.apply(edit self, trial: Trial) {
+fn check_in_time(hour_ends: Moment?) {
+  if hour_ends is some(end) and Clock.now() >= end { fail HourOver {} }
+}
+
+// The only way that a valve moves. The trial's demands only hold until `hour_ends`, if there is
+// one.
+pub fn Session.apply(edit self, trial: Trial, hour_ends: Moment?) {
   proved require within_limits(@network.valves, trial.setting)
   proved require within_step(@network.valves, @journal.openings, trial.setting)
   proved require within_bands(@network.nodes, trial.solution.pressures)
@@ -124,9 +130,11 @@ pub fn Session.apply(edit self, trial: Trial) {
 
   claim @needs_recovery or has_recovered_from_offers(old @needs_recovery)
 
+  check_in_time(hour_ends)
   if trial.setting == @journal.openings { return }
   @recover_if_needed()
   for _ in 0..call_attempts {
+    check_in_time(hour_ends)  // A recovery takes time.
     pending = @journal.propose(trial.setting)
     if offer(@model, @journal.changes.size, pending.moves) {
       @journal.record(take pending)

@@ -8,7 +8,7 @@ const demands: List<F64> = [2.0, 12.0, 8.0, 6.0, 4.0]
 // Returns false if the solver couldn't try the setting.
 fn Session.move_to(edit self, setting: [Opening]) -> Bool {
   trial = @solve(setting, demands) else return false
-  @apply(trial)
+  @apply(trial, none)
   true
 }
 
