@@ -64,3 +64,8 @@ test "a damaged forecast is read in full or refused" (at: u8, byte: u8?) {
   demands = read(rows.utf8_lossy()) catch _ { return }
   expect demands.size == 2 and demands.all(demand => 0.0 <= demand <= 100_000.0)
 }
+
+test "a forecast that's cut off in its last number isn't taken for a small demand" {
+  expect problem("{ten},a,1\n{ten},b,16.8\n".trim_suffix("6.8\n"))
+    == "its last row has no line break, so it may be cut short"
+}
