@@ -2,11 +2,13 @@ import random
 
 const ten = "2027-01-07T22:00:00Z"
 
-fn read(rows: Str) -> List<F64> {
+fn read_whole(forecast: Str) -> List<F64> {
   hour = time.parse(ten) else panic("that's a time")
   nodes = ["a", "b"].map(name => Node { name, min_pressure: 20.0, max_pressure: 60.0 })
-  demands_at("hour,node,demand\n{rows}", hour, nodes)
+  demands_at(forecast, hour, nodes)
 }
+
+fn read(rows: Str) -> List<F64> { read_whole("hour,node,demand\n{rows}") }
 
 fn problem(rows: Str) -> Text {
   _ = read(rows) catch e { return e.reason }
@@ -68,4 +70,31 @@ test "a damaged forecast is read in full or refused" (at: u8, byte: u8?) {
 test "a forecast that's cut off in its last number isn't taken for a small demand" {
   expect problem("{ten},a,1\n{ten},b,16.8\n".trim_suffix("6.8\n"))
     == "its last row has no line break, so it may be cut short"
+}
+
+test "wherever a forecast is cut, the hour has its true demands or none" (
+  a: Tenths,
+  b: Tenths,
+  seed: u64,
+  line_break_is_crlf: Bool,
+) {
+  demands = [F64(a) / 10.0, F64(b) / 10.0]
+  var rng = random.new(seed), columns: List<Size> = [0, 1, 2]
+  var rows: List<List<Text>> = [
+    ["{ten}", "a", "{demands[0]}"],
+    ["{ten}", "b", "{demands[1]}"],
+    ["2027-01-07T23:00:00Z", "a", "75"],
+  ]
+
+  rng.shuffle(edit columns)
+  rng.shuffle(edit rows)
+  rows.insert(0, ["hour", "node", "demand"])
+  line_break = if line_break_is_crlf { "\r\n" } else { "\n" }
+  whole = rows.map(row => "{columns.map(at => row[at]).join(",")}{line_break}").join("")
+
+  expect read_whole(whole) == demands
+  for size in 0..whole.size {
+    found = read_whole(whole.first_bytes(size)) catch _ { continue }
+    expect found == demands
+  }
 }
