@@ -12,6 +12,9 @@
   The recorded changes last only as long as the command, so update the file from the log first.
 - **Is the hourly step for each hour of the schedule, or for any 60 minutes?** For each hour of the
   schedule. An hour that runs late can be followed by the next in less than 60 minutes.
+- **Can the forecast's last row go without a line break?** No, though CSV allows it: 16.8 that's cut
+  off as the file is written would read as 1. That row's hour is unbalanced, and there's a warning at
+  the start. If the forecast is always replaced whole, the row could be accepted.
 
 ## Rules that must always hold
 1. After the solver crashes and recovers, its valves are set just as they were before the crash.

@@ -35,6 +35,11 @@ pub spec fn gives(forecast: Str, hour: Moment, nodes: [Node], demands: [F64]) ->
     and every at, node in nodes { states(rows, hour, node.name, demands[at]) }
 }
 
+// Without a line break after it, the last number could be the start of a larger one.
+pub fn may_be_cut_short(forecast: Str) -> Bool {
+  not forecast.ends_with("\n") and not forecast.ends_with("\r")
+}
+
 // Returns a demand for each node. A node that's left out isn't taken to draw nothing, since a file
 // that's cut short would then make an unsafe setting look safe.
 pub fn demands_at(forecast: Str, hour: Moment, nodes: [Node]) -> List<F64> {
@@ -56,6 +61,10 @@ pub fn demands_at(forecast: Str, hour: Moment, nodes: [Node]) -> List<F64> {
       else fail bad("\"{row.hour}\" isn't a time such as 2027-01-07T22:00:00+01:00")
 
     if start != hour { continue }
+    if at == rows.size - 1 and may_be_cut_short(forecast) {
+      fail bad("its last row has no line break, so it may be cut short")
+    }
+
     name = row.node.trim()
     if by_node.has(name) { fail bad("{name} has two demands for this hour") }
     by_node[name] = parse_demand(row.demand else "")

@@ -94,10 +94,20 @@ fn start(options: Options) -> Night {
   Night { session, logbook, local, first_hour }
 }
 
-fn read_demands(options: Options, hour: Moment, session: Session) -> List<F64> {
+// Returns the forecast's text as well.
+fn read_demands(options: Options, hour: Moment, session: Session) -> (List<F64>, Text) {
   text = io.read_text(options.forecast.path()) catch e { fail error.other("{e}") }
-  forecast.demands_at(text, hour, session.network.nodes) catch e {
+  demands = forecast.demands_at(text, hour, session.network.nodes) catch e {
     fail error.other("{options.forecast}: {system.unquoted_line(e.reason)}")
+  }
+
+  (demands, text)
+}
+
+fn check_forecast(options: Options, night: Night) {
+  (_, text) = read_demands(options, night.first_hour, night.session)
+  if forecast.may_be_cut_short(text) {
+    fail error.other("{options.forecast}: its last row has no line break, so it won't be used")
   }
 }
 
@@ -131,7 +141,7 @@ fn run_hour(options: Options, hour: Moment, edit session: Session) -> Entry {
     }
   }
 
-  demands = read_demands(options, hour, session) catch e { return report.skipped("{e}") }
+  (demands, _) = read_demands(options, hour, session) catch e { return report.skipped("{e}") }
   round = rebalance(edit session, demands, if options.rehearse { none } else { hour + 1h })
   report.describe(session.network, round)
 }
@@ -163,9 +173,7 @@ fn main() -> u8 {
   }
 
   // The operator can still mend the forecast before leaving.
-  _ = read_demands(options, night.first_hour, night.session) catch e {
-    io.print_error("rebalancer: warning: {e}")
-  }
+  check_forecast(options, night) catch e { io.print_error("rebalancer: warning: {e}") }
 
   all_balanced = night.run(options)
   unwritten = night.logbook.unwritten_text()

@@ -89,6 +89,16 @@ test "a forecast that's missing costs only that hour" with scenarios {
   })
 }
 
+test "a last row with no line break is a warning, and costs only its hour" with scenarios {
+  with_tool(() => {
+    write_file("forecast", two_hours.trim_suffix("0\n"))
+    expect run_command(rehearsal).stderr
+      == "rebalancer: warning: forecast: its last row has no line break, so it won't be used\n"
+    expect moves_logged() == ["50% -> 58%"]
+    expect log_text().contains("23:00 +0000  UNBALANCED, no valve moved: forecast: its last row")
+  })
+}
+
 test "hours that pass in a suspend are logged, and not caught up" with scenarios {
   with_tool(() => {
     _ = forecast_tonight([20, 22, 20])
