@@ -160,6 +160,19 @@ test "entries that never reach the log are printed at the end" with scenarios {
   })
 }
 
+test "an entry that can't be written isn't lost when the command is stopped" with scenarios {
+  with_tool(() => {
+    _ = forecast_tonight([20])
+    process = start_command("net forecast log")
+    wait(1m)
+    set_disk_fault(:full)
+    wait(hour)
+    process.signal(:int)
+    expect process.wait_for_exit(1m) is not none and process.stderr().contains("50% -> 58%")
+    set_disk_fault(:ok)
+  })
+}
+
 test "two commands that share a log lose no entry" with scenarios {
   with_tool(() => {
     _ = forecast_tonight([20, 22])
