@@ -15,6 +15,10 @@ pub fn Logbook.open(path: Path, first_line: Str) -> Logbook {
 }
 
 pub fn Logbook.add(edit self, lines: Str) {
+  // The command may be stopped at any time, so the lines are never left only in memory.
+  claim (any io.append_lines(_, written) returned _ { written.ends_with(lines) })
+    or (any io.print_error(printed) returned _ { printed.ends_with(lines) })
+
   @unwritten.add(lines)
   io.append_lines(@path, @unwritten, wait: lock_wait) catch e {
     io.print_error("rebalancer: the log is behind: {e}")
