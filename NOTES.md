@@ -41,8 +41,9 @@
 - An hour that's over before it can be run, as after a suspend, is unbalanced, and isn't caught up.
   So is one that ends during its search or a recovery, since the setting found is for demands that
   have passed. A `--from` whose hour is over is refused, except in a rehearsal.
-- An entry that can't be written to the log goes out with the next. Any that are left after the last
-  of `--hours` are printed on standard error. A signal ends the command at once, and loses them.
+- An entry that can't be written to the log is printed on standard error, and goes into the log with
+  the next. Any that are left after the last of `--hours` are printed again. A signal ends the
+  command at once, without another try at the log.
 - The log can't be the network file or the forecast.
 - Pumps always run, at one speed, and never pass water backwards. One that delivers nothing still
   draws two thirds of its design power. Reservoirs keep their level.

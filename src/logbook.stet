@@ -1,5 +1,5 @@
-// The log file. Trouble with it mustn't stop the balancing, so what can't be written is kept, and
-// goes out with the next entry.
+// The log file. Trouble with it mustn't stop the balancing, so what can't be written is printed,
+// and kept to go out with the next entry.
 
 import io
 
@@ -21,7 +21,7 @@ pub fn Logbook.add(edit self, lines: Str) {
 
   @unwritten.add(lines)
   io.append_lines(@path, @unwritten, wait: lock_wait) catch e {
-    io.print_error("rebalancer: the log is behind: {e}")
+    io.print_error("rebalancer: the log is behind: {e}\n{lines}")
     return
   }
 
