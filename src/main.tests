@@ -173,6 +173,17 @@ test "an entry that can't be written isn't lost when the command is stopped" wit
   })
 }
 
+test "the night goes on when nothing reads its output" with scenarios {
+  with_tool(() => {
+    _ = forecast_tonight([20, 22, 24])
+    process = start_command("net forecast log --hours 3")
+    wait(1m)
+    process.close_output()
+    expect process.wait_for_exit(3h) == 0
+    expect moves_logged() == ["50% -> 58%", "58% -> 64%", "64% -> 69%"]
+  })
+}
+
 test "two commands that share a log lose no entry" with scenarios {
   with_tool(() => {
     _ = forecast_tonight([20, 22])
