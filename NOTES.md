@@ -44,6 +44,7 @@
 - An entry that can't be written to the log is printed on standard error, and goes into the log with
   the next. Any that are left after the last of `--hours` are printed again. A signal ends the
   command at once, without another try at the log.
+- A line that standard output won't take within two seconds is dropped, and the night goes on.
 - The log can't be the network file or the forecast.
 - Pumps always run, at one speed, and never pass water backwards. One that delivers nothing still
   draws two thirds of its design power. Reservoirs keep their level.

@@ -6,6 +6,7 @@ import clock
 import error
 import io
 import system
+import tasks
 import time
 import zone { Zone }
 import ./forecast
@@ -36,6 +37,8 @@ Options is cli.Cli {
 const exit_unbalanced: u8 = 1
 const exit_cannot_start: u8 = 2
 const exit_log_incomplete: u8 = 3
+
+const output_wait = 2s
 
 type Night { session: Session, logbook: Logbook, local: Zone, first_hour: Moment }
 
@@ -70,6 +73,11 @@ fn next_full_hour(now: Moment, local: Zone) -> Moment {
 
 fn label(hour: Moment, local: Zone) -> Text { local.format("%Y-%m-%d %H:%M %z", hour) }
 
+// Standard output only repeats the log, so a reader that has gone or stalled just misses the line.
+fn show(line: Str) {
+  tasks.limit_waits(output_wait, () => io.write_stdout("{line}\n")) catch _ {}
+}
+
 fn start(options: Options) -> Night {
   local = zone.local(system.time_zone())
   first_hour = options.from.map(from => from.moment()) else next_full_hour(Clock.now(), local)
@@ -90,7 +98,7 @@ fn start(options: Options) -> Night {
   heading = "{if options.rehearse { "Rehearsing" } else { "Balancing" }} {options.network}"
     + " from {label(first_hour, local)}"
   logbook = Logbook.open(log, heading)
-  Console.print(heading)
+  show(heading)
   Night { session, logbook, local, first_hour }
 }
 
@@ -158,7 +166,7 @@ fn Night.run(edit self, options: Options) -> Bool {
     entry = run_hour(options, hour, edit @session)
     headline = "{label(hour, @local)}  {system.unquoted_line(entry.headline)}"
     @logbook.add("{headline}\n{entry.details}")
-    Console.print(headline)
+    show(headline)
     all_balanced = all_balanced and entry.is_balanced
     hours_done += 1
   }
