@@ -98,3 +98,7 @@ test "wherever a forecast is cut, the hour has its true demands or none" (
     expect found == demands
   }
 }
+
+test "a spreadsheet's blank row doesn't spoil the forecast" {
+  expect read("{ten},a,1\n{ten},b,2\n,,\n") == [1.0, 2.0]
+}
