@@ -102,3 +102,24 @@ test "wherever a forecast is cut, the hour has its true demands or none" (
 test "a spreadsheet's blank row doesn't spoil the forecast" {
   expect read("{ten},a,1\n{ten},b,2\n,,\n") == [1.0, 2.0]
 }
+
+table Filler   | line: Str {
+  empty_line   | ""
+  empty_cells  | ",,"
+  quoted_cells | `"","",""`
+  spaced_cells | " , , "
+}
+
+test "rows with nothing in them change nothing, wherever they are" (
+  fillers: List<Filler>,
+  seed: u64,
+) {
+  var rows: List<Text> = ["{ten},a,1", "{ten},b,2"], rng = random.new(seed)
+  for filler in fillers { rows.push(filler.line) }
+  rng.shuffle(edit rows)
+  expect read_whole("\u{feff}hour,node,demand\r\n{rows.join("\r\n")}\r\n") == [1.0, 2.0]
+}
+
+test "a row that lacks only its time isn't taken for a blank one" {
+  expect problem("{ten},a,1\n{ten},b,2\n{each(",a,", ",,9")}\n").contains("isn't a time")
+}
