@@ -37,7 +37,7 @@
 - A search stops after 15 minutes, and the best setting so far is applied.
 - An hour is unbalanced if its forecast can't be read, leaves out a node, repeats one, names an
   unknown one, or has a demand outside 0 to 100,000 L/s. Trouble with the first hour's forecast is
-  also a warning at the start.
+  also a warning at the start. Blank rows are ignored.
 - An hour that's over before it can be run, as after a suspend, is unbalanced, and isn't caught up.
   So is one that ends during its search or a recovery, since the setting found is for demands that
   have passed. A `--from` whose hour is over is refused, except in a rehearsal.

@@ -11,6 +11,11 @@ data Row { hour: Text, node: Text, demand: Text? }
 
 Row is csv.Csv
 
+// A spreadsheet saves an empty row as ",,".
+fn Row.is_blank(self) -> Bool {
+  @hour.is_blank() and @node.is_blank() and (@demand else "").is_blank()
+}
+
 pub type BadForecast { pub readonly reason: Text }
 
 fn bad(reason: Str) -> BadForecast { BadForecast { reason } }
@@ -57,8 +62,10 @@ pub fn demands_at(forecast: Str, hour: Moment, nodes: [Node]) -> List<F64> {
       if time.parse(done.hour.trim()) == hour { by_node.has(done.node.trim()) }
     }
 
-    start = time.parse(row.hour.trim())
-      else fail bad("\"{row.hour}\" isn't a time such as 2027-01-07T22:00:00+01:00")
+    start = time.parse(row.hour.trim()) else {
+      if row.is_blank() { continue }
+      fail bad("\"{row.hour}\" isn't a time such as 2027-01-07T22:00:00+01:00")
+    }
 
     if start != hour { continue }
     if at == rows.size - 1 and may_be_cut_short(forecast) {
