@@ -218,6 +218,14 @@ test "a mistake at the start exits with 2" with scenarios {
   })
 }
 
+test "the log can't be a forecast that has yet to be written" with scenarios {
+  with_tool(() => {
+    ran = run_command("net forecast {each("forecast", "./forecast")} --rehearse --hours 1")
+    expect ran.exit_code == 2 and ran.stderr == "rebalancer: the log can't be one of the inputs\n"
+    expect read_file("forecast") is none
+  })
+}
+
 test "the night starts on a full hour of local time" {
   india = zone.parse_posix("IST-5:30") else panic("that's a zone")
   now = time.parse("2027-01-07T16:10:00Z") else panic("that's a time")
