@@ -85,14 +85,16 @@ fn start(options: Options) -> Night {
     fail error.other("the hour at --from is over")
   }
 
-  log = options.log.path()
-  if io.is_same_file(log, options.network.path()) or io.is_same_file(log, options.forecast.path()) {
-    fail error.other("the log can't be one of the inputs")
-  }
-
   file = io.read_text(options.network.path())
   session = Session.load(file) catch e {
     fail error.other("{options.network}: {system.unquoted_line(e.message)}")
+  }
+
+  // The forecast may not be there yet, and only files that exist can be compared.
+  log = options.log.path()
+  if io.stat(log) is none { io.append_lines(log, "") }
+  if io.is_same_file(log, options.network.path()) or io.is_same_file(log, options.forecast.path()) {
+    fail error.other("the log can't be one of the inputs")
   }
 
   heading = "{if options.rehearse { "Rehearsing" } else { "Balancing" }} {options.network}"

@@ -222,7 +222,7 @@ test "the log can't be a forecast that has yet to be written" with scenarios {
   with_tool(() => {
     ran = run_command("net forecast {each("forecast", "./forecast")} --rehearse --hours 1")
     expect ran.exit_code == 2 and ran.stderr == "rebalancer: the log can't be one of the inputs\n"
-    expect read_file("forecast") is none
+    expect read_file("forecast") == ""
   })
 }
 

@@ -34,3 +34,9 @@ expect_text out 'balanced, 2 valves moved'
 
 expect_exit 2 "$PROGRAM" missing.net now.csv live.log
 expect_text err 'no such file or folder'
+
+# The forecast may have yet to arrive, folder and all, but not in the log's place.
+expect_exit 1 "$PROGRAM" "$example/town.net" later/forecast.csv early.log --rehearse --hours 1
+ln -s later.csv link.log
+expect_exit 2 "$PROGRAM" "$example/town.net" later.csv link.log --rehearse --hours 1
+expect_text err "the log can't be one of the inputs"
