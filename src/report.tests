@@ -77,3 +77,10 @@ test "a search stops after 15 minutes, and applies the best so far" with Solver 
         node a  48.04 m  (48 to 48.5)
       """
 }
+
+test "an hour that the solver can't solve isn't blamed on the network" {
+  sim.allow_panics(42)
+  for opening in 40..=60 { Process.make_hard([opening, 50]) }
+  expect entry_for([20.0, 20.0]).lines()[0]
+    == "UNBALANCED, no valve moved: the solver crashed on every setting tried"
+}
