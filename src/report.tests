@@ -84,3 +84,19 @@ test "an hour that the solver can't solve isn't blamed on the network" {
   expect entry_for([20.0, 20.0]).lines()[0]
     == "UNBALANCED, no valve moved: the solver crashed on every setting tried"
 }
+
+// Of the openings from 40% to 60%, those from 58% work.
+test "whichever settings crash the solver, the headline is true" (is_hard: [Bool; 21]) {
+  sim.allow_panics(42)
+  for at in 0..21 {
+    if is_hard[at] { Process.make_hard([40 + at, 50]) }
+  }
+
+  headline = copy entry_for([20.0, 20.0]).lines()[0]
+  if is_hard[18..].has(false) {
+    expect headline.starts_with("balanced")
+  } else {
+    expect headline.contains("the solver crashed") and not headline.contains("no setting tried")
+    expect headline.contains("every setting") == not is_hard.has(false)
+  }
+}
