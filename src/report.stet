@@ -42,10 +42,21 @@ pub fn describe(network: Network, round: Round) -> Entry {
         "  There are no pressures, since the solver crashes on the valves as they are.\n"
       }
 
-      unbalanced("no setting tried holds every node in its band", effort + pressures)
+      unbalanced(why_none_works(round), effort + pressures)
     }
     :too_late => unbalanced("the hour was over before its setting could be applied", effort)
     :solver_down => unbalanced("the solver isn't working", effort)
+  }
+}
+
+// A setting that crashed the solver might have worked.
+fn why_none_works(round: Round) -> Str {
+  if round.unsolved == 0 {
+    "no setting tried holds every node in its band"
+  } else if round.unsolved == round.tried {
+    "the solver crashed on every setting tried"
+  } else {
+    "the solver crashed on part of the search, and no setting that it solved works"
   }
 }
 

@@ -44,7 +44,7 @@ test "crashes are counted" {
   sim.allow_panics(2)
   Process.make_hard([50, 50])
   expect entry_for([40.0, 0.0]) == """
-    UNBALANCED, no valve moved: no setting tried holds every node in its band
+    UNBALANCED, no valve moved: the solver crashed on part of the search, and no setting that it solved works
       Tried 21 settings.
       Recovered from 2 crashes of the solver by reloading and replaying 0 changes.
       Passed over 1 setting that kept crashing it.
