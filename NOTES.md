@@ -11,7 +11,18 @@
 - **Where do the valves start if the command itself is restarted?** At the network file's openings.
   The recorded changes last only as long as the command, so update the file from the log first.
 - **Is the hourly step for each hour of the schedule, or for any 60 minutes?** For each hour of the
-  schedule. An hour that runs late can be followed by the next in less than 60 minutes.
+  schedule. After a late `--from` or a suspend, a valve can move two steps within seconds. The
+  alternative is to wait 60 minutes between moves, so that one late hour delays those after it.
+- **Should more than 5,000 settings be tried in full?** They aren't, and three valves with a step of
+  10 already allow 9,261. On a five-node town with those, the descent missed the lowest energy in 52
+  of 344 drawn hours, by up to 6.5%. Trying all would be quick there, but not in a city.
+- **May shut valves cut off a node that has no demand?** They may, if their minimum opening is 0. Its
+  pressure then comes from a small leak that the solver gives each shut valve, so it can be logged
+  as in its band while it has no supply. The alternative is to count such a node as low, which would
+  leave a network with a part that's shut off on purpose always unbalanced.
+- **What if the solver hangs, and doesn't crash?** The command waits for it, and logs nothing. The
+  C code always ends within its `iterations`, but a process that's been stopped doesn't. A time
+  limit could log those hours as unbalanced, though it couldn't restart the solver.
 - **Can the forecast's last row go without a line break?** No, though CSV allows it: 16.8 that's cut
   off as the file is written would read as 1. That row's hour is unbalanced, and there's a warning at
   the start. If the forecast is always replaced whole, the row could be accepted.
@@ -34,7 +45,9 @@
 - A setting that crashes the solver twice is passed over, and the search goes on.
 - If five attempts at recovery fail, two seconds apart, the hour is unbalanced. So is one whose
   change the solver twice fails to accept. The next hour tries again.
-- A search stops after 15 minutes, and the best setting so far is applied.
+- A search stops after 15 minutes, once the solver has answered, and the best setting so far is
+  applied. A descent may try a setting more than once, and the log counts each time.
+- The solver is restarted by a helper process. If that is killed, the command ends with 101.
 - An hour is unbalanced if its forecast can't be read, leaves out a node, repeats one, names an
   unknown one, or has a demand outside 0 to 100,000 L/s. Trouble with the first hour's forecast is
   also a warning at the start. Blank rows are ignored.

@@ -108,8 +108,7 @@ fn check_in_time(hour_ends: Moment?) {
   if hour_ends is some(end) and Clock.now() >= end { fail HourOver {} }
 }
 
-// The only way that a valve moves. The trial's demands only hold until `hour_ends`, if there is
-// one.
+// The only way that a valve moves. The trial's demands only hold until `hour_ends`.
 pub fn Session.apply(edit self, trial: Trial, hour_ends: Moment?) {
   proved require within_limits(@network.valves, trial.setting)
   proved require within_step(@network.valves, @journal.openings, trial.setting)
