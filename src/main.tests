@@ -232,3 +232,109 @@ test "the night starts on a full hour of local time" {
   expect label(next_full_hour(now, india), india) == "2027-01-07 22:00 +0530"
   expect next_full_hour(now + 20m, india) == now + 20m
 }
+
+// Rehearses a network from 22:00, with a list of "node,demand" rows for each hour.
+fn rehearse(network: Str, hours: [List<Text>]) -> CommandResult {
+  first = time.parse("2027-01-07T22:00:00Z") else panic("that's a time")
+  var text = "hour,node,demand\n"
+  for at, rows in hours {
+    for row in rows { text.add("{first + 1h * at},{row}\n") }
+  }
+
+  write_file("a.net", network)
+  write_file("forecast", text)
+  run_command("a.net forecast log --rehearse --from {first} --hours {hours.size}")
+}
+
+fn printed(exit_code: u8, headlines: [Str]) -> CommandResult {
+  var stdout = "Rehearsing a.net from 2027-01-07 22:00 +0000\n"
+  hours = ["2027-01-07 22:00", "2027-01-07 23:00", "2027-01-08 00:00"]
+  for at, headline in headlines { stdout.add("{hours[at]} +0000  {headline}\n") }
+  CommandResult { exit_code, stdout }
+}
+
+const none_works = "UNBALANCED, no valve moved: no setting tried holds every node in its band"
+
+// The hill gives the school 72 m through `feed`, which is 10% open and may shut.
+fn school(town_band: Str, school_band: Str, link_limits: Str) -> Text {
+  """
+    reservoir works 10
+    reservoir hill 92
+    node town 12 {town_band}
+    node school 20 {school_band}
+    pump lift works town 40 50 75
+    valve feed hill school 100 8 0 80 10 10
+    valve link school town 100 8 {link_limits}
+    """
+}
+
+test "a node with no demand isn't cut off to bring it into its band" with scenarios {
+  with_tool(() => {
+    ran = rehearse(school("30 70", "25 65", "0 0 0 0"), [["town,20", "school,0"]])
+    expect ran == printed(1, [none_works])
+    expect log_text().contains("  node school  72.00 m  (25 to 65) HIGH\n")
+  })
+}
+
+test "a node with no minimum and no demand may be cut off, whatever its maximum" with scenarios {
+  with_tool(() => {
+    band = each("0 65", "0 1")
+    ran = rehearse(school("30 70", band, "0 0 0 0"), [["town,20", "school,0"]])
+    expect ran == printed(0, ["balanced, 1 valve moved, 21.800 kWh"])
+    expect log_text().contains("  valve feed  10% -> 0%\n")
+    expect log_text().contains("  node school  cut off  ({band.replace(" ", " to ")})\n")
+  })
+}
+
+test "a valve may shut if water still comes backwards through another" with scenarios {
+  with_tool(() => {
+    ran = rehearse(school("30 60.6", "25 60", "0 80 10 10"), [["town,20", "school,0"]])
+    expect ran == printed(0, ["balanced, 1 valve moved, 21.800 kWh"])
+    expect log_text().contains("  valve feed  10% -> 0%\n") and not log_text().contains("cut off")
+  })
+}
+
+test "a district that starts cut off has its valve opened" with scenarios {
+  with_tool(() => {
+    network = """
+      reservoir hill 92
+      node school 20 25 80
+      node field 18 25 80
+      valve feed hill school 100 8 0 80 10 0
+      pipe spur school field 200 100 110
+      """
+    expect rehearse(network, [["school,0", "field,0"], ["school,0", "field,0"]])
+      == printed(0, ["balanced, 1 valve moved, 0.000 kWh", "balanced, 0 valves moved, 0.000 kWh"])
+    expect log_text().contains("  valve feed  0% -> 1%\n")
+  })
+}
+
+test "a node that's shut off on purpose is low in an hour with any demand" with scenarios {
+  with_tool(() => {
+    network = "reservoir hill 92\nnode school 20 0 80\nvalve feed hill school 100 8 0 0 0 0\n"
+    balanced = "balanced, 0 valves moved, 0.000 kWh"
+    expect rehearse(network, [["school,0"], ["school,0.00001"], ["school,0"]])
+      == printed(1, [balanced, none_works, balanced])
+    expect log_text().lines().filter(line => line.starts_with("  node")) == [
+      "  node school  cut off  (0 to 80)",
+      "  node school  cut off  (0 to 80) LOW",
+      "  node school  cut off  (0 to 80)",
+    ]
+  })
+}
+
+test "water doesn't reach a node backwards through a pump" with scenarios {
+  with_tool(() => {
+    network = """
+      reservoir well 40
+      reservoir hill 70
+      node inlet 0 5 60
+      node town 12 30 70
+      valve intake well inlet 100 8 0 0 0 0
+      pump boost inlet town 10 30 75
+      pipe main hill town 500 200 110
+      """
+    expect rehearse(network, [["inlet,0", "town,10"]]) == printed(1, [none_works])
+    expect log_text().contains("  node inlet  cut off  (5 to 60) LOW\n")
+  })
+}
