@@ -1,8 +1,10 @@
+import random
 import sim
 import ./flaky { FlakySolver, Process, SlowSolver, SolverProcess }
+import ./network { Move }
 import ./rebalance { rebalance }
 import ./session { Session }
-import ./solver { Solver }
+import ./solver { Model, Solver }
 
 with Process = SolverProcess {}, Solver = FlakySolver {}
 
@@ -99,4 +101,132 @@ test "whichever settings crash the solver, the headline is true" (is_hard: [Bool
     expect headline.contains("the solver crashed") and not headline.contains("no setting tried")
     expect headline.contains("every setting") == not is_hard.has(false)
   }
+}
+
+type Part = pipe | pump | valve(Int)
+data Joint { from: Int, to: Int, part: Part }
+data Tap { least: F64, most: F64, demand: F64 }
+
+// A small network. Its places are its taps, and then two reservoirs. Its valves open by up to 2%.
+data Village { taps: List<Tap>, joints: List<Joint>, held: List<Opening> }
+
+fn Village.drawn(edit rng: random.Rng) -> Village {
+  size = 1 + rng.below(4)
+  taps = List.filled_by(size, _ => Tap {
+    least: [0.0, 0.0, 20.0][rng.below(3)],
+    most: [60.0, 200.0, 200.0][rng.below(3)],
+    demand: [0.0, 0.0, 0.0, 0.00001, 0.1][rng.below(5)],
+  })
+
+  // Each tap is joined to a later place, in either direction, and then there may be loops.
+  var joints = List<Joint>(), held = List<Opening>()
+  for at in 0..size + rng.below(3) {
+    one = at % size
+    other = one + 1 + rng.below(size + 1 - one)
+    part: Part = match rng.below(4) {
+      0 => :pump
+      1 | 2 if held.size < 3 => :valve(held.size)
+      else => :pipe
+    }
+
+    if part is :valve(_) { held.push(rng.below(3)) }
+    (from, to) = if rng.below(2) == 0 { (one, other) } else { (other, one) }
+    joints.push(Joint { from, to, part })
+  }
+
+  Village { taps, joints, held }
+}
+
+fn Village.file(self) -> Text {
+  var file = "reservoir n{@taps.size} 50\nreservoir n{@taps.size + 1} 90\n"
+  for at, tap in @taps { file.add("node n{at} 0 {tap.least} {tap.most}\n") }
+  for at, joint in @joints {
+    ends = "l{at} n{joint.from} n{joint.to}"
+    file.add(match joint.part {
+      :pipe => "pipe {ends} 300 100 110\n"
+      :pump => "pump {ends} 10 30 80\n"
+      :valve(number) => "valve {ends} 100 2 0 2 1 {@held[number]}\n"
+    })
+  }
+
+  file
+}
+
+// Every setting within a step of the one held.
+fn Village.settings(self) -> List<List<Opening>> {
+  var settings: List<List<Opening>> = [[]]
+  for held in @held {
+    var longer = List<List<Opening>>()
+    for to in max(held - 1, 0)..=min(held + 1, 2) {
+      for setting in settings { longer.push(setting + [to]) }
+    }
+
+    settings = longer
+  }
+
+  settings
+}
+
+// Lets the water spread from the reservoirs, a joint at a time.
+fn Village.has_water(self, setting: [Opening], tap: Int) -> Bool {
+  var is_wet = List.filled(@taps.size, false) + [true, true]
+  for _ in @taps {
+    for joint in @joints {
+      if joint.part is :valve(number) and setting[number] == 0 { continue }
+      if is_wet[joint.from] { is_wet[joint.to] = true }
+      if is_wet[joint.to] and joint.part is not :pump { is_wet[joint.from] = true }
+    }
+  }
+
+  is_wet[tap]
+}
+
+// The watt-hours, and the words of each node's line in the log.
+fn Village.judge(self, model: Model, setting: [Opening]) -> (Int, List<Text>) {
+  moves = List.filled_by(setting.size, valve => Move { valve, to: setting[valve] })
+  solution = model.solve(0, moves, @taps.map(tap => tap.demand))
+  var lines = List<Text>()
+  for at, tap in @taps {
+    pressure = solution.pressures[at]
+    band = "({tap.least} to {tap.most})"
+    lines.push(
+      if @has_water(setting, at) {
+        warning = if pressure < tap.least {
+          " LOW"
+        } else if pressure > tap.most {
+          " HIGH"
+        } else {
+          ""
+        }
+
+        "node n{at} {pressure.to_fixed(2)} m {band}{warning}"
+      } else {
+        "node n{at} cut off {band}{if tap.least == 0.0 and tap.demand == 0.0 { "" } else { " LOW" }}"
+      }
+    )
+  }
+
+  (solution.watt_hours, lines)
+}
+
+test "in any network, the setting that's kept and the log go by where water reaches" (seed: u64) {
+  var rng = random.new(seed)
+  village = Village.drawn(edit rng)
+  model = Model.load(village.file())
+  working = village.settings()
+    .map(setting => village.judge(model, setting))
+    .filter(((_, lines)) => lines.all(line => line.ends_with(")")))
+
+  var session = Session.load(village.file())
+  round = rebalance(edit session, village.taps.map(tap => tap.demand))
+  entry = describe(session.network, round)
+  (watt_hours, lines) = village.judge(model, session.journal.openings)
+  if working.map(verdict => verdict.0).min() is some(lowest) {
+    expect entry.is_balanced and watt_hours == lowest and lines.all(line => line.ends_with(")"))
+  } else {
+    expect not entry.is_balanced and session.journal.openings == village.held
+  }
+
+  expect entry.details.lines().last_items(lines.size).map(line => line.words().list().join(" "))
+    == lines
 }
