@@ -24,15 +24,25 @@ typedef struct {
   int opening, min_opening, max_opening, hourly_step;
 } HydValve;
 
+typedef enum { HYD_PIPE, HYD_PUMP, HYD_VALVE } HydLinkKind;
+
+typedef struct {
+  HydLinkKind kind;
+  size_t from, to; /* Places: the nodes are numbered first, and then the reservoirs. */
+  size_t valve;    /* Its number among the valves, if it's one. */
+} HydLink;
+
 /* Reads a network file. If it isn't valid, returns NULL and sets *error, which the caller frees. */
 HydNetwork *hyd_load(FILE *file, char **error);
 void hyd_free(HydNetwork *network);
 
 size_t hyd_node_count(const HydNetwork *network);
+size_t hyd_reservoir_count(const HydNetwork *network);
 size_t hyd_link_count(const HydNetwork *network);
 size_t hyd_valve_count(const HydNetwork *network);
 const HydNode *hyd_node(const HydNetwork *network, size_t node);
 const HydValve *hyd_valve(const HydNetwork *network, size_t valve);
+HydLink hyd_link(const HydNetwork *network, size_t link);
 
 /* Sets every valve's opening. If any is outside its valve's limits, sets none and returns false. */
 bool hyd_set_valves(HydNetwork *network, const int *openings);

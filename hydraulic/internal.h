@@ -9,10 +9,8 @@ typedef struct {
   double head;
 } Reservoir;
 
-typedef enum { PIPE, PUMP, VALVE } LinkKind;
-
 typedef struct {
-  LinkKind kind;
+  HydLinkKind kind;
   const char *name, *from_name, *to_name;
   size_t line;
   size_t from, to; /* Places: the nodes are numbered first, and then the reservoirs. */

@@ -82,7 +82,7 @@ static void read_reservoir(Loader *loader) {
   reservoir->head = number(loader, "head", -LARGEST, LARGEST);
 }
 
-static Link *read_link(Loader *loader, LinkKind kind) {
+static Link *read_link(Loader *loader, HydLinkKind kind) {
   Link *link = &loader->network->links[loader->network->link_count++];
   link->kind = kind;
   link->line = loader->line;
@@ -93,21 +93,21 @@ static Link *read_link(Loader *loader, LinkKind kind) {
 }
 
 static void read_pipe(Loader *loader) {
-  Link *link = read_link(loader, PIPE);
+  Link *link = read_link(loader, HYD_PIPE);
   link->pipe.length = number(loader, "length", SMALLEST, LARGEST);
   link->pipe.diameter = number(loader, "diameter", 1, LARGEST) / 1000;
   link->pipe.roughness = number(loader, "roughness", 1, LARGEST);
 }
 
 static void read_pump(Loader *loader) {
-  Link *link = read_link(loader, PUMP);
+  Link *link = read_link(loader, HYD_PUMP);
   link->pump.flow = number(loader, "flow", SMALLEST, LARGEST) / 1000;
   link->pump.head = number(loader, "head", SMALLEST, LARGEST);
   link->pump.efficiency = number(loader, "efficiency", 1, 100) / 100;
 }
 
 static void read_valve(Loader *loader) {
-  Link *link = read_link(loader, VALVE);
+  Link *link = read_link(loader, HYD_VALVE);
   link->valve.diameter = number(loader, "diameter", 1, LARGEST) / 1000;
   link->valve.loss = number(loader, "loss coefficient", SMALLEST, LARGEST);
   link->valve.number = loader->network->valve_count++;

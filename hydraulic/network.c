@@ -24,10 +24,16 @@ void hyd_free(HydNetwork *network) {
 }
 
 size_t hyd_node_count(const HydNetwork *network) { return network->node_count; }
+size_t hyd_reservoir_count(const HydNetwork *network) { return network->reservoir_count; }
 size_t hyd_link_count(const HydNetwork *network) { return network->link_count; }
 size_t hyd_valve_count(const HydNetwork *network) { return network->valve_count; }
 const HydNode *hyd_node(const HydNetwork *network, size_t node) { return &network->nodes[node]; }
 const HydValve *hyd_valve(const HydNetwork *network, size_t valve) { return &network->valves[valve]; }
+
+HydLink hyd_link(const HydNetwork *network, size_t link) {
+  const Link *found = &network->links[link];
+  return (HydLink){found->kind, found->from, found->to, found->kind == HYD_VALVE ? found->valve.number : 0};
+}
 
 bool hyd_set_valves(HydNetwork *network, const int *openings) {
   HydValve *valves = network->valves;

@@ -40,11 +40,11 @@ static double pump_power(const Link *pump, double flow) {
 
 static LinkState first_guess(const Link *link, const int *openings) {
   LinkState state = {0};
-  if (link->kind == PIPE) { /* Hazen-Williams. */
+  if (link->kind == HYD_PIPE) { /* Hazen-Williams. */
     state.resistance = 10.667 * link->pipe.length
       / (pow(link->pipe.roughness, PIPE_EXPONENT) * pow(link->pipe.diameter, 4.871));
     state.flow = 0.3 * area(link->pipe.diameter);
-  } else if (link->kind == PUMP) {
+  } else if (link->kind == HYD_PUMP) {
     state.resistance = link->pump.head / 3 / (link->pump.flow * link->pump.flow);
     state.flow = link->pump.flow;
   } else {
@@ -56,11 +56,11 @@ static LinkState first_guess(const Link *link, const int *openings) {
 }
 
 static Loss head_loss(const Link *link, const LinkState *state) {
-  double flow = state->flow, gain = link->kind == PUMP ? shutoff_head(link) : 0;
-  if (isinf(state->resistance) || (link->kind == PUMP && flow < 0))
+  double flow = state->flow, gain = link->kind == HYD_PUMP ? shutoff_head(link) : 0;
+  if (isinf(state->resistance) || (link->kind == HYD_PUMP && flow < 0))
     return (Loss){SHUT_RESISTANCE * flow - gain, SHUT_RESISTANCE};
 
-  double exponent = link->kind == PIPE ? PIPE_EXPONENT : 2;
+  double exponent = link->kind == HYD_PIPE ? PIPE_EXPONENT : 2;
   double slope = state->resistance * pow(fabs(flow), exponent - 1);
   if (slope < LEAST_RESISTANCE) return (Loss){LEAST_RESISTANCE * flow - gain, LEAST_RESISTANCE};
   return (Loss){slope * flow - gain, exponent * slope};
@@ -134,7 +134,7 @@ double hyd_solve(const HydNetwork *network, const int *openings, const double *d
   for (size_t i = 0; i < nodes; i++) pressures[i] = heads[i] - network->nodes[i].elevation;
   for (size_t i = 0; i < network->link_count; i++) {
     flows[i] = states[i].flow * 1000;
-    if (network->links[i].kind == PUMP) power += pump_power(&network->links[i], states[i].flow);
+    if (network->links[i].kind == HYD_PUMP) power += pump_power(&network->links[i], states[i].flow);
   }
   free(heads);
   free(work);

@@ -1,4 +1,4 @@
-// What a network file says about its nodes and valves.
+// What a network file says about its nodes, its valves and the links between them.
 
 // How far a valve is open, in percent.
 pub type Opening = Int where 0 <= it <= 100
@@ -8,7 +8,18 @@ pub data Node { name: Text, min_pressure: F64, max_pressure: F64 }
 
 pub data Valve { name: Text, min_opening: Opening, max_opening: Opening, hourly_step: Opening }
 
-pub data Network { nodes: List<Node>, valves: List<Valve> }
+// A valve is named by its position in the network.
+pub type Part = pipe | pump | valve(Size)
+
+// Joins two places. The nodes are numbered first, and then the reservoirs.
+pub data Link { from: Size, to: Size, part: Part }
+
+pub data Network {
+  nodes: List<Node>,
+  valves: List<Valve>,
+  links: List<Link>,
+  reservoir_count: Size,
+}
 
 // Sets one valve, which is named by its position in the network.
 pub data Move { valve: Size, to: Opening }

@@ -1,6 +1,8 @@
 const small = Network {
   nodes: [Node { name: "a", min_pressure: 20.0, max_pressure: 60.0 }],
   valves: [Valve { name: "v", min_opening: 10, max_opening: 90, hourly_step: 5 }],
+  links: [Link { from: 1, to: 0, part: :valve(0) }],
+  reservoir_count: 1,
 }
 
 test "a valve may move by its step, up to its limits" {

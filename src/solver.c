@@ -34,8 +34,17 @@ static StetOutcome solver_Model_load(Text file, StetOutcome ok(Model *result)) {
   return ok(model);
 }
 
+static Part part_of(HydLink link) {
+  switch (link.kind) {
+    case HYD_PIPE: return (Part){.kind = Part_pipe};
+    case HYD_PUMP: return (Part){.kind = Part_pump};
+    case HYD_VALVE: return (Part){.kind = Part_valve, .valve = link.valve};
+  }
+  abort();
+}
+
 static Network solver_Model_network(Model *self) {
-  Network result = {0};
+  Network result = {.reservoir_count = hyd_reservoir_count(self->network)};
   for (size_t i = 0; i < hyd_node_count(self->network); i++) {
     const HydNode *node = hyd_node(self->network, i);
     stet_push(&result.nodes, (Node){stet_string(node->name), node->min_pressure, node->max_pressure});
@@ -44,6 +53,10 @@ static Network solver_Model_network(Model *self) {
     const HydValve *valve = hyd_valve(self->network, i);
     stet_push(&result.valves,
               (Valve){stet_string(valve->name), valve->min_opening, valve->max_opening, valve->hourly_step});
+  }
+  for (size_t i = 0; i < hyd_link_count(self->network); i++) {
+    HydLink link = hyd_link(self->network, i);
+    stet_push(&result.links, (Link){link.from, link.to, part_of(link)});
   }
   return result;
 }

@@ -24,6 +24,14 @@ test "a file's nodes and valves are loaded in order" {
   expect model.openings() == [20, 25]
 }
 
+test "a link's ends are numbered with the reservoirs after the nodes" {
+  loaded = Model.load(town).network()
+  expect loaded.reservoir_count == 2 and loaded.links.size == 8
+  expect loaded.links[0] == network.Link { from: 5, to: 0, part: :pump }
+  expect loaded.links[1] == network.Link { from: 0, to: 1, part: :pipe }
+  expect loaded.links[7] == network.Link { from: 6, to: 3, part: :valve(1) }
+}
+
 test "lines may come in any order, with comments, CR LF and a byte-order mark" {
   file = "\u{feff}pipe p r café 1 100 100 # main\r\n\r\n\tnode café 0 0 9\r\nreservoir r 5"
   expect Model.load(file).network().nodes[0].name == "café"
