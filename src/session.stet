@@ -6,6 +6,7 @@ import tasks
 import ./journal { Journal, leads_to }
 import ./network { Move, Network, Opening, within_bands, within_limits, within_step }
 import ./solver { Model, Solution, Solver }
+import ./supply { is_cut_off }
 
 // A call that crashes twice is taken to be too hard for the solver, and not just unlucky.
 const call_attempts = 2
@@ -113,6 +114,14 @@ pub fn Session.apply(edit self, trial: Trial, hour_ends: Moment?) {
   proved require within_limits(@network.valves, trial.setting)
   proved require within_step(@network.valves, @journal.openings, trial.setting)
   proved require within_bands(@network.nodes, trial.solution.pressures)
+
+  // Whatever the solver says of its pressure, no node that needs water is left without it.
+  proved require trial.demands.size == @network.nodes.size and every at, node in @network.nodes {
+    if is_cut_off(@network, trial.setting, at) {
+      node.min_pressure == 0.0 and trial.demands[at] == 0.0
+    }
+  }
+
   claim identical(@network, old @network)
   claim if succeeds { @journal.openings == trial.setting } else { @journal == old @journal }
 
