@@ -6,10 +6,6 @@
 - **Is the hourly step for each hour of the schedule, or for any 60 minutes?** For each hour of the
   schedule. After a late `--from` or a suspend, a valve can move two steps within seconds. The
   alternative is to wait 60 minutes between moves, so that one late hour delays those after it.
-- **May shut valves cut off a node that has no demand?** They may, if their minimum opening is 0. Its
-  pressure then comes from a small leak that the solver gives each shut valve, so it can be logged
-  as in its band while it has no supply. The alternative is to count such a node as low, which would
-  leave a network with a part that's shut off on purpose always unbalanced.
 
 ## Rules that must always hold
 1. After the solver crashes and recovers, its valves are set just as they were before the crash.
@@ -20,6 +16,8 @@
 5. Of the settings tried that hold every node in its band, the one with the lowest energy is kept.
 6. If no setting works, the valves stay as they were, and the log says that the hour is unbalanced.
 7. A valve change is recorded for replay only once the solver has accepted it.
+8. A setting that cuts off a node is never applied, unless that node's minimum pressure and its
+   demand that hour are both 0.
 
 ## Other rules
 - A node above its maximum pressure rules a setting out, even one that would bring the pressures
@@ -55,5 +53,7 @@
 - The log can't be the network file or the forecast.
 - Pumps always run, at one speed, and never pass water backwards. One that delivers nothing still
   draws two thirds of its design power. Reservoirs keep their level.
-- A node gets all of its demand, so one that can't be supplied shows a negative pressure.
+- A node gets all of its demand, so one whose supply is too weak shows a negative pressure. The
+  solver even draws a cut-off node's demand through the shut valve, so in an hour that's unbalanced
+  for that reason, the other nodes' pressures are logged as if it were still taken.
 - A network is refused if a node has no path to a reservoir, or if a number is beyond 100,000.

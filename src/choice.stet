@@ -21,7 +21,7 @@ pub type Choice {
 
 pub spec fn works(network: Network, held: [Opening], trial: Trial) -> Bool {
   is_allowed(network.valves, held, trial.setting)
-    and within_bands(network.nodes, trial.solution.pressures)
+    and within_bands(network, trial.setting, trial.demands, trial.solution.pressures)
 }
 
 pub spec fn none_works(network: Network, held: [Opening], trials: [Trial]) -> Bool {
@@ -60,9 +60,10 @@ pub fn Choice.consider(edit self, trial: Trial) {
 
   @trials = proof_only(@trials + [trial])
   if not @network.allows(@held, trial.setting) { return }
-  if not @network.is_balanced(trial.solution.pressures) { return }
   is_better = @best is not some(best) or cost(@held, trial) < cost(@held, best)
-  if is_better { @best = trial }
+  if is_better and @network.is_balanced(trial.setting, @demands, trial.solution.pressures) {
+    @best = trial
+  }
 }
 
 // Lower is better. At equal energy, the setting that moves the valves least wins.

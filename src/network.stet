@@ -1,5 +1,7 @@
 // What a network file says about its nodes, its valves and the links between them.
 
+import ./supply { find_cut_off, is_cut_off }
+
 // How far a valve is open, in percent.
 pub type Opening = Int where 0 <= it <= 100
 
@@ -44,9 +46,19 @@ pub spec fn is_allowed(valves: [Valve], held: [Opening], setting: [Opening]) -> 
   within_limits(valves, setting) and within_step(valves, held, setting)
 }
 
-pub spec fn within_bands(nodes: [Node], pressures: [F64]) -> Bool {
-  pressures.size == nodes.size and every at in 0..nodes.size {
-    nodes[at].min_pressure <= pressures[at] <= nodes[at].max_pressure
+pub spec fn within_bands(
+  network: Network,
+  setting: [Opening],
+  demands: [F64],
+  pressures: [F64],
+) -> Bool {
+  nodes = network.nodes
+  demands.size == nodes.size and pressures.size == nodes.size and every at in 0..nodes.size {
+    if is_cut_off(network, setting, at) {
+      nodes[at].min_pressure == 0.0 and demands[at] == 0.0
+    } else {
+      nodes[at].min_pressure <= pressures[at] <= nodes[at].max_pressure
+    }
   }
 }
 
@@ -64,16 +76,26 @@ pub fn Network.allows(self, held: [Opening], setting: [Opening]) -> Bool {
   true
 }
 
-pub fn Network.is_balanced(self, pressures: [F64]) -> Bool {
-  claim result == within_bands(@nodes, pressures)
+pub fn Network.is_balanced(self, setting: [Opening], demands: [F64], pressures: [F64]) -> Bool {
+  claim result == within_bands(self, setting, demands, pressures)
 
-  if pressures.size != @nodes.size { return false }
+  if demands.size != @nodes.size or pressures.size != @nodes.size { return false }
+  cut_off = find_cut_off(self, setting)
   for at, node in @nodes {
-    if not (node.min_pressure <= pressures[at] <= node.max_pressure) { return false }
+    is_in_band = if cut_off[at] {
+      not node.needs_water(demands[at])
+    } else {
+      node.min_pressure <= pressures[at] <= node.max_pressure
+    }
+
+    if not is_in_band { return false }
   }
 
   true
 }
+
+// A node that doesn't may be shut off on purpose.
+pub fn Node.needs_water(self, demand: F64) -> Bool { @min_pressure != 0.0 or demand != 0.0 }
 
 // How far a pressure is above this node's band, or below it if negative.
 pub fn Node.miss(self, pressure: F64) -> F64 {

@@ -12,7 +12,14 @@ test "a valve may move by its step, up to its limits" {
 }
 
 test "a band includes both of its ends" {
-  expect small.is_balanced([each(20.0, 60.0)])
-  expect not small.is_balanced([each(19.999, 60.001, F64.infinity() * 0.0)])
-  expect not small.is_balanced([])
+  expect small.is_balanced([50], [1.0], [each(20.0, 60.0)])
+  expect not small.is_balanced([50], [1.0], [each(19.999, 60.001, F64.infinity() * 0.0)])
+  expect not small.is_balanced([50], [1.0], [])
+}
+
+test "a node that's cut off is in its band only with no minimum and no demand" {
+  (least, demand) = (each(0.0, 0.001, 20.0), each(0.0, -0.0, 0.00001))
+  network = Network { ..small, nodes: [Node { ..small.nodes[0], min_pressure: least }] }
+  expect network.is_balanced([0], [demand], [each(-5.0, 40.0, 99.0)])
+    == (least == 0.0 and demand == 0.0)
 }

@@ -14,6 +14,7 @@ pub type Outcome = balanced(Trial) | no_setting_works(unchanged: Trial?) | solve
 // What an hour's log entry is made from.
 pub data Round {
   outcome: Outcome,
+  demands: List<F64>,
   before: List<Opening>,
   tried: Int,
   unsolved: Int,
@@ -34,7 +35,7 @@ pub fn rebalance(edit session: Session, demands: [F64], hour_ends: Moment? = non
   claim if result.outcome is :balanced(trial) {
     session.journal.openings == trial.setting
       and identical(trial.demands, demands)
-      and within_bands(session.network.nodes, trial.solution.pressures)
+      and within_bands(session.network, trial.setting, demands, trial.solution.pressures)
   } else {
     session.journal == old session.journal
   }
@@ -81,6 +82,7 @@ pub fn rebalance(edit session: Session, demands: [F64], hour_ends: Moment? = non
   outcome = settle(edit session, edit search, hour_ends) catch _ { Outcome.solver_down }
   Round {
     outcome,
+    demands,
     before,
     tried: search.tried,
     unsolved: search.unsolved,

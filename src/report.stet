@@ -3,6 +3,8 @@
 import unicode
 import ./network { Network, Node, Opening }
 import ./rebalance { Round, search_time }
+import ./session { Trial }
+import ./supply { find_cut_off }
 
 // The details are whole lines, and are indented.
 pub type Entry {
@@ -32,12 +34,12 @@ pub fn describe(network: Network, round: Round) -> Entry {
       Entry {
         is_balanced: true,
         headline: "balanced, {Int(moves.size).with_noun("valve", "valves")} moved, {energy} kWh",
-        details: effort + indented(moves) + pressure_lines(network, trial.solution.pressures),
+        details: effort + indented(moves) + pressure_lines(network, round.demands, trial),
       }
     }
     :no_setting_works(unchanged) => {
       pressures = if unchanged is some(trial) {
-        pressure_lines(network, trial.solution.pressures)
+        pressure_lines(network, round.demands, trial)
       } else {
         "  There are no pressures, since the solver crashes on the valves as they are.\n"
       }
@@ -88,19 +90,27 @@ fn move_rows(network: Network, before: [Opening], after: [Opening]) -> List<List
   rows
 }
 
-fn pressure_lines(network: Network, pressures: [F64]) -> Text {
+fn pressure_lines(network: Network, demands: [F64], trial: Trial) -> Text {
+  cut_off = find_cut_off(network, trial.setting)
   var rows = List<List<Text>>()
   for at, node in network.nodes {
-    rows.push(["node {node.name}", "{pressures[at].to_fixed(2)} m", band(node, pressures[at])])
+    rows.push(
+      if cut_off[at] {
+        node_row(node, "cut off", if node.needs_water(demands[at]) { " LOW" } else { "" })
+      } else {
+        pressure = trial.solution.pressures[at]
+        miss = node.miss(pressure)
+        warning = if miss < 0.0 { " LOW" } else if miss > 0.0 { " HIGH" } else { "" }
+        node_row(node, "{pressure.to_fixed(2)} m", warning)
+      }
+    )
   }
 
   indented(rows)
 }
 
-fn band(node: Node, pressure: F64) -> Text {
-  miss = node.miss(pressure)
-  warning = if miss < 0.0 { " LOW" } else if miss > 0.0 { " HIGH" } else { "" }
-  "({node.min_pressure} to {node.max_pressure}){warning}"
+fn node_row(node: Node, pressure: Str, warning: Str) -> List<Text> {
+  ["node {node.name}", pressure, "({node.min_pressure} to {node.max_pressure}){warning}"]
 }
 
 fn indented(rows: [List<Text>]) -> Text {

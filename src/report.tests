@@ -213,14 +213,13 @@ test "in any network, the setting that's kept and the log go by where water reac
   var rng = random.new(seed)
   village = Village.drawn(edit rng)
   model = Model.load(village.file())
-  working = village.settings()
-    .map(setting => village.judge(model, setting))
-    .filter(((_, lines)) => lines.all(line => line.ends_with(")")))
+  verdicts = Map.of(village.settings(), setting => (setting, village.judge(model, setting)))
+  working = verdicts.values().filter(((_, lines)) => lines.all(line => line.ends_with(")")))
 
   var session = Session.load(village.file())
   round = rebalance(edit session, village.taps.map(tap => tap.demand))
   entry = describe(session.network, round)
-  (watt_hours, lines) = village.judge(model, session.journal.openings)
+  (watt_hours, lines) = verdicts[session.journal.openings]
   if working.map(verdict => verdict.0).min() is some(lowest) {
     expect entry.is_balanced and watt_hours == lowest and lines.all(line => line.ends_with(")"))
   } else {

@@ -5,6 +5,7 @@ import ./network { Opening, is_allowed, within_limits }
 import ./odometer { precedes, setting_count }
 import ./session { Session, Trial }
 import ./solver { Solver }
+import ./supply { find_cut_off }
 
 // If the valves allow more settings than this, only some are tried.
 const most_to_try_all = 5000
@@ -135,14 +136,25 @@ fn Search.try_all(edit self, edit session: Session) {
   }
 }
 
-// A setting that a descent has reached. Lower is better: first the metres by which the pressures
-// miss their bands, and then the cost. There's no score if the solver crashed on it.
-type Point { setting: List<Opening>, score: (F64, (Int, Int))? }
+// A setting that a descent has reached. Lower is better: first the nodes that are cut off, then the
+// metres by which the others miss their bands, and then the cost. There's no score if the solver
+// crashed on it.
+type Point { setting: List<Opening>, score: (Int, F64, (Int, Int))? }
 
-fn Search.score(self, trial: Trial) -> (F64, (Int, Int)) {
-  var miss = 0.0
-  for at, node in @choice.network.nodes { miss += node.miss(trial.solution.pressures[at]).abs() }
-  (miss, cost(@choice.held, trial))
+fn Search.score(self, trial: Trial) -> (Int, F64, (Int, Int)) {
+  cut_off = find_cut_off(@choice.network, trial.setting)
+  var miss = 0.0, lacks_water = false
+  for at, node in @choice.network.nodes {
+    if not cut_off[at] {
+      miss += node.miss(trial.solution.pressures[at]).abs()
+    } else if node.needs_water(@choice.demands[at]) {
+      lacks_water = true
+    }
+  }
+
+  // While a node lacks water, those that need none count too, since its way may lead through them.
+  dry_nodes = if lacks_water { cut_off.count(is_dry => is_dry) } else { 0 }
+  (dry_nodes, miss, cost(@choice.held, trial))
 }
 
 // Starts from the valves as they are, and follows any move that helps, with ever shorter strides.

@@ -151,3 +151,38 @@ test "a descent goes on when the solver crashes on the valves as they are" {
   search.descend(edit session)
   expect search.choice.best?.setting == [58]
 }
+
+fn descended(file: Str, demands: [F64]) -> List<Opening>? {
+  var session = Session.load(file)
+  var search = Search.new(session, demands, 1h)
+  search.descend(edit session)
+  search.choice.best?.setting
+}
+
+test "a descent isn't drawn to a setting that cuts a node off" {
+  // Shutting `feed` would give the school 50 m by the leaks. With water, that takes both valves.
+  file = """
+    reservoir hill 90
+    reservoir pond 10
+    node school 0 25 65
+    valve feed hill school 100 8 0 10 10 10
+    valve link pond school 100 8 0 10 10 0
+    """
+  expect descended(file, [0.0]) is some(setting) and not setting.has(0)
+}
+
+test "a descent opens each shut valve on the way to a node, through one that needs no water" {
+  file = """
+    reservoir hill 90
+    node chamber 0 0 99
+    node school 0 25 99
+    valve far chamber school 100 8 0 80 10 0
+    valve near hill chamber 100 8 0 80 10 0
+    """
+  expect descended(file, [0.0, each(0.0, 0.1)]) == [1, 1]
+}
+
+test "a descent shuts off a node that needs no water, if that's the only way into its band" {
+  file = "reservoir hill 90\nnode yard 0 0 10\nvalve v hill yard 100 8 0 80 10 10"
+  expect descended(file, [0.0]) == [0]
+}

@@ -113,7 +113,7 @@ fn check_in_time(hour_ends: Moment?) {
 pub fn Session.apply(edit self, trial: Trial, hour_ends: Moment?) {
   proved require within_limits(@network.valves, trial.setting)
   proved require within_step(@network.valves, @journal.openings, trial.setting)
-  proved require within_bands(@network.nodes, trial.solution.pressures)
+  proved require within_bands(@network, trial.setting, trial.demands, trial.solution.pressures)
 
   // Whatever the solver says of its pressure, no node that needs water is left without it.
   proved require trial.demands.size == @network.nodes.size and every at, node in @network.nodes {
