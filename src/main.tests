@@ -3,7 +3,7 @@ import server/scenarios {
   CommandResult, hour, move_clock, read_file, remove_file, run_command, set_disk_fault,
   start_command, wait, write_file,
 }
-import ./flaky { SlowSolver }
+import ./flaky { SlowSolver, town }
 
 // At 20 L/s, the node needs the valve to be 58% open, and at 22 L/s, 64%.
 const street = "reservoir r 50\nnode a 0 48 60\nvalve v r a 100 2 0 100 10 50\n"
@@ -119,6 +119,73 @@ test "a setting that's found after its hour isn't applied" with scenarios, Solve
     expect process.wait_for_exit(1h) == 1
     expect log_text().count("UNBALANCED, no valve moved: the hour was over before its setting") == 1
     expect moves_logged() == ["50% -> 52%"]
+  })
+}
+
+const too_late = "UNBALANCED, no valve moved: it was too late in the hour to move a valve"
+
+test "after a late --from, a valve doesn't move two steps within seconds" with scenarios {
+  with_tool(() => {
+    first = forecast_tonight([])
+    move_clock(first + 59m + 56s - Clock.now())
+    var text = "hour,node,demand\n"
+    for start in [first, first + 1h] {
+      for row in ["station,3.2", "market,19.2", "harbour,12.8", "school,9.6", "heights,6.4"] {
+        text.add("{start},{row}\n")
+      }
+    }
+
+    write_file("forecast", text)
+    write_file("town", town)
+    expect start_command("town forecast log --from {first} --hours 2").wait_for_exit(1m) == 1
+    expect log_text().lines().filter(line => line.contains("valve east"))
+      == ["  valve east   25% -> 33%"]
+    expect log_text().lines()[1].ends_with(too_late)
+  })
+}
+
+test "an hour that's too late for its move logs the pressures as they stand" with scenarios {
+  with_tool(() => {
+    first = forecast_tonight([20])
+    process = start_command("net forecast log --hours 1")
+    wait(1m)
+    move_clock(first + each(30m, 58m) - Clock.now())
+    expect process.wait_for_exit(2m) == 1
+    expect log_text()
+      .ends_with("{too_late}\n  Tried 21 settings.\n  node a  47.36 m  (48 to 60) LOW\n")
+  })
+}
+
+test "a late hour that needs no move is balanced" with scenarios {
+  with_tool(() => {
+    first = forecast_tonight([10])
+    move_clock(first + 59m - Clock.now())
+    expect run_command("net forecast log --from {first} --hours 1").exit_code == 0
+    expect log_text().contains("balanced, 0 valves moved, 0.000 kWh\n  Tried 21 settings.\n")
+  })
+}
+
+// The search takes ten and a half minutes.
+test "a search has to end in its hour's first half" with scenarios, Solver = SlowSolver {} {
+  with_tool(() => {
+    first = forecast_tonight([20])
+    late = each(19m, 20m)
+    move_clock(first + late - Clock.now())
+    exit_code = start_command("net forecast log --from {first} --hours 1").wait_for_exit(1h)
+    if late == 19m {
+      expect exit_code == 0 and moves_logged() == ["50% -> 58%"]
+    } else {
+      expect exit_code == 1 and moves_logged().is_empty() and log_text().contains(too_late)
+    }
+  })
+}
+
+test "a rehearsal moves valves however late it is" with scenarios {
+  with_tool(() => {
+    first = forecast_tonight([20])
+    move_clock(first + each(45m, 2h) - Clock.now())
+    expect run_command("net forecast log --rehearse --from {first} --hours 1").exit_code == 0
+    expect moves_logged() == ["50% -> 58%"]
   })
 }
 
