@@ -138,9 +138,9 @@ fn run_hour(options: Options, hour: Moment, edit session: Session) -> Entry {
         and now < hour + 1h)
   }
 
-  // Nor can a long search or a recovery carry a move past the end of the hour. Every change that
-  // the solver accepts is recorded, so this covers them all.
-  claim before Journal.record(_, _) { options.rehearse or is_still_before(hour + 1h) }
+  // Nor can a long search or a recovery carry a move past the hour's first 30 minutes. Every
+  // change that the solver accepts is recorded, so this covers them all.
+  claim before Journal.record(_, _) { options.rehearse or is_still_before(hour + 30m) }
 
   if not options.rehearse {
     if clock.sleep_until(hour) is not :woke { panic("nothing cancels main's task") }

@@ -3,7 +3,10 @@ import server/scenarios {
   CommandResult, hour, move_clock, read_file, remove_file, run_command, set_disk_fault,
   start_command, wait, write_file,
 }
+import sim
 import ./flaky { SlowSolver, town }
+import ./network { Move }
+import ./solver { Model, Solution }
 
 // At 20 L/s, the node needs the valve to be 58% open, and at 22 L/s, 64%.
 const street = "reservoir r 50\nnode a 0 48 60\nvalve v r a 100 2 0 100 10 50\n"
@@ -177,6 +180,57 @@ test "a search has to end in its hour's first half" with scenarios, Solver = Slo
     } else {
       expect exit_code == 1 and moves_logged().is_empty() and log_text().contains(too_late)
     }
+  })
+}
+
+type SecondInHour = Int where 0 <= it < 3600
+type SolveSeconds = Int where 0 <= it <= 60
+data Suspend { after: SecondInHour, lasts: SecondInHour }
+
+shared type MoveTimes { times: List<Moment> = [] }
+shared port Moves = MoveTimes { note, noted }
+
+fn MoveTimes.note(edit self, now: Moment) { @times.push(now) }
+
+fn MoveTimes.noted(self) -> List<Moment> { @times }
+
+// Notes when the valves move.
+data WatchedSolver { seconds: SolveSeconds }
+
+WatchedSolver is Solver {
+  forward load, network, openings, change_count
+
+  fn solve(self, model: Model, change_count: Size, moves: [Move], demands: [F64]) -> Solution {
+    Sim.delay(@seconds * 1000)
+    model.solve(change_count, moves, demands)
+  }
+
+  fn set_valves(self, model: Model, change_count: Size, moves: [Move]) {
+    Moves.note(Clock.now())
+    model.set_valves(change_count, moves)
+  }
+}
+
+test "however time is lost, two steps are over half an hour apart" (
+  late: SecondInHour,
+  seconds: SolveSeconds,
+  suspends: [Suspend; 2],
+) with scenarios, Moves = MoveTimes {}, Solver = WatchedSolver { seconds } {
+  with_tool(() => {
+    // Each of these hours needs a move.
+    first = forecast_tonight([18, 19, 20])
+    move_clock(first + 1s * late - Clock.now())
+    process = start_command("net forecast log --from {first} --hours 3")
+    for suspend in suspends {
+      wait(1s * suspend.after)
+      move_clock(1s * suspend.lasts)
+    }
+
+    expect process.wait_for_exit(4h) is not none
+    times = Moves.noted()
+    expect times.size == moves_logged().size
+    for at in 1..times.size { expect times[at] - times[at - 1] > 30m }
+    for moved in times { expect (moved - first).micros() % 1h.micros() < 30m.micros() }
   })
 }
 
