@@ -3,9 +3,8 @@
 ## Open questions about the spec
 - **Should an hour look ahead?** It doesn't. Opening the valves for one hour's lowest energy can leave
   them more than a step from any setting that works when demand then falls quickly.
-- **Is the hourly step for each hour of the schedule, or for any 60 minutes?** For each hour of the
-  schedule. After a late `--from` or a suspend, a valve can move two steps within seconds. The
-  alternative is to wait 60 minutes between moves, so that one late hour delays those after it.
+- **What if the machine's clock is set forward?** It's taken for a suspend, since the hours and their
+  first 30 minutes go by that clock. Two steps can then come closer in real time.
 
 ## Rules that must always hold
 1. After the solver crashes and recovers, its valves are set just as they were before the crash.
@@ -18,6 +17,8 @@
 7. A valve change is recorded for replay only once the solver has accepted it.
 8. A setting that cuts off a node is never applied, unless that node's minimum pressure and its
    demand that hour are both 0.
+9. Outside a rehearsal, no valve moves after the first 30 minutes of its hour, so two hours' steps
+   never come close together. At 30 minutes exactly it's too late. A replay isn't a move.
 
 ## Other rules
 - A node above its maximum pressure rules a setting out, even one that would bring the pressures
@@ -46,6 +47,9 @@
 - An hour that's over before it can be run, as after a suspend, is unbalanced, and isn't caught up.
   So is one that ends during its search or a recovery, since the setting found is for demands that
   have passed. A `--from` whose hour is over is refused, except in a rehearsal.
+- An hour that's late but not over is still searched, and the search isn't cut short to fit the first
+  30 minutes. If the best setting needs a move and it's too late, the hour is unbalanced, even if the
+  setting held works too.
 - An entry that can't be written to the log is printed on standard error, and goes into the log with
   the next. Any that are left after the last of `--hours` are printed again. A signal ends the
   command at once, without another try at the log.

@@ -152,7 +152,7 @@ fn run_hour(options: Options, hour: Moment, edit session: Session) -> Entry {
   }
 
   (demands, _) = read_demands(options, hour, session) catch e { return report.skipped("{e}") }
-  round = rebalance(edit session, demands, if options.rehearse { none } else { hour + 1h })
+  round = rebalance(edit session, demands, if options.rehearse { none } else { hour })
   report.describe(session.network, round)
 }
 

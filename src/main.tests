@@ -107,7 +107,7 @@ test "hours that pass in a suspend are logged, and not caught up" with scenarios
     _ = forecast_tonight([20, 22, 20])
     process = start_command("net forecast log --hours 3")
     wait(1m)
-    move_clock(3h)
+    move_clock(2h + 45m)
     expect process.wait_for_exit(5m) == 1
     expect log_text().count("the hour was over") == 2 and moves_logged() == ["50% -> 58%"]
   })

@@ -4,12 +4,17 @@ import ./choice { Choice, is_best, none_works }
 import ./network { Opening, is_allowed, within_bands, within_limits, within_step }
 import ./odometer { setting_count }
 import ./search { Search, was_tried }
-import ./session { HourOver, Session, Trial }
+import ./session { Lateness, Session, Trial }
 
 // The moves have to come while most of their hour is still ahead.
 pub const search_time = 15m
 
-pub type Outcome = balanced(Trial) | no_setting_works(unchanged: Trial?) | solver_down | too_late
+pub type Outcome =
+  | balanced(Trial)
+  | no_setting_works(unchanged: Trial?)
+  | too_late_to_move(unchanged: Trial?)
+  | hour_over
+  | solver_down
 
 // What an hour's log entry is made from.
 pub data Round {
@@ -25,8 +30,8 @@ pub data Round {
   passed_over: ProofOnly<List<List<Opening>>>,
 }
 
-// The demands only hold until `hour_ends`, which is none in a rehearsal.
-pub fn rebalance(edit session: Session, demands: [F64], hour_ends: Moment? = none) -> Round {
+// `hour` is when the demands' hour starts, or none in a rehearsal.
+pub fn rebalance(edit session: Session, demands: [F64], hour: Moment? = none) -> Round {
   require demands.size == session.network.nodes.size
   claim identical(session.network, old session.network)
   claim within_limits(session.network.valves, session.journal.openings)
@@ -44,12 +49,23 @@ pub fn rebalance(edit session: Session, demands: [F64], hour_ends: Moment? = non
   claim every trial in result.trials { identical(trial.demands, demands) }
   claim match result.outcome {
     :balanced(trial) => is_best(session.network, result.before, result.trials, trial)
-    :no_setting_works(unchanged) => none_works(session.network, result.before, result.trials)
-      and if unchanged is some(trial) {
-        trial.setting == result.before and identical(trial.demands, demands)
-      }
+    :no_setting_works(_) => none_works(session.network, result.before, result.trials)
+    :too_late_to_move(_) =>
+      hour is some(start) and last Clock.now returned now and start + 30m <= now < start + 1h
+    :hour_over => hour is some(start) and last Clock.now returned now and now >= start + 1h
     :solver_down => settle failed _
-    :too_late => hour_ends is some(end) and last Clock.now returned now and now >= end
+  }
+
+  // It's only too late if the best setting needs a move.
+  claim if result.outcome is :too_late_to_move(_) {
+    any Session.apply(_, best, _) failed _ {
+      is_best(session.network, result.before, result.trials, best) and best.setting != result.before
+    }
+  }
+
+  // Without a move, the log's pressures are for the valves as they stand.
+  claim if result.outcome is :no_setting_works(some(trial)) | :too_late_to_move(some(trial)) {
+    trial.setting == result.before and identical(trial.demands, demands)
   }
 
   // Every answer from the solver goes to the hour's one Choice.
@@ -79,7 +95,7 @@ pub fn rebalance(edit session: Session, demands: [F64], hour_ends: Moment? = non
   earlier_recoveries = session.recoveries
   changes_replayed = session.journal.changes.size
   var search = Search.new(session, demands, search_time)
-  outcome = settle(edit session, edit search, hour_ends) catch _ { Outcome.solver_down }
+  outcome = settle(edit session, edit search, hour) catch _ { Outcome.solver_down }
   Round {
     outcome,
     demands,
@@ -94,12 +110,18 @@ pub fn rebalance(edit session: Session, demands: [F64], hour_ends: Moment? = non
   }
 }
 
-fn settle(edit session: Session, edit search: Search, hour_ends: Moment?) -> Outcome {
+fn settle(edit session: Session, edit search: Search, hour: Moment?) -> Outcome {
   proved require identical(search.choice.network, session.network)
   proved require search.choice.held == session.journal.openings
 
   search.run(edit session)
   best = search.choice.best else return :no_setting_works(search.unchanged)
-  session.apply(best, hour_ends) catch HourOver(_) { return :too_late }
+  session.apply(best, hour) catch Lateness(lateness) {
+    return match lateness {
+      :hour_over => :hour_over
+      :too_late_to_move => :too_late_to_move(search.unchanged)
+    }
+  }
+
   :balanced(best)
 }

@@ -37,16 +37,13 @@ pub fn describe(network: Network, round: Round) -> Entry {
         details: effort + indented(moves) + pressure_lines(network, round.demands, trial),
       }
     }
-    :no_setting_works(unchanged) => {
-      pressures = if unchanged is some(trial) {
-        pressure_lines(network, round.demands, trial)
-      } else {
-        "  There are no pressures, since the solver crashes on the valves as they are.\n"
-      }
-
-      unbalanced(why_none_works(round), effort + pressures)
-    }
-    :too_late => unbalanced("the hour was over before its setting could be applied", effort)
+    :no_setting_works(unchanged) =>
+      unbalanced(why_none_works(round), effort + unchanged_lines(network, round.demands, unchanged))
+    :too_late_to_move(unchanged) => unbalanced(
+      "it was too late in the hour to move a valve",
+      effort + unchanged_lines(network, round.demands, unchanged),
+    )
+    :hour_over => unbalanced("the hour was over before its setting could be applied", effort)
     :solver_down => unbalanced("the solver isn't working", effort)
   }
 }
@@ -88,6 +85,14 @@ fn move_rows(network: Network, before: [Opening], after: [Opening]) -> List<List
   }
 
   rows
+}
+
+fn unchanged_lines(network: Network, demands: [F64], unchanged: Trial?) -> Text {
+  if unchanged is some(trial) {
+    pressure_lines(network, demands, trial)
+  } else {
+    "  There are no pressures, since the solver crashes on the valves as they are.\n"
+  }
 }
 
 fn pressure_lines(network: Network, demands: [F64], trial: Trial) -> Text {

@@ -13,6 +13,9 @@ const call_attempts = 2
 const recovery_attempts = 5
 const recovery_pause = 2s
 
+// Valves move only this early in their hour, so two hours' steps never come close together.
+const move_window = 30m
+
 pub type Session {
   model: Model,
   pub readonly network: Network,
@@ -31,7 +34,7 @@ pub type Trial {
 }
 
 pub type SolverDown {}
-pub type HourOver {}
+pub type Lateness = hour_over | too_late_to_move
 
 // A reload repeats this load with the same text, so an edit to the file can't change the network
 // under the recorded changes.
@@ -105,12 +108,15 @@ fn ask(model: Model, change_count: Size, moves: [Move], demands: [F64]) -> Solut
   tasks.isolated(() => model.solve(change_count, moves, demands)) catch _ { return none }
 }
 
-fn check_in_time(hour_ends: Moment?) {
-  if hour_ends is some(end) and Clock.now() >= end { fail HourOver {} }
+fn check_in_time(hour: Moment?, is_move: Bool) {
+  start = hour else return
+  now = Clock.now()
+  if now >= start + 1h { fail Lateness.hour_over }
+  if is_move and now >= start + move_window { fail Lateness.too_late_to_move }
 }
 
-// The only way that a valve moves. The trial's demands only hold until `hour_ends`.
-pub fn Session.apply(edit self, trial: Trial, hour_ends: Moment?) {
+// The only way that a valve moves. `hour` is when the trial's hour starts, or none in a rehearsal.
+pub fn Session.apply(edit self, trial: Trial, hour: Moment?) {
   proved require within_limits(@network.valves, trial.setting)
   proved require within_step(@network.valves, @journal.openings, trial.setting)
   proved require within_bands(@network, trial.setting, trial.demands, trial.solution.pressures)
@@ -138,11 +144,12 @@ pub fn Session.apply(edit self, trial: Trial, hour_ends: Moment?) {
 
   claim @needs_recovery or has_recovered_from_offers(old @needs_recovery)
 
-  check_in_time(hour_ends)
-  if trial.setting == @journal.openings { return }
+  is_move = trial.setting != @journal.openings
+  check_in_time(hour, is_move)
+  if not is_move { return }
   @recover_if_needed()
   for _ in 0..call_attempts {
-    check_in_time(hour_ends)  // A recovery takes time.
+    check_in_time(hour, is_move)  // A recovery takes time.
     pending = @journal.propose(trial.setting)
     if offer(@model, @journal.changes.size, pending.moves) {
       @journal.record(take pending)
