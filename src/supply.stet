@@ -5,7 +5,7 @@ import graph { Graph }
 import ./network { Link, Network, Opening }
 
 // Whether water can go through this link from one place to another.
-pub spec fn carries(link: Link, setting: [Opening], from: Int, to: Int) -> Bool {
+spec fn carries(link: Link, setting: [Opening], from: Int, to: Int) -> Bool {
   is_forwards = from == link.from and to == link.to
   is_backwards = from == link.to and to == link.from
   match link.part {
@@ -16,12 +16,12 @@ pub spec fn carries(link: Link, setting: [Opening], from: Int, to: Int) -> Bool 
 }
 
 // A district has a flag for each node, and never holds a reservoir.
-pub spec fn holds(district: [Bool], place: Int) -> Bool {
+spec fn holds(district: [Bool], place: Int) -> Bool {
   0 <= place < district.size and district[place]
 }
 
 // Whether no link carries water into the district from outside it.
-pub spec fn is_sealed(network: Network, setting: [Opening], district: [Bool]) -> Bool {
+spec fn is_sealed(network: Network, setting: [Opening], district: [Bool]) -> Bool {
   district.size == network.nodes.size and every link in network.links {
     holds(district, link.from) == holds(district, link.to)
       or if holds(district, link.to) {
@@ -32,6 +32,7 @@ pub spec fn is_sealed(network: Network, setting: [Opening], district: [Bool]) ->
   }
 }
 
+// Water can't reach a node if it's in a district that has no way in.
 pub spec fn is_cut_off(network: Network, setting: [Opening], node: Int) -> Bool {
   any district: List<Bool> {
     is_sealed(network, setting, district) and holds(district, node)
@@ -44,13 +45,7 @@ pub fn find_cut_off(network: Network, setting: [Opening]) -> List<Bool> {
   claim every node in 0..result.size { result[node] == is_cut_off(network, setting, node) }
 
   ways = open_ways(network.links, setting)
-  is_dry = unreached(network.nodes.size, network.reservoir_count, ways)
-  prove is_sealed(network, setting, is_dry)
-  prove every district: List<Bool> {
-    if is_sealed(network, setting, district) { has_no_way_in(ways, district) }
-  }
-
-  is_dry
+  unreached(network.nodes.size, network.reservoir_count, ways)
 }
 
 // Each pair of places that water can go between, in that direction.
@@ -59,10 +54,7 @@ fn open_ways(links: [Link], setting: [Opening]) -> List<(Int, Int)> {
   claim every link in links { is_listed(link, setting, result) }
 
   var ways = List<(Int, Int)>()
-  for at, link in links {
-    invariant every way in ways { links.any(one => carries(one, setting, way.0, way.1)) }
-    invariant every done in links[..at] { is_listed(done, setting, ways) }
-
+  for link in links {
     if link.part is :valve(valve) and setting[valve] == 0 { continue }
     ways.push((link.from, link.to))
     if link.part is not :pump { ways.push((link.to, link.from)) }
@@ -92,6 +84,8 @@ fn unreached(nodes: Size, reservoirs: Size, ways: [(Int, Int)]) -> List<Bool> {
   flows = Graph.from_edges(nodes + reservoirs, ways) else panic("a link joins two places")
   sources = List.filled_by(reservoirs, at => nodes + at)
   reached = flows.reachable(sources)
+
+  // Water reaches every reservoir, and goes on by every way from a place that it reaches.
   prove every place in nodes..nodes + reservoirs { reached.has(u32(place)) } by {
     prove sources[place - nodes] == place
   }
