@@ -1,10 +1,7 @@
 # Notes
 
 ## Open questions about the spec
-- **Should an hour look ahead?** It doesn't. Opening the valves for one hour's lowest energy can leave
-  them more than a step from any setting that works when demand then falls quickly.
-- **What if the machine's clock is set forward?** It's taken for a suspend, since the hours and their
-  first 30 minutes go by that clock. Two steps can then come closer in real time.
+None.
 
 ## Rules that must always hold
 1. After the solver crashes and recovers, its valves are set just as they were before the crash.
@@ -13,12 +10,18 @@
 4. A setting that leaves any node below its minimum pressure, under that hour's forecast demands, is
    never applied.
 5. Of the settings tried that hold every node in its band, the one with the lowest energy is kept.
+   With `--look-ahead`, it's the lowest of those from which the best plan starts.
 6. If no setting works, the valves stay as they were, and the log says that the hour is unbalanced.
 7. A valve change is recorded for replay only once the solver has accepted it.
 8. A setting that cuts off a node is never applied, unless that node's minimum pressure and its
    demand that hour are both 0.
 9. Outside a rehearsal, no valve moves after the first 30 minutes of its hour, so two hours' steps
    never come close together. At 30 minutes exactly it's too late. A replay isn't a move.
+10. A later hour is shown as `ok` only if the solver found it in band, for its own demands, at a
+    setting that the plan reaches within every valve's limits and hourly steps.
+11. Looking ahead never costs the present hour: if a setting tried for it works, one that works is
+    applied, unless it's too late or the solver stays down.
+12. Nothing that's tried for a later hour moves a valve or is recorded for replay.
 
 ## Other rules
 - A node above its maximum pressure rules a setting out, even one that would bring the pressures
@@ -38,6 +41,16 @@
   change the solver twice fails to accept. The next hour tries again.
 - A search stops after 15 minutes, once the solver has answered, and the best setting so far is
   applied. A descent may try a setting more than once, and the log counts each time.
+- Looking ahead follows the hour's own search, and shares its 15 minutes. Outside a rehearsal, it
+  also stops 25 minutes into the hour. It settles the later hours in order, so those left `unknown`
+  are the furthest.
+- A crash while looking ahead counts in the log's recoveries, but not in its settings tried or
+  passed over. If recovery fails five times there, the hour is unbalanced, as it is in the search.
+- An hour that's too late for its move has no time left to plan from the valves as they stand, so
+  each later hour that has a forecast is `unknown`.
+- On a larger network, looking ahead may try more settings for the present hour. They count towards
+  "the cheapest" in the headline.
+- Hours go by the machine's clock, even if it's set forward.
 - The solver is restarted by a helper process. If that is killed, the command ends with 101.
 - An hour is unbalanced if its forecast can't be read, leaves out a node, repeats one, names an
   unknown one, or has a demand outside 0 to 100,000 L/s. Trouble with the first hour's forecast is
