@@ -26,9 +26,17 @@ pub data Network {
 // Sets one valve, which is named by its position in the network.
 pub data Move { valve: Size, to: Opening }
 
+// Settings that the valves go through in order, each within a step of the last.
+pub type Route = List<List<Opening>>
+
 pub fn Valve.lowest_after(self, held: Opening) -> Int { max(@min_opening, held - @hourly_step) }
 
 pub fn Valve.highest_after(self, held: Opening) -> Int { min(@max_opening, held + @hourly_step) }
+
+// The same valve, with as large a step as it can make in several hours.
+pub fn Valve.over_hours(self, hours: Size) -> Valve {
+  Valve { ..self, hourly_step: min(@hourly_step * hours, 100) }
+}
 
 pub spec fn within_limits(valves: [Valve], setting: [Opening]) -> Bool {
   setting.size == valves.size and every at in 0..valves.size {
