@@ -5,7 +5,6 @@ import ./network { Opening, is_allowed, within_limits }
 import ./odometer { precedes, setting_count }
 import ./session { Session, Trial }
 import ./solver { Solver }
-import ./supply { find_cut_off }
 
 // If the valves allow more settings than this, only some are tried.
 const most_to_try_all = 5000
@@ -19,7 +18,7 @@ pub type Search {
 
   // The answer for the valves as they are.
   pub readonly unchanged: Trial? = none,
-  deadline: MonotonicTime,
+  pub readonly deadline: MonotonicTime,
 }
   claim within_limits(@choice.network.valves, @choice.held)
   claim @unsolved == @passed_over.size and @tried == @choice.trials.size + @unsolved
@@ -142,18 +141,8 @@ fn Search.try_all(edit self, edit session: Session) {
 type Point { setting: List<Opening>, score: (Int, F64, (Int, Int))? }
 
 fn Search.score(self, trial: Trial) -> (Int, F64, (Int, Int)) {
-  cut_off = find_cut_off(@choice.network, trial.setting)
-  var miss = 0.0, lacks_water = false
-  for at, node in @choice.network.nodes {
-    if not cut_off[at] {
-      miss += node.miss(trial.solution.pressures[at]).abs()
-    } else if node.needs_water(@choice.demands[at]) {
-      lacks_water = true
-    }
-  }
-
-  // While a node lacks water, those that need none count too, since its way may lead through them.
-  dry_nodes = if lacks_water { cut_off.count(is_dry => is_dry) } else { 0 }
+  (dry_nodes, miss) =
+    @choice.network.shortfall(trial.setting, @choice.demands, trial.solution.pressures)
   (dry_nodes, miss, cost(@choice.held, trial))
 }
 

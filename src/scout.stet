@@ -1,0 +1,56 @@
+// Asks the solver about settings while looking ahead, for as long as there's time.
+
+import ./choice { Choice, cost }
+import ./network { Opening }
+import ./plan { Forecasts }
+import ./search { Search }
+import ./session { Session, Trial }
+
+// This leaves five minutes in which to move the valves.
+const ahead_window = 25m
+
+pub type OutOfTime {}
+
+// What's remembered of a trial, whose pressures would take too much memory. Lower is better.
+pub data Verdict { dry_nodes: Int, miss: F64, cost: (Int, Int) }
+
+pub fn Verdict.is_in_band(self) -> Bool { @dry_nodes == 0 and @miss == 0.0 }
+
+pub type Scout {
+  // Goes on from the search's, with any more trials for this hour.
+  pub readonly choice: Choice,
+  pub readonly forecasts: Forecasts,
+  deadline: MonotonicTime,
+  hour_start: Moment?,
+
+  // By hour and setting. There's no verdict on a setting that kept crashing the solver.
+  verdicts: Map<(Size, List<Opening>), Verdict?> = Map(),
+}
+
+// `hour_start` is none in a rehearsal.
+pub fn Scout.new(search: Search, forecasts: Forecasts, hour_start: Moment?) -> Scout {
+  Scout { choice: search.choice, forecasts, deadline: search.deadline, hour_start }
+}
+
+// Returns none if the solver keeps crashing on this setting.
+pub fn Scout.solve(edit self, edit session: Session, hour: Size, setting: [Opening]) -> Trial? {
+  if Clock.monotonic() >= @deadline { fail OutOfTime {} }
+  if @hour_start is some(start) and Clock.now() >= start + ahead_window { fail OutOfTime {} }
+
+  demands = @forecasts[hour] else panic("only an hour with a forecast is tried")
+  answer = session.solve(setting, demands)
+  @verdicts[(hour, copy setting)] = answer.map(trial => @judge(demands, trial))
+  if hour == 0 and answer is some(trial) { @choice.consider(trial) }
+  answer
+}
+
+pub fn Scout.verdict(edit self, edit session: Session, hour: Size, setting: [Opening]) -> Verdict? {
+  key = (hour, copy setting)
+  if not @verdicts.has(key) { _ = @solve(edit session, hour, setting) }
+  @verdicts[key]
+}
+
+fn Scout.judge(self, demands: [F64], trial: Trial) -> Verdict {
+  (dry_nodes, miss) = @choice.network.shortfall(trial.setting, demands, trial.solution.pressures)
+  Verdict { dry_nodes, miss, cost: cost(@choice.held, trial) }
+}
