@@ -86,6 +86,15 @@ pub fn advance(valves: [Valve], held: [Opening], edit setting: List<Opening>) ->
   false
 }
 
+pub fn all_settings(valves: [Valve], held: [Opening]) -> List<List<Opening>> {
+  proved require within_limits(valves, held)
+
+  var setting = first(valves, held)
+  var settings: List<List<Opening>> = [setting]
+  while advance(valves, held, edit setting) { settings.push(setting) }
+  settings
+}
+
 proof fn count_only_grows(valves: [Valve], held: [Opening], some_of: Int, size: Int) {
   require within_limits(valves, held), 0 <= some_of <= size <= valves.size
   claim 1 <= setting_count(valves, held, some_of) <= setting_count(valves, held, size)

@@ -2,13 +2,6 @@ fn valve(min_opening: Opening, max_opening: Opening, hourly_step: Opening) -> Va
   Valve { name: "v", min_opening, max_opening, hourly_step }
 }
 
-fn all_settings(valves: [Valve], held: [Opening]) -> List<List<Opening>> {
-  var setting = first(valves, held)
-  var settings: List<List<Opening>> = [setting]
-  while advance(valves, held, edit setting) { settings.push(setting) }
-  settings
-}
-
 test "it counts through the settings, within each valve's step and limits" {
   valves = [valve(0, 100, 1), valve(30, 30, 5), valve(10, 90, 0), valve(89, 90, 5)]
   held: List<Opening> = [50, 30, 40, 90]

@@ -48,6 +48,11 @@ pub fn Plan.add(edit self, take leg: Leg) -> Bool {
   can_follow
 }
 
+// The trial that it balances this hour with, if it does.
+pub fn Plan.present(self) -> read Trial? {
+  if @legs.first() is some(leg) and leg.hour == 0 { leg.trial } else { none }
+}
+
 pub fn Plan.last_setting(self) -> [Opening] {
   if @legs.last() is some(last) { last.trial.setting } else { @held }
 }

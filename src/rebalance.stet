@@ -1,8 +1,11 @@
-// One hour's work: search for a setting, and apply the best that works.
+// One hour's work: search for a setting, look ahead, and apply the best that works.
 
+import ./ahead { Prospect, look_ahead }
 import ./choice { Choice, is_best, none_works }
 import ./network { Opening, is_allowed, within_bands, within_limits, within_step }
 import ./odometer { setting_count }
+import ./plan { Forecasts }
+import ./scout { Scout }
 import ./search { Search, was_tried }
 import ./session { Lateness, Session, Trial }
 
@@ -19,6 +22,7 @@ pub type Outcome =
 // What an hour's log entry is made from.
 pub data Round {
   outcome: Outcome,
+  prospect: Prospect?,  // There's none if the hour is over, or the solver is down.
   demands: List<F64>,
   before: List<Opening>,
   tried: Int,
@@ -30,8 +34,14 @@ pub data Round {
   passed_over: ProofOnly<List<List<Opening>>>,
 }
 
-// `hour` is when the demands' hour starts, or none in a rehearsal.
-pub fn rebalance(edit session: Session, demands: [F64], hour: Moment? = none) -> Round {
+// `hour` is when the demands' hour starts, or none in a rehearsal. `later` has the demands of each
+// hour to look ahead to.
+pub fn rebalance(
+  edit session: Session,
+  demands: [F64],
+  hour: Moment? = none,
+  later: [List<F64>?] = [],
+) -> Round {
   require demands.size == session.network.nodes.size
   claim identical(session.network, old session.network)
   claim within_limits(session.network.valves, session.journal.openings)
@@ -45,10 +55,12 @@ pub fn rebalance(edit session: Session, demands: [F64], hour: Moment? = none) ->
     session.journal == old session.journal
   }
 
-  // The best trial is the one applied, and the log says that none works only if that's so.
+  // Unless it looks ahead, the best trial is the one applied. The log says that none works only if
+  // that's so.
   claim every trial in result.trials { identical(trial.demands, demands) }
   claim match result.outcome {
-    :balanced(trial) => is_best(session.network, result.before, result.trials, trial)
+    :balanced(trial) =>
+      not later.is_empty() or is_best(session.network, result.before, result.trials, trial)
     :no_setting_works(_) => none_works(session.network, result.before, result.trials)
     :too_late_to_move(_) =>
       hour is some(start) and last Clock.now returned now and start + 30m <= now < start + 1h
@@ -59,7 +71,8 @@ pub fn rebalance(edit session: Session, demands: [F64], hour: Moment? = none) ->
   // It's only too late if the best setting needs a move.
   claim if result.outcome is :too_late_to_move(_) {
     any Session.apply(_, best, _) failed _ {
-      is_best(session.network, result.before, result.trials, best) and best.setting != result.before
+      best.setting != result.before
+        and (not later.is_empty() or is_best(session.network, result.before, result.trials, best))
     }
   }
 
@@ -68,8 +81,8 @@ pub fn rebalance(edit session: Session, demands: [F64], hour: Moment? = none) ->
     trial.setting == result.before and identical(trial.demands, demands)
   }
 
-  // Every answer from the solver goes to the hour's one Choice.
-  claim never uses Session.solve except [Search.attempt]
+  // Every answer from the solver for this hour goes to its one Choice.
+  claim never uses Session.solve except [Search.attempt, Scout.solve]
   claim Choice.new.calls.size == 1
 
   // With up to 5,000 settings, the trials leave out only as many as the log says were passed over.
@@ -95,9 +108,15 @@ pub fn rebalance(edit session: Session, demands: [F64], hour: Moment? = none) ->
   earlier_recoveries = session.recoveries
   changes_replayed = session.journal.changes.size
   var search = Search.new(session, demands, search_time)
-  outcome = settle(edit session, edit search, hour) catch _ { Outcome.solver_down }
+  var forecasts: Forecasts = [copy demands]
+  forecasts.extend(later)
+  (outcome, prospect) = settle(edit session, edit search, forecasts, hour) catch _ {
+    (Outcome.solver_down, none)
+  }
+
   Round {
     outcome,
+    prospect,
     demands,
     before,
     tried: search.tried,
@@ -110,18 +129,31 @@ pub fn rebalance(edit session: Session, demands: [F64], hour: Moment? = none) ->
   }
 }
 
-fn settle(edit session: Session, edit search: Search, hour: Moment?) -> Outcome {
+fn settle(
+  edit session: Session,
+  edit search: Search,
+  forecasts: Forecasts,
+  hour: Moment?,
+) -> (Outcome, Prospect?) {
   proved require identical(search.choice.network, session.network)
   proved require search.choice.held == session.journal.openings
 
   search.run(edit session)
-  best = search.choice.best else return :no_setting_works(search.unchanged)
+  prospect = look_ahead(edit session, search, forecasts, hour)
+  best = prospect.plan.present() else {
+    is_over = hour is some(start) and Clock.now() >= start + 1h
+    return (:no_setting_works(search.unchanged), if is_over { none } else { prospect })
+  }
+
   session.apply(best, hour) catch Lateness(lateness) {
     return match lateness {
-      :hour_over => :hour_over
-      :too_late_to_move => :too_late_to_move(search.unchanged)
+      :hour_over => (:hour_over, none)
+
+      // The plan needed the move, and there's no time left to make another.
+      :too_late_to_move =>
+        (:too_late_to_move(search.unchanged), Prospect.new(search.choice, forecasts))
     }
   }
 
-  :balanced(best)
+  (:balanced(best), prospect)
 }

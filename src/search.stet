@@ -18,6 +18,9 @@ pub type Search {
 
   // The answer for the valves as they are.
   pub readonly unchanged: Trial? = none,
+
+  // If it set out to try every setting, those that were solved, each with its cost.
+  pub readonly costs: List<((Int, Int), List<Opening>)> = [],
   pub readonly deadline: MonotonicTime,
 }
   claim within_limits(@choice.network.valves, @choice.held)
@@ -56,11 +59,11 @@ pub fn Search.run(edit self, edit session: Session) {
   }
 
   @unchanged = @attempt(edit session, @choice.held)
-  if odometer.has_at_most(@choice.network.valves, @choice.held, most_to_try_all) {
-    @try_all(edit session)
-  } else {
-    @descend(edit session)
-  }
+  if @can_try_all() { @try_all(edit session) } else { @descend(edit session) }
+}
+
+pub fn Search.can_try_all(self) -> Bool {
+  odometer.has_at_most(@choice.network.valves, @choice.held, most_to_try_all)
 }
 
 fn Search.attempt(edit self, edit session: Session, setting: [Opening]) -> Trial? {
@@ -130,7 +133,8 @@ fn Search.try_all(edit self, edit session: Session) {
       }
     }
 
-    if setting != @choice.held { _ = @attempt(edit session, setting) }
+    answer = if setting == @choice.held { copy @unchanged } else { @attempt(edit session, setting) }
+    if answer is some(trial) { @costs.push((cost(@choice.held, trial), copy setting)) }
     if not odometer.advance(@choice.network.valves, @choice.held, edit setting) { return }
   }
 }

@@ -1,0 +1,116 @@
+// Looks for the best plan, an hour at a time. Each later hour is added to the plan if there's a
+// route that balances it as well as those before, so a nearer hour is never given up for it.
+
+import ./choice { Choice }
+import ./network { Opening, Route }
+import ./odometer
+import ./plan { Forecasts, Leg, Outlook, Plan }
+import ./scout { OutOfTime, Scout }
+import ./search { Search }
+import ./session { Session }
+import ./sweep
+
+// If a plan can reach more settings than this, it isn't found by a sweep.
+const most_to_sweep = 20_000
+
+pub data Prospect {
+  plan: Plan,
+  last_settled: Size = 0,
+  least_watt_hours: Int?,  // Of the settings tried for this hour that work.
+}
+
+// Has the valves stand still, and settles nothing.
+pub fn Prospect.new(choice: Choice, forecasts: Forecasts) -> Prospect {
+  Prospect {
+    plan: Plan.new(choice.network, choice.held, forecasts),
+    least_watt_hours: choice.best?.solution.watt_hours,
+  }
+}
+
+pub fn Prospect.outlooks(self) -> List<Outlook> { @plan.outlooks(@last_settled) }
+
+// Follows the hour's own search. `hour_start` is none in a rehearsal.
+pub fn look_ahead(
+  edit session: Session,
+  search: Search,
+  forecasts: Forecasts,
+  hour_start: Moment?,
+) -> Prospect {
+  var plan = Plan.new(search.choice.network, search.choice.held, forecasts)
+  if search.choice.best is some(trial) { _ = plan.add(Leg { hour: 0, trial }) }
+
+  var scout = Scout.new(search, forecasts, hour_start), last_settled: Size = 0
+  for hour in 1..forecasts.size {
+    if forecasts[hour] is not none {
+      extend(edit plan, edit scout, edit session, search, hour) catch OutOfTime(_) { break }
+    }
+
+    last_settled = hour
+  }
+
+  Prospect { plan, last_settled, least_watt_hours: scout.choice.best?.solution.watt_hours }
+}
+
+// Has the plan balance this hour too, if a way is found.
+fn extend(edit plan: Plan, edit scout: Scout, edit session: Session, search: Search, hour: Size) {
+  hours = plan.legs.map(leg => leg.hour) + [hour]
+  while find_route(plan, edit scout, edit session, search, hours) is some(route) {
+    // If a setting now crashes the solver, the next route goes round it.
+    if follow(edit plan, edit scout, edit session, hours, route) { return }
+  }
+}
+
+// Returns a setting that works for each of `hours`.
+fn find_route(
+  plan: Plan,
+  edit scout: Scout,
+  edit session: Session,
+  search: Search,
+  hours: [Size],
+) -> Route? {
+  valves = plan.network.valves
+  reach = valves.map(valve => valve.over_hours(hours.size))
+  if not search.can_try_all() or not odometer.has_at_most(reach, plan.held, most_to_sweep) {
+    return none
+  }
+
+  sweep.find_route(valves, plan.held, first_settings(plan, search), hours.size, (leg, setting) => {
+    scout.verdict(edit session, hours[leg], setting) is some(verdict) and verdict.is_in_band()
+  })
+}
+
+// The settings that a longer plan could start with, cheapest first.
+fn first_settings(plan: Plan, search: Search) -> List<List<Opening>> {
+  present = plan.present() else return odometer.all_settings(plan.network.valves, plan.held)
+
+  // One that's cheaper than the plan's has already been ruled out.
+  least = choice.cost(plan.held, present)
+  search.costs
+    .filter(((cost, _)) => cost >= least)
+    .sorted_by(((cost, _)) => cost)
+    .map(((_, setting)) => copy setting)
+}
+
+// Puts the plan on the route, with the solver's answer for each setting that's new to it. Returns
+// false, and leaves the plan alone, if one gets no answer.
+fn follow(
+  edit plan: Plan,
+  edit scout: Scout,
+  edit session: Session,
+  hours: [Size],
+  route: Route,
+) -> Bool {
+  var next = Plan.new(plan.network, plan.held, plan.forecasts)
+  for at, hour in hours {
+    trial = if plan.legs.get(at) is some(leg) and leg.trial.setting == route[at] {
+      copy leg.trial
+    } else {
+      scout.solve(edit session, hour, route[at]) else return false
+    }
+
+    if not next.add(Leg { hour, trial }) { panic("a route works, and keeps to the valves' steps") }
+  }
+
+  plan = next
+  true
+}
