@@ -1,22 +1,12 @@
 import clock { FakeClock }
 import random
 import sim
-import ./flaky { Fault, FlakySolver, Process, SlowSolver, SolverProcess }
+import ./flaky { Fault, FlakySolver, Process, SlowSolver, SolverProcess, hillside }
 import ./network { Move }
 import ./rebalance { Round, rebalance }
 import ./solver { Model, Solver }
 
 with Process = SolverProcess {}, Solver = FlakySolver {}
-
-// A wider valve takes less energy. The town is in its band at 30 L/s for up to 16%, at 35 L/s for
-// up to 25%, at 40 L/s for up to 34%, and at 55 L/s from 26% on.
-const hillside = """
-  reservoir works 10
-  reservoir hill 92
-  node town 12 50 60
-  pump lift works town 40 50 75
-  valve feed hill town 100 8 5 80 5 20
-  """
 
 fn run_hour(edit session: Session, now: F64, later: [F64?], hour: Moment? = none) -> Round {
   rebalance(edit session, [now], hour, later.map(demand => demand.map(it => List.filled(1, it))))

@@ -98,6 +98,16 @@ pub fn demands_at(forecast: Str, hour: Moment, nodes: [Node]) -> List<F64> {
   demands
 }
 
+// Returns the demands for each of the `count` hours after `hour`, or none where they're unusable.
+pub fn demands_after(forecast: Str, hour: Moment, count: Size, nodes: [Node]) -> List<List<F64>?> {
+  var later = List<List<F64>?>()
+  for ahead in 1..=count {
+    later.push(demands_at(forecast, hour + 1h * ahead, nodes) catch _ { none })
+  }
+
+  later
+}
+
 fn parse_demand(text: Str) -> F64? {
   demand = try text.trim().to_float()
   if 0.0 <= demand <= max_demand { demand } else { none }

@@ -1,4 +1,4 @@
-// rebalancer NETWORK FORECAST LOG [--from TIME] [--hours N] [--rehearse]
+// rebalancer NETWORK FORECAST LOG [--from TIME] [--hours N] [--look-ahead N] [--rehearse]
 //
 // Rebalances a water network once an hour, and logs what it did for the morning shift.
 import cli
@@ -20,15 +20,17 @@ import ./solver { Solver }
 
 // Keeps a water network balanced overnight, by moving its throttling valves once an hour.
 data Options {
-  network: cli.File,      // the network file
-  forecast: cli.File,     // a CSV file of hour, node and demand, which is read again every hour
-  log: cli.File,          // the log to add to
-  from: time.Timestamp?,  // the first hour, as in 2027-01-07T22:00:00+01:00 (default: the next)
-  hours: HourCount?,      // how many hours to run, if not until stopped
-  rehearse: Bool,         // go through the hours at once, without waiting for the clock
+  network: cli.File,        // the network file
+  forecast: cli.File,       // a CSV file of hour, node and demand, which is read again every hour
+  log: cli.File,            // the log to add to
+  from: time.Timestamp?,    // the first hour, as in 2027-01-07T22:00:00+01:00 (default: the next)
+  hours: HourCount?,        // how many hours to run, if not until stopped
+  look_ahead: HoursAhead?,  // how many later hours to keep within the valves' reach
+  rehearse: Bool,           // go through the hours at once, without waiting for the clock
 } where not rehearse or hours is not none, "--rehearse needs --hours"
 
 type HourCount = Int where it >= 1
+type HoursAhead = Int where 1 <= it <= 12
 
 Options is cli.Cli {
   network as "NETWORK", forecast as "FORECAST", log as "LOG", from as "--from TIME"
@@ -151,8 +153,9 @@ fn run_hour(options: Options, hour: Moment, edit session: Session) -> Entry {
     }
   }
 
-  (demands, _) = read_demands(options, hour, session) catch e { return report.skipped("{e}") }
-  round = rebalance(edit session, demands, if options.rehearse { none } else { hour })
+  (demands, text) = read_demands(options, hour, session) catch e { return report.skipped("{e}") }
+  later = forecast.demands_after(text, hour, options.look_ahead else 0, session.network.nodes)
+  round = rebalance(edit session, demands, if options.rehearse { none } else { hour }, later)
   report.describe(session.network, round)
 }
 
@@ -166,9 +169,10 @@ fn Night.run(edit self, options: Options) -> Bool {
   while options.hours != hours_done {
     hour = @first_hour + 1h * hours_done
     entry = run_hour(options, hour, edit @session)
-    headline = "{label(hour, @local)}  {system.unquoted_line(entry.headline)}"
-    @logbook.add("{headline}\n{entry.details}")
-    show(headline)
+    var summary = "{label(hour, @local)}  {system.unquoted_line(entry.headline)}"
+    if entry.ahead_line(hour, @local) is some(line) { summary.add("\n{line}") }
+    @logbook.add("{summary}\n{entry.details}")
+    show(summary)
     all_balanced = all_balanced and entry.is_balanced
     hours_done += 1
   }

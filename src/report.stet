@@ -1,7 +1,9 @@
 // Words an hour's entry in the log for the morning shift.
 
 import unicode
+import zone { Zone }
 import ./network { Network, Node, Opening }
+import ./plan { Outlook }
 import ./rebalance { Round, search_time }
 import ./session { Trial }
 import ./supply { find_cut_off }
@@ -10,6 +12,7 @@ import ./supply { find_cut_off }
 pub type Entry {
   pub readonly is_balanced: Bool,
   pub readonly headline: Text,
+  pub readonly outlooks: List<Outlook>,
   pub readonly details: Text,
 }
   claim @headline.starts_with(
@@ -17,35 +20,69 @@ pub type Entry {
   )
 
 // For an hour that ended before any setting was tried.
-pub fn skipped(reason: Str) -> Entry { unbalanced(reason, "") }
+pub fn skipped(reason: Str) -> Entry { unbalanced(reason, [], "") }
 
-fn unbalanced(reason: Str, details: Str) -> Entry {
-  Entry { is_balanced: false, headline: "UNBALANCED, no valve moved: {reason}", details }
+fn unbalanced(reason: Str, outlooks: [Outlook], details: Str) -> Entry {
+  Entry { is_balanced: false, headline: "UNBALANCED, no valve moved: {reason}", outlooks, details }
 }
 
 pub fn describe(network: Network, round: Round) -> Entry {
   claim result.is_balanced == (round.outcome is :balanced(_))
 
   effort = effort_lines(round)
+  outlooks = round.prospect?.outlooks() else []
   match round.outcome {
     :balanced(trial) => {
       moves = move_rows(network, round.before, trial.setting)
-      energy = (F64(trial.solution.watt_hours) / 1000.0).to_fixed(3)
+      energy = energy_words(trial.solution.watt_hours, round.prospect?.least_watt_hours)
       Entry {
         is_balanced: true,
-        headline: "balanced, {Int(moves.size).with_noun("valve", "valves")} moved, {energy} kWh",
+        headline: "balanced, {Int(moves.size).with_noun("valve", "valves")} moved, {energy}",
+        outlooks,
         details: effort + indented(moves) + pressure_lines(network, round.demands, trial),
       }
     }
-    :no_setting_works(unchanged) =>
-      unbalanced(why_none_works(round), effort + unchanged_lines(network, round.demands, unchanged))
-    :too_late_to_move(unchanged) => unbalanced(
-      "it was too late in the hour to move a valve",
+    :no_setting_works(unchanged) => unbalanced(
+      why_none_works(round),
+      outlooks,
       effort + unchanged_lines(network, round.demands, unchanged),
     )
-    :hour_over => unbalanced("the hour was over before its setting could be applied", effort)
-    :solver_down => unbalanced("the solver isn't working", effort)
+    :too_late_to_move(unchanged) => unbalanced(
+      "it was too late in the hour to move a valve",
+      outlooks,
+      effort + unchanged_lines(network, round.demands, unchanged),
+    )
+    :hour_over => unbalanced("the hour was over before its setting could be applied", [], effort)
+    :solver_down => unbalanced("the solver isn't working", [], effort)
   }
+}
+
+fn energy_words(watt_hours: Int, least: Int?) -> Text {
+  var words = "{in_kwh(watt_hours)} kWh"
+  if least is some(cheapest) and watt_hours > cheapest {
+    words.add(" ({in_kwh(watt_hours - cheapest)} above the cheapest)")
+  }
+
+  words
+}
+
+fn in_kwh(watt_hours: Int) -> Text { (F64(watt_hours) / 1000.0).to_fixed(3) }
+
+// Follows the headline of the hour that starts at `hour`. There's none without a plan.
+pub fn Entry.ahead_line(self, hour: Moment, local: Zone) -> Text? {
+  if @outlooks.is_empty() { return none }
+  items = List.filled_by(@outlooks.size, at => {
+    "{local.format("%H:%M", hour + 1h * (at + 1))} {outlook_words(@outlooks[at])}"
+  })
+
+  "  Ahead: {items.join(", ")}"
+}
+
+table outlook_words(outlook: Outlook) -> Str {
+  :ok          => "ok"
+  :no_forecast => "no forecast"
+  :unknown     => "unknown"
+  :at_risk     => "at risk"
 }
 
 // A setting that crashed the solver might have worked.

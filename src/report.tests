@@ -1,5 +1,6 @@
 import random
 import sim
+import time
 import ./flaky { FlakySolver, Process, SlowSolver, SolverProcess }
 import ./network { Move }
 import ./rebalance { rebalance }
@@ -85,6 +86,14 @@ test "an hour that the solver can't solve isn't blamed on the network" {
   for opening in 40..=60 { Process.make_hard([opening, 50]) }
   expect entry_for([20.0, 20.0]).lines()[0]
     == "UNBALANCED, no valve moved: the solver crashed on every setting tried"
+}
+
+test "the hours ahead are in local time, even as the clocks change" {
+  paris = zone.parse_posix("CET-1CEST,M3.5.0,M10.5.0/3") else panic("that's a zone")
+  hour = time.parse("2027-03-28T00:00:00+01:00") else panic("that's a time")
+  entry = unbalanced("", [:ok, :at_risk, :no_forecast, :unknown], "")
+  expect entry.ahead_line(hour, paris)
+    == "  Ahead: 01:00 ok, 03:00 at risk, 04:00 no forecast, 05:00 unknown"
 }
 
 // Of the openings from 40% to 60%, those from 58% work.
