@@ -2,6 +2,7 @@
 // route that balances it as well as those before, so a nearer hour is never given up for it.
 
 import ./choice { Choice }
+import ./drag
 import ./network { Opening, Route }
 import ./odometer
 import ./plan { Forecasts, Leg, Outlook, Plan }
@@ -71,12 +72,47 @@ fn find_route(
   valves = plan.network.valves
   reach = valves.map(valve => valve.over_hours(hours.size))
   if not search.can_try_all() or not odometer.has_at_most(reach, plan.held, most_to_sweep) {
-    return none
+    return drag_route(plan, edit scout, edit session, hours)
   }
 
   sweep.find_route(valves, plan.held, first_settings(plan, search), hours.size, (leg, setting) => {
     scout.verdict(edit session, hours[leg], setting) is some(verdict) and verdict.is_in_band()
   })
+}
+
+// Starts from the plan, with the valves standing still for the new hour.
+fn drag_route(plan: Plan, edit scout: Scout, edit session: Session, hours: [Size]) -> Route? {
+  valves = plan.network.valves
+  route = plan.legs.map(leg => copy leg.trial.setting) + [copy plan.last_setting()]
+  if plan.present() is none {
+    return drag.mend(
+      valves,
+      plan.held,
+      route,
+      (leg, setting) => scout.verdict(edit session, hours[leg], setting),
+    )
+  }
+
+  // This hour's setting is changed only if no route is found from it.
+  rest = drag.mend(
+    valves,
+    route[0],
+    route[1..],
+    (leg, setting) => scout.verdict(edit session, hours[leg + 1], setting),
+  )
+  if rest is some(found) { return route[..1] + found }
+  mended = try drag.mend(
+    valves,
+    plan.held,
+    route,
+    (leg, setting) => scout.verdict(edit session, hours[leg], setting),
+  )
+  drag.cheapen(
+    valves,
+    plan.held,
+    mended,
+    (leg, setting) => scout.verdict(edit session, hours[leg], setting),
+  )
 }
 
 // The settings that a longer plan could start with, cheapest first.

@@ -1,7 +1,7 @@
 import clock { FakeClock }
 import random
 import sim
-import ./flaky { Fault, FlakySolver, Process, SlowSolver, SolverProcess, hillside }
+import ./flaky { Fault, FlakySolver, Process, SlowSolver, SolverProcess, hillside, town }
 import ./network { Move }
 import ./rebalance { Round, rebalance }
 import ./solver { Model, Solver }
@@ -199,4 +199,77 @@ test "the choice and the outlooks are those of the best of all plans" (seed: u64
   })
 
   expect Process.accepted() == session.journal.changes and Process.accepted().size <= 1
+}
+
+// With no demand, the yard is in its band only when it's shut off, and no smaller move comes
+// closer.
+test "20,000 settings are swept, even if a descent would miss the plan" {
+  set_time_limit(120s)
+  var session = Session.load("""
+    reservoir hill 92
+    node yard 20 0 60
+    node street 20 0 99
+    valve feed hill yard 100 8 0 49 10 25
+    valve one hill street 100 8 1 20 7 10
+    valve two hill street 100 8 1 20 7 10
+    """)
+  round = rebalance(edit session, [10.0, 1.0], none, [[6.0, 1.0], [0.0, 1.0]])
+  expect outlooks(round) == [:ok, :ok] and session.journal.openings == [20, 10, 10]
+}
+
+type Load = Int where 0 <= it <= 20
+
+// This solves each leg again, and judges it by the numbers in the town's file. Two small valves are
+// added, which make it too large to sweep unless their step is 0.
+test "whatever crashes, a plan keeps to the rules, and doesn't cost this hour" (
+  tenths_of_evening: [Load; 4],
+  is_large: Bool,
+  calm_calls: u8,
+  faults: List<Fault>,
+) {
+  sim.allow_panics(1000)
+  step = if is_large { 40 } else { 0 }
+  file = town.replace("5     20", "2 20").replace("8     25", "2 25")
+    + "valve a hill market 20 8 0 99 {step} 0\nvalve b hill harbour 20 8 0 99 {step} 0\n"
+  limits = [(5, 80, 2), (10, 90, 2), (0, 99, step), (0, 99, step)]
+  bands = [(30.0, 70.0), (30.0, 60.0), (30.0, 69.0), (30.0, 55.0), (25.0, 55.0)]
+  hours = tenths_of_evening.map(load => [0.2, 1.2, 0.8, 0.6, 0.4].map(share => share * F64(load)))
+
+  var session = Session.load(file)
+  Process.plan(List.filled(calm_calls, Fault.nothing) + faults)
+  round = rebalance(edit session, hours[0], none, hours[1..].map(demands => some(copy demands)))
+  prospect = round.prospect else {
+    expect round.outcome is :solver_down and session.journal.changes.is_empty()
+    return
+  }
+
+  expect (round.outcome is :balanced(_)) == (prospect.least_watt_hours is not none)
+  expect session.journal.changes.size <= 1
+
+  Process.plan([])
+  Process.restart()
+  model = Model.load(file)
+  var before: List<Opening> = [20, 25, 0, 0]
+  for hour, demands in hours {
+    leg = prospect.plan.legs.first_where(leg => leg.hour == hour)
+    expect (leg is not none)
+      == if hour == 0 {
+        round.outcome is :balanced(_)
+      } else {
+        prospect.outlooks()[hour - 1] is :ok
+      }
+
+    if leg?.trial.setting is some(setting) {
+      moves = List.filled_by(4, valve => Move { valve, to: setting[valve] })
+      pressures = model.solve(0, moves, demands).pressures
+      for at, (least, most) in bands { expect least <= pressures[at] <= most }
+      for at, (least, most, most_moved) in limits {
+        expect least <= setting[at] <= most and (setting[at] - before[at]).abs() <= most_moved
+      }
+
+      before = setting
+    }
+
+    if hour == 0 { expect session.journal.openings == before }
+  }
 }

@@ -616,3 +616,28 @@ test "each hour plans by the forecast as it then reads, and a late one has no ti
     expect plans.map(line => copy line["  Ahead: 00:00 ".size..]) == ["unknown", "ok"]
   })
 }
+
+test "four valves, with too many settings to sweep, all get ready for a later hour" with scenarios {
+  with_tool(() => {
+    var network = "reservoir hill 92\n"
+    for (node, opening) in [("a", 23), ("b", 12), ("c", 23), ("d", 12)] {
+      network.add("node {node} 20 40 60\nvalve feed_{node} hill {node} 100 8 1 80 5 {opening}\n")
+    }
+
+    hours: List<List<Text>> = [
+      ["a,10", "b,8", "c,10", "d,8"],
+      ["a,9", "b,9", "c,9", "d,9"],
+      ["a,5", "b,16", "c,5", "d,16"],
+    ]
+
+    expect rehearse(network, hours, "--hours 3 --look-ahead 2") == shown(0, """
+      2027-01-07 22:00 +0000  balanced, 4 valves moved, 0.000 kWh
+        Ahead: 23:00 ok, 00:00 ok
+      2027-01-07 23:00 +0000  balanced, 4 valves moved, 0.000 kWh
+        Ahead: 00:00 ok, 01:00 no forecast
+      2027-01-08 00:00 +0000  balanced, 4 valves moved, 0.000 kWh
+        Ahead: 01:00 no forecast, 02:00 no forecast
+      """)
+    expect log_text().contains("  valve feed_a  23% -> 21%\n  valve feed_b  12% -> 13%\n")
+  })
+}

@@ -1,0 +1,144 @@
+// Improves a route by a descent, where there are too many settings to sweep. It moves one or two
+// valves in one leg, and drags the other legs along just enough to keep them a step apart.
+
+import ./network { Opening, Route, Valve }
+import ./scout { Verdict }
+
+type Aim = in_band | cheaper_start
+
+// Lower is better: the settings that crash the solver, the nodes that are cut off, and the metres
+// by which the others miss their bands.
+type Shortfall = (Int, Int, F64)
+
+const no_shortfall: Shortfall = (0, 0, 0.0)
+
+// The route's first setting stays within a step of `held`.
+type Descent { valves: [Valve], held: [Opening], route: Route, aim: Aim }
+
+// Returns a route like this one whose settings all work, if it finds one.
+pub fn mend<E>(
+  valves: [Valve],
+  held: [Opening],
+  route: Route,
+  judge: fn(Size, [Opening]) -> Verdict? fails E,
+) -> Route? {
+  var descent = Descent { valves, held, route, aim: :in_band }
+  descent.run(judge)
+  if total_shortfall(descent.route, judge) == no_shortfall { descent.route } else { none }
+}
+
+// Takes a route whose settings all work, and lowers the first one's cost as far as that stays so.
+pub fn cheapen<E>(
+  valves: [Valve],
+  held: [Opening],
+  route: Route,
+  judge: fn(Size, [Opening]) -> Verdict? fails E,
+) -> Route {
+  var descent = Descent { valves, held, route, aim: :cheaper_start }
+  descent.run(judge)
+  descent.route
+}
+
+fn shortfall(verdict: Verdict?) -> Shortfall {
+  if verdict is some(known) { (0, known.dry_nodes, known.miss) } else { (1, 0, 0.0) }
+}
+
+fn total_shortfall<E>(route: Route, judge: fn(Size, [Opening]) -> Verdict? fails E) -> Shortfall {
+  var total = no_shortfall
+  for leg, setting in route {
+    (crashes, dry_nodes, miss) = shortfall(judge(leg, setting))
+    total = (total.0 + crashes, total.1 + dry_nodes, total.2 + miss)
+  }
+
+  total
+}
+
+fn Descent.run<E>(edit self, judge: fn(Size, [Opening]) -> Verdict? fails E) {
+  var stride: Int = @valves.map(valve => valve.hourly_step).max() else return
+  while stride > 0 {
+    has_moved = @move_each(stride, judge) or @move_pairs(stride, judge)
+    if not has_moved { stride /= 2 }
+  }
+}
+
+fn Descent.move_each<E>(
+  edit self,
+  stride: Int,
+  judge: fn(Size, [Opening]) -> Verdict? fails E,
+) -> Bool {
+  var has_moved = false
+  for leg in 0..@route.size {
+    for valve in 0..@valves.size {
+      for by in [stride, -stride] {
+        if @move_if_better(leg, [(valve, by)], judge) { has_moved = true }
+      }
+    }
+  }
+
+  has_moved
+}
+
+// At the edge of a band, one valve can often open further only if another closes.
+fn Descent.move_pairs<E>(
+  edit self,
+  stride: Int,
+  judge: fn(Size, [Opening]) -> Verdict? fails E,
+) -> Bool {
+  var has_moved = false
+  for leg in 0..@route.size {
+    for opens in 0..@valves.size {
+      for closes in 0..@valves.size {
+        if opens == closes { continue }
+        if @move_if_better(leg, [(opens, stride), (closes, -stride)], judge) { has_moved = true }
+      }
+    }
+  }
+
+  has_moved
+}
+
+fn Descent.move_if_better<E>(
+  edit self,
+  leg: Size,
+  nudges: [(Size, Int)],
+  judge: fn(Size, [Opening]) -> Verdict? fails E,
+) -> Bool {
+  is_aimed_at = match @aim {
+    :in_band => shortfall(judge(leg, @route[leg])) != no_shortfall
+    :cheaper_start => leg == 0
+  }
+
+  if not is_aimed_at { return false }
+  route = @dragged(leg, nudges)
+
+  // The leg that moved is judged first, which mostly spares solving those that it dragged.
+  before = judge(leg, @route[leg])
+  after = judge(leg, route[leg])
+  is_better = match @aim {
+    :in_band => shortfall(after) < shortfall(before)
+      and total_shortfall(route, judge) < total_shortfall(@route, judge)
+    :cheaper_start => before is some(was)
+      and after is some(now)
+      and now.is_in_band()
+      and now.cost < was.cost
+      and total_shortfall(route, judge) == no_shortfall
+  }
+
+  if is_better { @route = route }
+  is_better
+}
+
+// Moves each valve in `nudges` as far that way as it can get by this leg.
+fn Descent.dragged(self, leg: Size, nudges: [(Size, Int)]) -> Route {
+  var route = copy @route
+  for (at, by) in nudges {
+    reach = @valves[at].over_hours(leg + 1)
+    to = (route[leg][at] + by).clamp(reach.lowest_after(@held[at]), reach.highest_after(@held[at]))
+    for other in 0..route.size {
+      slack = @valves[at].hourly_step * (other - leg).abs()
+      route[other][at] = route[other][at].clamp(to - slack, to + slack)
+    }
+  }
+
+  route
+}
