@@ -9,6 +9,10 @@ import ./session { Session, Trial }
 // This leaves five minutes in which to move the valves.
 const ahead_window = 25m
 
+// How many openings the verdicts' settings may hold between them. A descent on a hundred valves
+// would otherwise take gigabytes. This is enough for 20,000 settings of 15 valves in 13 hours.
+const most_remembered = 4_000_000
+
 pub type OutOfTime {}
 
 // What's remembered of a trial, whose pressures would take too much memory. Lower is better.
@@ -25,6 +29,7 @@ pub type Scout {
 
   // By hour and setting. There's no verdict on a setting that kept crashing the solver.
   verdicts: Map<(Size, List<Opening>), Verdict?> = Map(),
+  room: Size = most_remembered,
 }
 
 // `hour_start` is none in a rehearsal.
@@ -39,6 +44,7 @@ pub fn Scout.solve(edit self, edit session: Session, hour: Size, setting: [Openi
 
   demands = @forecasts[hour] else panic("only an hour with a forecast is tried")
   answer = session.solve(setting, demands)
+  if @verdicts.size * setting.size >= @room { @verdicts.retain((_, known) => known is none) }
   @verdicts[(hour, copy setting)] = answer.map(trial => @judge(demands, trial))
   if hour == 0 and answer is some(trial) { @choice.consider(trial) }
   answer

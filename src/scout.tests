@@ -30,6 +30,15 @@ test "a setting that crashes the solver twice isn't asked about again" {
   expect session.recoveries == 2
 }
 
+test "once it's out of room, it remembers only the settings that crash the solver" {
+  sim.allow_panics(2)
+  var session = Session.load(street)
+  var scout = Scout { ..scout_for(session), room: 3 }
+  Process.make_hard([64])
+  for opening in 64..=70 { _ = scout.verdict(edit session, 1, [opening]) }
+  expect scout.verdicts.keys() == [(1, [64]), (1, [69]), (1, [70])]
+}
+
 test "it stops with the search's time, or 25 minutes into the hour"
     with Clock = FakeClock { frozen: true } {
   (time_limit, late) = (each(0s, 1us), each(25m - 1us, 25m))
