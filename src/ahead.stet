@@ -56,7 +56,7 @@ pub fn look_ahead(
 fn extend(edit plan: Plan, edit scout: Scout, edit session: Session, search: Search, hour: Size) {
   hours = plan.legs.map(leg => leg.hour) + [hour]
   while find_route(plan, edit scout, edit session, search, hours) is some(route) {
-    // If a setting now crashes the solver, the next route goes round it.
+    // The scout remembers a setting that has stopped working, so the next route goes round it.
     if follow(edit plan, edit scout, edit session, hours, route) { return }
   }
 }
@@ -128,7 +128,7 @@ fn first_settings(plan: Plan, search: Search) -> List<List<Opening>> {
 }
 
 // Puts the plan on the route, with the solver's answer for each setting that's new to it. Returns
-// false, and leaves the plan alone, if one gets no answer.
+// false, and leaves the plan alone, if one no longer works.
 fn follow(
   edit plan: Plan,
   edit scout: Scout,
@@ -141,10 +141,10 @@ fn follow(
     trial = if plan.legs.get(at) is some(leg) and leg.trial.setting == route[at] {
       copy leg.trial
     } else {
-      scout.solve(edit session, hour, route[at]) else return false
+      scout.confirm(edit session, hour, route[at]) else return false
     }
 
-    if not next.add(Leg { hour, trial }) { panic("a route works, and keeps to the valves' steps") }
+    if not next.add(Leg { hour, trial }) { panic("a route keeps to the valves' limits and steps") }
   }
 
   plan = next

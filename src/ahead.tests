@@ -4,7 +4,7 @@ import sim
 import ./flaky { Fault, FlakySolver, Process, SlowSolver, SolverProcess, hillside, town }
 import ./network { Move }
 import ./rebalance { Round, rebalance }
-import ./solver { Model, Solver }
+import ./solver { Model, Solution, Solver }
 
 with Process = SolverProcess {}, Solver = FlakySolver {}
 
@@ -55,6 +55,26 @@ test "a setting that was in band and then crashes the solver is passed over too"
   )
   round = run_hour(edit session, 40.0, [40.0])
   expect round.recoveries == 2 and outlooks(round) == [:ok]
+  expect round.prospect?.plan.legs.map(leg => copy leg.trial.setting) == [[25], [24]]
+}
+
+// Gives its 14th answer for a flood of demand.
+shared type FickleSolver { answers: Int = 0 }
+
+FickleSolver is Solver {
+  forward load, network, openings, change_count, set_valves
+
+  fn solve(edit self, model: Model, change_count: Size, moves: [Move], demands: [F64]) -> Solution
+      fails solver.Refusal {
+    @answers += 1
+    model.solve(change_count, moves, if @answers == 14 { [200.0] } else { demands })
+  }
+}
+
+test "a setting that was in band and then isn't doesn't cost the hour"
+    with Solver = FickleSolver {} {
+  var session = Session.load(hillside)
+  round = run_hour(edit session, 40.0, [40.0])
   expect round.prospect?.plan.legs.map(leg => copy leg.trial.setting) == [[25], [24]]
 }
 

@@ -38,7 +38,7 @@ pub fn Scout.new(search: Search, forecasts: Forecasts, hour_start: Moment?) -> S
 }
 
 // Returns none if the solver keeps crashing on this setting.
-pub fn Scout.solve(edit self, edit session: Session, hour: Size, setting: [Opening]) -> Trial? {
+fn Scout.solve(edit self, edit session: Session, hour: Size, setting: [Opening]) -> Trial? {
   if Clock.monotonic() >= @deadline { fail OutOfTime {} }
   if @hour_start is some(start) and Clock.now() >= start + ahead_window { fail OutOfTime {} }
 
@@ -48,6 +48,12 @@ pub fn Scout.solve(edit self, edit session: Session, hour: Size, setting: [Openi
   @verdicts[(hour, copy setting)] = answer.map(trial => @judge(demands, trial))
   if hour == 0 and answer is some(trial) { @choice.consider(trial) }
   answer
+}
+
+// Asks the solver afresh, and returns its answer if that's in band.
+pub fn Scout.confirm(edit self, edit session: Session, hour: Size, setting: [Opening]) -> Trial? {
+  trial = try @solve(edit session, hour, setting)
+  if @verdicts[(hour, copy setting)]?.is_in_band() == true { trial } else { none }
 }
 
 pub fn Scout.verdict(edit self, edit session: Session, hour: Size, setting: [Opening]) -> Verdict? {
