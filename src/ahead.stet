@@ -3,12 +3,13 @@
 
 import ./choice { Choice }
 import ./drag
-import ./network { Opening, Route }
+import ./network { Opening, Route, within_limits }
 import ./odometer
 import ./plan { Forecasts, Leg, Outlook, Plan }
-import ./scout { OutOfTime, Scout }
+import ./scout { OutOfTime, Scout, starts_with_hour }
 import ./search { Search }
-import ./session { Session }
+import ./session { Session, is_unchanged }
+import ./solver { Solver }
 import ./sweep
 
 // If a plan can reach more settings than this, it isn't found by a sweep.
@@ -37,11 +38,36 @@ pub fn look_ahead(
   forecasts: Forecasts,
   hour_start: Moment?,
 ) -> Prospect {
+  proved require starts_with_hour(forecasts, search.choice)
+
+  // Nothing that's tried moves a valve, or is recorded for replay.
+  claim is_unchanged(session, old session)
+  claim never uses Solver except [Scout.solve]
+  claim if succeeds {
+    result.plan.is_about(search.choice.network, search.choice.held, forecasts)
+  }
+
+  // It never costs the present hour, and with no later hours it keeps the search's choice.
+  claim if succeeds {
+    result.plan.balances_present() == (search.choice.best is not none)
+  }
+
+  claim if succeeds and forecasts.size == 1 and search.choice.best is some(best) {
+    identical(result.plan.legs[0].trial, best)
+  }
+
   var plan = Plan.new(search.choice.network, search.choice.held, forecasts)
   if search.choice.best is some(trial) { _ = plan.add(Leg { hour: 0, trial }) }
 
   var scout = Scout.new(search, forecasts, hour_start), last_settled: Size = 0
   for hour in 1..forecasts.size {
+    invariant is_unchanged(session, old session) and identical(scout.forecasts, forecasts)
+    invariant plan.is_about(search.choice.network, search.choice.held, forecasts)
+    invariant plan.balances_present() == (search.choice.best is not none)
+    invariant if hour == 1 and search.choice.best is some(best) {
+      identical(plan.legs[0].trial, best)
+    }
+
     if forecasts[hour] is not none {
       extend(edit plan, edit scout, edit session, search, hour) catch OutOfTime(_) { break }
     }
@@ -52,8 +78,18 @@ pub fn look_ahead(
   Prospect { plan, last_settled, least_watt_hours: scout.choice.best?.solution.watt_hours }
 }
 
+spec fn is_sequel(next: Plan, plan: Plan) -> Bool {
+  next.is_about(plan.network, plan.held, plan.forecasts)
+    and next.balances_present() == plan.balances_present()
+}
+
 // Has the plan balance this hour too, if a way is found.
 fn extend(edit plan: Plan, edit scout: Scout, edit session: Session, search: Search, hour: Size) {
+  proved require hour > 0 and identical(scout.forecasts, plan.forecasts)
+  proved require within_limits(plan.network.valves, plan.held)
+  claim is_unchanged(session, old session) and identical(scout.forecasts, old scout.forecasts)
+  claim is_sequel(plan, old plan)
+
   hours = plan.legs.map(leg => leg.hour) + [hour]
   while find_route(plan, edit scout, edit session, search, hours) is some(route) {
     // The scout remembers a setting that has stopped working, so the next route goes round it.
@@ -69,6 +105,9 @@ fn find_route(
   search: Search,
   hours: [Size],
 ) -> Route? {
+  proved require within_limits(plan.network.valves, plan.held)
+  claim is_unchanged(session, old session) and identical(scout.forecasts, old scout.forecasts)
+
   valves = plan.network.valves
   reach = valves.map(valve => valve.over_hours(hours.size))
   if not search.can_try_all() or not odometer.has_at_most(reach, plan.held, most_to_sweep) {
@@ -82,6 +121,8 @@ fn find_route(
 
 // Starts from the plan, with the valves standing still for the new hour.
 fn drag_route(plan: Plan, edit scout: Scout, edit session: Session, hours: [Size]) -> Route? {
+  claim is_unchanged(session, old session) and identical(scout.forecasts, old scout.forecasts)
+
   valves = plan.network.valves
   route = plan.legs.map(leg => copy leg.trial.setting) + [copy plan.last_setting()]
   if plan.present() is none {
@@ -117,6 +158,8 @@ fn drag_route(plan: Plan, edit scout: Scout, edit session: Session, hours: [Size
 
 // The settings that a longer plan could start with, cheapest first.
 fn first_settings(plan: Plan, search: Search) -> List<List<Opening>> {
+  proved require within_limits(plan.network.valves, plan.held)
+
   present = plan.present() else return odometer.all_settings(plan.network.valves, plan.held)
 
   // One that's cheaper than the plan's has already been ruled out.
@@ -136,9 +179,19 @@ fn follow(
   hours: [Size],
   route: Route,
 ) -> Bool {
+  proved require identical(scout.forecasts, plan.forecasts)
+  proved require hours.size > 0 and (hours[0] == 0) == plan.balances_present()
+  claim is_unchanged(session, old session) and identical(scout.forecasts, old scout.forecasts)
+  claim is_sequel(plan, old plan)
+
   var next = Plan.new(plan.network, plan.held, plan.forecasts)
   for at, hour in hours {
-    trial = if plan.legs.get(at) is some(leg) and leg.trial.setting == route[at] {
+    invariant next.is_about(plan.network, plan.held, plan.forecasts)
+    invariant next.legs.size == at and (at == 0 or next.legs[0].hour == hours[0])
+
+    trial = if plan.legs.get(at) is some(leg)
+        and leg.hour == hour
+        and leg.trial.setting == route[at] {
       copy leg.trial
     } else {
       scout.confirm(edit session, hour, route[at]) else return false

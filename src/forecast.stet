@@ -100,6 +100,11 @@ pub fn demands_at(forecast: Str, hour: Moment, nodes: [Node]) -> List<F64> {
 
 // Returns the demands for each of the `count` hours after `hour`, or none where they're unusable.
 pub fn demands_after(forecast: Str, hour: Moment, count: Size, nodes: [Node]) -> List<List<F64>?> {
+  claim result.size == count
+  claim every at, usable in result {
+    if usable is some(demands) { gives(forecast, hour + 1h * (at + 1), nodes, demands) }
+  }
+
   var later = List<List<F64>?>()
   for ahead in 1..=count {
     later.push(demands_at(forecast, hour + 1h * ahead, nodes) catch _ { none })

@@ -13,7 +13,7 @@ import ./forecast
 import ./journal { Journal }
 import ./logbook { Logbook }
 import ./network { within_step }
-import ./rebalance { rebalance }
+import ./rebalance { is_still_before, rebalance }
 import ./report { Entry }
 import ./session { Session }
 import ./solver { Solver }
@@ -59,13 +59,6 @@ spec fn is_forecast(options: Options, hour: Moment, session: Session, demands: [
   last io.read_text(path, _) returned text
     and path == options.forecast.path()
     and forecast.gives(text, hour, session.network.nodes, demands)
-}
-
-// Whether the clock was before `end` when it was read after the latest trial and recovery.
-spec fn is_still_before(end: Moment) -> Bool {
-  (last Clock.now returned now and now < end)
-    and (after Session.solve returned _ { Clock.now called })
-    and (after Session.recover returned _ { Clock.now called })
 }
 
 fn next_full_hour(now: Moment, local: Zone) -> Moment {
@@ -132,12 +125,31 @@ fn run_hour(options: Options, hour: Moment, edit session: Session) -> Entry {
   claim before Session.apply(_, trial, _) { is_forecast(options, hour, old session, trial.demands) }
   claim Session.apply.calls.size <= 1
 
+  // A later hour is ok only if the plan balances it, for its own demands in that same reading.
+  claim before rebalance(_, _, _, later) {
+    later.size == (options.look_ahead else 0) and every at, usable in later {
+      if usable is some(demands) {
+        is_forecast(options, hour + 1h * (at + 1), old session, demands)
+      }
+    }
+  }
+
+  claim every at, outlook in result.outlooks {
+    if outlook is :ok {
+      last rebalance returned round
+        and round.prospect is some(prospect)
+        and prospect.plan.balances(at + 1)
+    }
+  }
+
   // It's applied only after waiting for the hour, and seeing that the hour isn't over.
   claim before Session.apply(_, _, _) {
     options.rehearse
-      or (clock.sleep_until(hour) returned :woke
-        and last Clock.now returned now
-        and now < hour + 1h)
+      or (clock.sleep_until(hour) returned :woke and any Clock.now returned now { now < hour + 1h })
+  }
+
+  claim if result.is_balanced and not options.rehearse {
+    last Clock.now returned now and now < hour + 1h
   }
 
   // Nor can a long search or a recovery carry a move past the hour's first 30 minutes. Every

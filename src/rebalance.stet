@@ -2,10 +2,11 @@
 
 import ./ahead { Prospect, look_ahead }
 import ./choice { Choice, is_best, none_works }
+import ./journal { Journal }
 import ./network { Opening, is_allowed, within_bands, within_limits, within_step }
 import ./odometer { setting_count }
 import ./plan { Forecasts }
-import ./scout { Scout }
+import ./scout { Scout, starts_with_hour }
 import ./search { Search, was_tried }
 import ./session { Lateness, Session, Trial }
 
@@ -34,6 +35,13 @@ pub data Round {
   passed_over: ProofOnly<List<List<Opening>>>,
 }
 
+// Whether the clock was before `end` when it was read after the latest trial and recovery.
+pub spec fn is_still_before(end: Moment) -> Bool {
+  (last Clock.now returned now and now < end)
+    and (after Session.solve returned _ { Clock.now called })
+    and (after Session.recover returned _ { Clock.now called })
+}
+
 // `hour` is when the demands' hour starts, or none in a rehearsal. `later` has the demands of each
 // hour to look ahead to.
 pub fn rebalance(
@@ -58,14 +66,29 @@ pub fn rebalance(
   // Unless it looks ahead, the best trial is the one applied. The log says that none works only if
   // that's so.
   claim every trial in result.trials { identical(trial.demands, demands) }
-  claim match result.outcome {
-    :balanced(trial) =>
-      not later.is_empty() or is_best(session.network, result.before, result.trials, trial)
-    :no_setting_works(_) => none_works(session.network, result.before, result.trials)
-    :too_late_to_move(_) =>
-      hour is some(start) and last Clock.now returned now and start + 30m <= now < start + 1h
-    :hour_over => hour is some(start) and last Clock.now returned now and now >= start + 1h
-    :solver_down => settle failed _
+  claim if result.outcome is :balanced(trial) {
+    not later.is_empty() or is_best(session.network, result.before, result.trials, trial)
+  }
+
+  claim if result.outcome is :no_setting_works(_) {
+    none_works(session.network, result.before, result.trials)
+  }
+
+  // Nothing else keeps a setting that works from being applied, but the clock or the solver.
+  claim if result.outcome is :too_late_to_move(_) {
+    hour is some(start) and last Clock.now returned now and start + 30m <= now < start + 1h
+  }
+
+  claim if result.outcome is :hour_over {
+    hour is some(start) and last Clock.now returned now and now >= start + 1h
+  }
+
+  claim if result.outcome is :solver_down { settle failed _ }
+
+  // A setting is applied only if the clock, as it was last read, allows that.
+  claim before Journal.record(_, _) { hour is not some(start) or is_still_before(start + 30m) }
+  claim if result.outcome is :balanced(_) and hour is some(start) {
+    last Clock.now returned now and now < start + 1h
   }
 
   // It's only too late if the best setting needs a move.
@@ -79,6 +102,14 @@ pub fn rebalance(
   // Without a move, the log's pressures are for the valves as they stand.
   claim if result.outcome is :no_setting_works(some(trial)) | :too_late_to_move(some(trial)) {
     trial.setting == result.before and identical(trial.demands, demands)
+  }
+
+  // The plan is for these forecasts, and goes on from the valves as this hour leaves them.
+  claim if result.prospect?.plan is some(plan) {
+    identical(plan.network, session.network)
+      and plan.held == result.before
+      and identical(plan.forecasts[1..], later)
+      and session.journal.openings == (plan.present()?.setting else plan.held)
   }
 
   // Every answer from the solver for this hour goes to its one Choice.
@@ -137,6 +168,7 @@ fn settle(
 ) -> (Outcome, Prospect?) {
   proved require identical(search.choice.network, session.network)
   proved require search.choice.held == session.journal.openings
+  proved require starts_with_hour(forecasts, search.choice)
 
   search.run(edit session)
   prospect = look_ahead(edit session, search, forecasts, hour)

@@ -28,6 +28,11 @@ fn unbalanced(reason: Str, outlooks: [Outlook], details: Str) -> Entry {
 
 pub fn describe(network: Network, round: Round) -> Entry {
   claim result.is_balanced == (round.outcome is :balanced(_))
+  claim every at, outlook in result.outlooks {
+    if outlook is :ok {
+      round.prospect is some(prospect) and prospect.plan.balances(at + 1)
+    }
+  }
 
   effort = effort_lines(round)
   outlooks = round.prospect?.outlooks() else []

@@ -2,9 +2,9 @@
 
 import ./choice { Choice, cost }
 import ./network { Opening }
-import ./plan { Forecasts }
+import ./plan { Forecasts, is_for_hour }
 import ./search { Search }
-import ./session { Session, Trial }
+import ./session { Session, Trial, is_unchanged }
 
 // This leaves five minutes in which to move the valves.
 const ahead_window = 25m
@@ -31,14 +31,36 @@ pub type Scout {
   verdicts: Map<(Size, List<Opening>), Verdict?> = Map(),
   room: Size = most_remembered,
 }
+  claim starts_with_hour(@forecasts, @choice)
+
+pub spec fn starts_with_hour(forecasts: Forecasts, choice: Choice) -> Bool {
+  forecasts.size >= 1 and forecasts[0] is some(demands) and identical(demands, choice.demands)
+}
 
 // `hour_start` is none in a rehearsal.
 pub fn Scout.new(search: Search, forecasts: Forecasts, hour_start: Moment?) -> Scout {
+  proved require starts_with_hour(forecasts, search.choice)
+
   Scout { choice: search.choice, forecasts, deadline: search.deadline, hour_start }
 }
 
 // Returns none if the solver keeps crashing on this setting.
 fn Scout.solve(edit self, edit session: Session, hour: Size, setting: [Opening]) -> Trial? {
+  claim is_unchanged(session, old session) and identical(@forecasts, old @forecasts)
+  claim if succeeds and result is some(trial) { is_for_hour(@forecasts, hour, trial) }
+
+  // No answer for this hour is overlooked.
+  claim if succeeds and hour == 0 and result is some(trial) {
+    last Choice.consider(_, seen) returned _ and identical(seen, trial)
+  }
+
+  // No setting is tried once the search's time is up, or from 25 minutes into the hour.
+  claim before Session.solve(_, _, _) {
+    (last Clock.monotonic returned elapsed and elapsed < old @deadline)
+      and (old @hour_start is not some(start)
+        or (last Clock.now returned now and now < start + 25m))
+  }
+
   if Clock.monotonic() >= @deadline { fail OutOfTime {} }
   if @hour_start is some(start) and Clock.now() >= start + ahead_window { fail OutOfTime {} }
 
@@ -52,11 +74,16 @@ fn Scout.solve(edit self, edit session: Session, hour: Size, setting: [Opening])
 
 // Asks the solver afresh, and returns its answer if that's in band.
 pub fn Scout.confirm(edit self, edit session: Session, hour: Size, setting: [Opening]) -> Trial? {
+  claim is_unchanged(session, old session) and identical(@forecasts, old @forecasts)
+  claim if succeeds and result is some(trial) { is_for_hour(@forecasts, hour, trial) }
+
   trial = try @solve(edit session, hour, setting)
   if @verdicts[(hour, copy setting)]?.is_in_band() == true { trial } else { none }
 }
 
 pub fn Scout.verdict(edit self, edit session: Session, hour: Size, setting: [Opening]) -> Verdict? {
+  claim is_unchanged(session, old session) and identical(@forecasts, old @forecasts)
+
   key = (hour, copy setting)
   if not @verdicts.has(key) { _ = @solve(edit session, hour, setting) }
   @verdicts[key]

@@ -33,6 +33,11 @@ pub type Trial {
   pub readonly solution: Solution,
 }
 
+// Whether no valve has moved, and nothing has been recorded.
+pub spec fn is_unchanged(now: Session, before: Session) -> Bool {
+  identical(now.network, before.network) and now.journal == before.journal
+}
+
 pub type SolverDown {}
 pub type Lateness = hour_over | too_late_to_move
 
@@ -130,6 +135,25 @@ pub fn Session.apply(edit self, trial: Trial, hour: Moment?) {
 
   claim identical(@network, old @network)
   claim if succeeds { @journal.openings == trial.setting } else { @journal == old @journal }
+
+  // It goes by the clock as it last read it, and only a move can be too late.
+  claim before Journal.record(_, _) {
+    hour is not some(start)
+      or ((last Clock.now returned now and now < start + 30m)
+        and after Session.recover returned _ { Clock.now called })
+  }
+
+  claim if succeeds and hour is some(start) { last Clock.now returned now and now < start + 1h }
+  claim if fails Lateness.hour_over {
+    hour is some(start) and last Clock.now returned now and now >= start + 1h
+  }
+
+  claim if fails Lateness.too_late_to_move {
+    trial.setting != old @journal.openings
+      and hour is some(start)
+      and last Clock.now returned now
+      and start + 30m <= now < start + 1h
+  }
 
   // A change is recorded only once the solver has accepted it.
   claim before Journal.record(_, change) { last offer(moves: change.moves) returned true }
