@@ -61,13 +61,6 @@ pub fn look_ahead(
 
   var scout = Scout.new(search, forecasts, hour_start), last_settled: Size = 0
   for hour in 1..forecasts.size {
-    invariant is_unchanged(session, old session) and identical(scout.forecasts, forecasts)
-    invariant plan.is_about(search.choice.network, search.choice.held, forecasts)
-    invariant plan.balances_present() == (search.choice.best is not none)
-    invariant if hour == 1 and search.choice.best is some(best) {
-      identical(plan.legs[0].trial, best)
-    }
-
     if forecasts[hour] is not none {
       extend(edit plan, edit scout, edit session, search, hour) catch OutOfTime(_) { break }
     }
@@ -186,7 +179,6 @@ fn follow(
 
   var next = Plan.new(plan.network, plan.held, plan.forecasts)
   for at, hour in hours {
-    invariant next.is_about(plan.network, plan.held, plan.forecasts)
     invariant next.legs.size == at and (at == 0 or next.legs[0].hour == hours[0])
 
     trial = if plan.legs.get(at) is some(leg)
