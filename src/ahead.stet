@@ -83,6 +83,8 @@ fn extend(edit plan: Plan, edit scout: Scout, edit session: Session, search: Sea
   claim is_unchanged(session, old session) and identical(scout.forecasts, old scout.forecasts)
   claim is_sequel(plan, old plan)
 
+  // A search that was cut short may leave no route to ask about, and that settles nothing.
+  scout.check_time()
   hours = plan.legs.map(leg => leg.hour) + [hour]
   while find_route(plan, edit scout, edit session, search, hours) is some(route) {
     // The scout remembers a setting that has stopped working, so the next route goes round it.

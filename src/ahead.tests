@@ -96,6 +96,14 @@ test "after 15 minutes in all, the best plan so far is used" with Solver = SlowS
   expect session.journal.openings == [19]
 }
 
+test "a search that takes all the time leaves every later hour unknown" {
+  var session = Session.load(hillside)
+  var search = Search.new(session, [40.0], 0s)
+  search.run(edit session)
+  prospect = look_ahead(edit session, search, [[40.0], [40.0], [40.0]], none)
+  expect prospect.plan.present()?.setting == [20] and prospect.outlooks() == [:unknown, :unknown]
+}
+
 test "from 25 minutes into the hour, it keeps the cheapest setting"
     with Clock = FakeClock { frozen: true } {
   late = each(25m - 1us, 25m, 30m, 1h)

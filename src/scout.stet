@@ -44,6 +44,11 @@ pub fn Scout.new(search: Search, forecasts: Forecasts, hour_start: Moment?) -> S
   Scout { choice: search.choice, forecasts, deadline: search.deadline, hour_start }
 }
 
+pub fn Scout.check_time(self) {
+  if Clock.monotonic() >= @deadline { fail OutOfTime {} }
+  if @hour_start is some(start) and Clock.now() >= start + ahead_window { fail OutOfTime {} }
+}
+
 // Returns none if the solver keeps crashing on this setting.
 fn Scout.solve(edit self, edit session: Session, hour: Size, setting: [Opening]) -> Trial? {
   claim is_unchanged(session, old session) and identical(@forecasts, old @forecasts)
@@ -61,9 +66,7 @@ fn Scout.solve(edit self, edit session: Session, hour: Size, setting: [Opening])
         or (last Clock.now returned now and now < start + 25m))
   }
 
-  if Clock.monotonic() >= @deadline { fail OutOfTime {} }
-  if @hour_start is some(start) and Clock.now() >= start + ahead_window { fail OutOfTime {} }
-
+  @check_time()
   demands = @forecasts[hour] else panic("only an hour with a forecast is tried")
   answer = session.solve(setting, demands)
   if @verdicts.size * setting.size >= @room { @verdicts.retain((_, known) => known is none) }
