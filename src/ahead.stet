@@ -118,37 +118,10 @@ fn find_route(
 fn drag_route(plan: Plan, edit scout: Scout, edit session: Session, hours: [Size]) -> Route? {
   claim is_unchanged(session, old session) and identical(scout.forecasts, old scout.forecasts)
 
-  valves = plan.network.valves
   route = plan.legs.map(leg => copy leg.trial.setting) + [copy plan.last_setting()]
-  if plan.present() is none {
-    return drag.mend(
-      valves,
-      plan.held,
-      route,
-      (leg, setting) => scout.verdict(edit session, hours[leg], setting),
-    )
-  }
-
-  // This hour's setting is changed only if no route is found from it.
-  rest = drag.mend(
-    valves,
-    route[0],
-    route[1..],
-    (leg, setting) => scout.verdict(edit session, hours[leg + 1], setting),
-  )
-  if rest is some(found) { return route[..1] + found }
-  mended = try drag.mend(
-    valves,
-    plan.held,
-    route,
-    (leg, setting) => scout.verdict(edit session, hours[leg], setting),
-  )
-  drag.cheapen(
-    valves,
-    plan.held,
-    mended,
-    (leg, setting) => scout.verdict(edit session, hours[leg], setting),
-  )
+  drag.find_route(plan.network.valves, plan.held, route, hours[0] == 0, (leg, setting) => {
+    scout.verdict(edit session, hours[leg], setting)
+  })
 }
 
 // The settings that a longer plan could start with, cheapest first.

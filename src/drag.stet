@@ -15,8 +15,22 @@ const no_shortfall: Shortfall = (0, 0, 0.0)
 // The route's first setting stays within a step of `held`.
 type Descent { valves: [Valve], held: [Opening], route: Route, aim: Aim }
 
-// Returns a route like this one whose settings all work, if it finds one.
-pub fn mend<E>(
+// Returns a route like this one whose settings all work, if it finds one. If it starts with the
+// present hour, that setting is changed only as a last resort, and is then made cheap again.
+pub fn find_route<E>(
+  valves: [Valve],
+  held: [Opening],
+  route: Route,
+  starts_now: Bool,
+  judge: fn(Size, [Opening]) -> Verdict? fails E,
+) -> Route? {
+  if not starts_now { return mend(valves, held, route, judge) }
+  rest = mend(valves, route[0], route[1..], (leg, setting) => judge(leg + 1, setting))
+  if rest is some(found) { return route[..1] + found }
+  cheapen(valves, held, try mend(valves, held, route, judge), judge)
+}
+
+fn mend<E>(
   valves: [Valve],
   held: [Opening],
   route: Route,
@@ -28,7 +42,7 @@ pub fn mend<E>(
 }
 
 // Takes a route whose settings all work, and lowers the first one's cost as far as that stays so.
-pub fn cheapen<E>(
+fn cheapen<E>(
   valves: [Valve],
   held: [Opening],
   route: Route,

@@ -70,6 +70,14 @@ test "one valve opens as another closes, where either alone does harm" {
   expect route == [[55, 45], [60, 40]]
 }
 
+test "the present hour's setting is kept if a later move will do" {
+  route = find_route(two_valves, [50, 50], [[50, 50], [50, 50]], true, (leg, to) => {
+    Verdict { dry_nodes: 0, miss: F64(max(110 * leg - to[0] - to[1], 0)), cost: (0, 0) }
+  })
+
+  expect route == [[50, 50], [55, 55]]
+}
+
 test "a route leaves a setting that crashes the solver" {
   route = mend(two_valves, [50, 50], [[50, 50]], (_, to) => {
     if to[1] >= 50 { none } else { Verdict { dry_nodes: 0, miss: 0.0, cost: (0, 0) } }
