@@ -18,9 +18,9 @@ def forecast(scales):
     return "hour,node,demand\n" + "".join(rows)
 
 
-def start(name, hours):
+def start(name, hours, *options):
     arguments = [f"{name}.net", f"{name}.csv", f"{name}.log", "--rehearse", "--hours", str(hours)]
-    return subprocess.Popen([os.environ["PROGRAM"], *arguments, "--from", "2027-01-07T00:00:00Z"],
+    return subprocess.Popen([os.environ["PROGRAM"], *arguments, *options, "--from", "2027-01-07T00:00:00Z"],
                             stdout=subprocess.DEVNULL, stderr=open(f"{name}.err", "w"))
 
 
@@ -28,10 +28,10 @@ def entries(name):
     return re.split(r"^(?=2027-)", Path(f"{name}.log").read_text(), flags=re.M)[1:]
 
 
-def run(name, network, scales, exit_code):
+def run(name, network, scales, exit_code, *options):
     Path(f"{name}.net").write_text(network)
     Path(f"{name}.csv").write_text(forecast(scales))
-    assert start(name, len(scales)).wait() == exit_code, Path(f"{name}.err").read_text()[-2000:]
+    assert start(name, len(scales), *options).wait() == exit_code, Path(f"{name}.err").read_text()[-2000:]
     return entries(name)
 
 
@@ -50,6 +50,15 @@ def hard_hour():
     assert "UNBALANCED" in hard[2] and "replaying 2 changes" in hard[2], hard[2]
     assert "valve north  30% -> " in calm[3], calm[3]
     assert hard[:2] + hard[3:] == calm[:2] + calm[3:], hard
+
+
+def hard_hour_ahead():
+    """The crashes come while it looks ahead, and the hour is balanced all the same."""
+    hard = run("ahead", TOWN + "iterations 9\n", [1.5, 1.5, 0], 1, "--look-ahead", "1")
+    assert "balanced, 2 valves moved" in hard[1] and "valve north  25% -> 30%" in hard[1], hard[1]
+    assert "\n  Ahead: 02:00 at risk\n  Tried 187 settings.\n  Recovered from " in hard[1], hard[1]
+    assert "replaying 1 change." in hard[1] and "Passed over" not in hard[1], hard[1]
+    assert "replaying 2 changes." in hard[2], hard[2]
 
 
 def killed_while_idle():
@@ -85,4 +94,5 @@ def killed_while_idle():
 
 os.environ["TZ"] = "UTC"
 hard_hour()
+hard_hour_ahead()
 killed_while_idle()

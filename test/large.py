@@ -41,3 +41,7 @@ for valve, before, after in re.findall(r"^  valve (\S+) +(\d+)% -> (\d+)%", log,
     assert int(before) == openings.get(valve, 20) and abs(int(after) - int(before)) <= STEP
     openings[valve] = int(after)
 assert openings and all(5 <= opening <= 80 for opening in openings.values())
+
+subprocess.run([os.environ["PROGRAM"], "city.net", "city.csv", "ahead.log", "--rehearse", "--from", HOURS[0],
+                "--hours", "1", "--look-ahead", "1"], check=True, timeout=600, env={**os.environ, "TZ": "UTC"})
+assert "\n  Ahead: 23:00 ok\n" in Path("ahead.log").read_text()
