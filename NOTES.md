@@ -50,7 +50,7 @@ None.
   each later hour that has a forecast is `unknown`.
 - On a larger network, looking ahead may try more settings for the present hour. They count towards
   "the cheapest" in the headline.
-- Hours go by the machine's clock, even if it's set forward.
+- Hours, and their first 30 minutes, go by the machine's clock, even if it's set forward.
 - The solver is restarted by a helper process. If that is killed, the command ends with 101.
 - An hour is unbalanced if its forecast can't be read, leaves out a node, repeats one, names an
   unknown one, or has a demand outside 0 to 100,000 L/s. Trouble with the first hour's forecast is
