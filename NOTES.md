@@ -1,12 +1,20 @@
 # Notes
 
 ## Open questions about the spec
-None.
+- **May a run that shares its log add a line, even without `--resume`?** The ticket says that nothing
+  changes without it, and also that a rehearsal never changes where a later run resumes. But after a
+  rehearsal during the night, the real run's entries stand under the rehearsal's heading, and can't
+  always be told from its own. For now rule 14 wins: a run that finds that the log has changed since
+  its last entry first writes `Still balancing …` or `Still rehearsing …`.
+- **May a resumed run move a valve in an hour in which an earlier run did?** The ticket has the night
+  go on from the resumed openings, but with `--from` that could be a second step in one hour. For now
+  rule 3 wins, and that hour is unbalanced.
 
 ## Rules that must always hold
 1. After the solver crashes and recovers, its valves are set just as they were before the crash.
 2. No valve is ever set below its minimum opening or above its maximum.
-3. No valve moves by more than its step in one hour.
+3. No valve moves by more than its step in one hour. With `--resume`, that counts the moves of the
+   real runs in the log.
 4. A setting that leaves any node below its minimum pressure, under that hour's forecast demands, is
    never applied.
 5. Of the settings tried that hold every node in its band, the one with the lowest energy is kept.
@@ -16,12 +24,15 @@ None.
 8. A setting that cuts off a node is never applied, unless that node's minimum pressure and its
    demand that hour are both 0.
 9. Outside a rehearsal, no valve moves after the first 30 minutes of its hour, so two hours' steps
-   never come close together. At 30 minutes exactly it's too late. A replay isn't a move.
+   never come close together. At 30 minutes exactly it's too late. A replay isn't a move, and nor is
+   resuming.
 10. A later hour is shown as `ok` only if the solver found it in band, for its own demands, at a
     setting that the plan reaches within every valve's limits and hourly steps.
 11. Looking ahead never costs the present hour: if a setting tried for it works, one that works is
     applied, unless it's too late or the solver stays down.
 12. Nothing that's tried for a later hour moves a valve or is recorded for replay.
+13. A resumed valve starts exactly where the log's last real run left it.
+14. A rehearsal never changes where a later run resumes.
 
 ## Other rules
 - A node above its maximum pressure rules a setting out, even one that would bring the pressures
@@ -30,8 +41,17 @@ None.
   some. Three valves with a step of 10 already allow 9,261.
 - A reload uses the network file as it was when the command started, even if it has since been
   edited or removed.
-- A command that's restarted begins at the network file's openings. The recorded changes last only
-  as long as the command, so update the file from the log first.
+- Resumed openings that differ from the network file's are the first recorded change, and count
+  among those that the log says were replayed.
+- A run isn't resumed if it left a valve outside the limits that the network file now gives. Valves
+  are matched by name, and the file's name isn't compared with the one in the heading.
+- A run's record is garbled or cut short if its heading, its `Resumed:` line, a headline or a move
+  can't be read, an hour is missing or repeated, an hour has more or fewer moves than its headline
+  says, or a move doesn't start where the run had that valve. Other damage, as to the pressures,
+  doesn't matter, and nor does a note that begins with a letter and follows an entry.
+- A valve that a `Resumed:` line leaves out is taken to be new. But the line counts as cut short if
+  it has no line break, or if it's the run's last and a rehearsal without `--resume` follows.
+- A log that isn't a file, such as standard output, can't be resumed from.
 - An hour's moves are one change, which the solver accepts whole or not at all. Trying a setting
   moves nothing, and isn't recorded.
 - Energy is compared in whole watt-hours. At equal energy, the setting that moves the valves least
