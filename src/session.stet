@@ -57,6 +57,20 @@ pub fn Session.load(file: Str) -> Session {
   Session { model, network, journal: Journal.new(loaded) }
 }
 
+// Tells the solver where an earlier run left the valves. They're there already, so this isn't a
+// move, and no step limits it. It's recorded, since a reload goes back to the file's openings.
+pub fn Session.resume(edit self, openings: [Opening]) {
+  proved require within_limits(@network.valves, openings)
+
+  if openings == @journal.openings { return }
+  @recover_if_needed()
+  for _ in 0..call_attempts {
+    if @try_change(openings) { return }
+  }
+
+  fail SolverDown {}
+}
+
 spec fn has_recovered_from_asks(was_owed: Bool) -> Bool {
   (not was_owed or Session.recover returned _)
     and after ask returned none { Session.recover returned _ }
@@ -174,17 +188,25 @@ pub fn Session.apply(edit self, trial: Trial, hour: Moment?) {
   @recover_if_needed()
   for _ in 0..call_attempts {
     check_in_time(hour, is_move)  // A recovery takes time.
-    pending = @journal.propose(trial.setting)
-    if offer(@model, @journal.changes.size, pending.moves) {
-      @journal.record(take pending)
-      return
-    }
-
-    pending.roll_back()
-    @recover()
+    if @try_change(trial.setting) { return }
   }
 
   fail SolverDown {}
+}
+
+// Records the change if the solver accepts it. Otherwise it recovers, and returns false.
+fn Session.try_change(edit self, setting: [Opening]) -> Bool {
+  proved require within_limits(@network.valves, setting)
+
+  pending = @journal.propose(setting)
+  if offer(@model, @journal.changes.size, pending.moves) {
+    @journal.record(take pending)
+    return true
+  }
+
+  pending.roll_back()
+  @recover()
+  false
 }
 
 // Returns whether the solver accepted the moves.

@@ -92,6 +92,33 @@ test "a solver that comes back with other openings isn't used" {
   expect session.solve([16, 28], demands) fails SolverDown {}
 }
 
+test "resumed openings may be many steps from the file's, and are replayed after a crash" {
+  sim.allow_panics(1000)
+  var session = Session.load(town)
+  Process.plan([each(:nothing, :died_idle, :crashes_before, :crashes_after)])
+  session.resume([70, 25])
+  expect session.journal.changes == [[Move { valve: 0, to: 70 }]]
+  expect session.move_to([70, 27])
+
+  Process.plan([:crashes_before])
+  expect session.solve([70, 28], demands) is not none
+  expect session.model.openings() == [70, 27] and Process.accepted() == session.journal.changes
+}
+
+test "resuming at the file's openings records nothing" {
+  var session = Session.load(town)
+  session.resume([20, 25])
+  expect session.journal.changes.is_empty() and Process.accepted().is_empty()
+}
+
+test "resumed openings that the solver refuses aren't recorded" {
+  sim.allow_panics(1000)
+  var session = Session.load(town)
+  Process.refuse_changes()
+  expect session.resume([70, 25]) fails SolverDown {}
+  expect session.journal.openings == [20, 25] and session.journal.changes.is_empty()
+}
+
 type Small = Int where 16 <= it <= 20
 
 test "whatever crashes, the solver holds just what was applied" (
