@@ -1,0 +1,91 @@
+// What one line of the log says about the runs in it and their valves.
+
+import unicode
+import zone
+import ./network { Opening, Valve }
+
+// How an hour is written, in local time.
+pub const hour_format = "%Y-%m-%d %H:%M %z"
+const hour_size = "2027-01-07 22:00 +0000".size
+
+// A heading has no hour if it's garbled or cut short. Valves go by their `logged_name`.
+pub type Line =
+  | balancing(first_hour: Moment?)
+  | rehearsing(first_hour: Moment?)
+  | resumed(openings: Map<Text, Opening>)
+  | headline(hour: Moment, move_count: Int)
+  | move(valve: Text, from: Opening, to: Opening)
+  | garbled  // It may have been any of those.
+  | blank
+  | other
+
+// The moves are written as a table, which replaces or drops a few unprintable characters.
+pub fn logged_name(valve: Valve) -> Text {
+  unicode.format_table([[valve.name]], []).trim_suffix("\n")
+}
+
+pub fn resumed_line(valves: [Valve], openings: [Opening]) -> Text {
+  require openings.size == valves.size
+
+  items = List.filled_by(valves.size, at => "{logged_name(valves[at])} {openings[at]}%")
+  "  Resumed: {items.join(", ")}"
+}
+
+pub fn parse(line: Str) -> Line {
+  if line.is_empty() { return :blank }
+  if line.strip_prefix("  valve ") is some(rest) { return parse_move(rest) else :garbled }
+  if line.strip_prefix("  Resumed: ") is some(rest) { return parse_resumed(rest) else :garbled }
+  if line.starts_with(" ") { return :other }
+  if line.starts_with("Balancing") { return :balancing(heading_hour(line)) }
+  if begins_as(line, "Rehearsing") { return :rehearsing(heading_hour(line)) }
+  if is_note(line) { return :other }
+  parse_headline(line) else :garbled
+}
+
+// A power cut can end a line anywhere, even within its first word.
+fn begins_as(line: Str, word: Str) -> Bool { line.starts_with(word) or word.starts_with(line) }
+
+// Whether it's something that a person added, and not what's left of a heading or a headline.
+fn is_note(line: Str) -> Bool {
+  line[0].is_letter() and not line.has(0) and heading_hour(line) is none
+}
+
+fn heading_hour(line: Str) -> Moment? { parse_hour(line.last_bytes(hour_size)) }
+
+fn parse_hour(text: Str) -> Moment? {
+  if text.size != hour_size { return none }
+  (try zone.parse(hour_format, text)).moment()
+}
+
+fn parse_headline(line: Str) -> Line? {
+  (label, some(outcome)) = line.cut_text("  ") else return none
+  hour = try parse_hour(label)
+  if outcome.starts_with("UNBALANCED") { return :headline(hour, 0) }
+  (count, some(_)) = (try outcome.strip_prefix("balanced, ")).cut_text(" valve") else return none
+  :headline(hour, try count.replace(",", "").parse_digits(10))
+}
+
+// A name has no spaces, but may have commas and percent signs.
+fn parse_move(text: Str) -> Line? {
+  [valve, from, "->", to] = text.words().list() else return none
+  :move(valve, try parse_opening(from), try parse_opening(to))
+}
+
+fn parse_resumed(text: Str) -> Line? {
+  words = text.words().list()
+  if words.is_empty() or words.size % 2 != 0 { return none }
+  var openings = Map<Text, Opening>()
+  for at in 0..words.size by 2 {
+    if openings.has(words[at]) { return none }
+    is_last = at + 2 == words.size
+    opening = if is_last { words[at + 1] } else { try words[at + 1].strip_suffix(",") }
+    openings[words[at]] = try parse_opening(opening)
+  }
+
+  :resumed(openings)
+}
+
+// Without its percent sign, a number could be the start of a larger one.
+fn parse_opening(text: Str) -> Opening? {
+  Opening.of(try (try text.strip_suffix("%")).parse_digits(10))
+}
