@@ -1,0 +1,125 @@
+// Where the log's last real run left the valves. The log is read a line at a time, since years of
+// a city's pressures needn't fit in memory.
+
+import ./log_line { Line, logged_name }
+import ./network { Opening, Valve }
+
+pub type CannotResume { pub readonly reason: Text }
+
+fn cannot(reason: Str) -> CannotResume { CannotResume { reason } }
+
+// How far a run's record goes.
+type Stage = heading | resumed_line | entries
+
+// What the log has said so far about one real run.
+type Run {
+  stage: Stage = :heading,
+  next_hour: Moment?,
+  moves_due: Int = 0,  // The latest headline's moves that have yet to be read.
+  openings: Map<Text, Opening> = Map(),
+}
+
+// Returns false if the line can't be the run's next, so that part of its record is lost or wrong.
+fn Run.add(edit self, line: Line) -> Bool {
+  match line {
+    :resumed(openings) => {
+      if @stage is not :heading { return false }
+      (@stage, @openings) = (:resumed_line, openings)
+    }
+    :headline(hour, move_count) => {
+      if @next_hour != hour or @moves_due != 0 { return false }
+      (@stage, @next_hour, @moves_due) = (:entries, hour + 1h, move_count)
+    }
+
+    // A first move isn't compared with the network file, which may have been edited since.
+    :move(valve, from, to) => {
+      if @moves_due == 0 or (@openings.get(valve) else from) != from { return false }
+      @moves_due -= 1
+      @openings[valve] = to
+    }
+    :other => return @stage is not :heading  // It may be what's left of the Resumed line.
+    :blank => {}
+    :garbled | :balancing(_) | :rehearsing(_) => return false
+  }
+
+  true
+}
+
+pub type History {
+  line_count: Int = 0,
+  run: Run? = none,
+  damaged_line: Int? = none,  // The first one in that run.
+  is_in_run: Bool = false,    // Whether the latest line is that run's.
+  was_resumed: Bool = false,  // Whether a rehearsal has since resumed from it.
+}
+
+pub fn History.new() -> History { History {} }
+
+pub fn History.add(edit self, line: Line) {
+  @line_count += 1
+  match line {
+    :balancing(first_hour) => {
+      @run = Run { next_hour: first_hour }
+      @damaged_line = if first_hour is none { @line_count } else { none }
+      (@is_in_run, @was_resumed) = (true, false)
+    }
+    :rehearsing(_) => @is_in_run = false
+    :resumed(_) if not @is_in_run => @was_resumed = true
+    else => if @is_in_run and edit @run is some(run) and not run.add(line) {
+      @damaged_line = @damaged_line else @line_count
+    }
+  }
+}
+
+// A Resumed line that's cut off just after an opening looks whole. So does the log, once a
+// rehearsal has added the line break, but one with --resume would have refused to.
+fn History.may_lack_openings(self, stage: Stage, ends_in_line_break: Bool) -> Bool {
+  match stage {
+    :heading => @is_in_run and not ends_in_line_break
+    :resumed_line => if @is_in_run { not ends_in_line_break } else { not @was_resumed }
+    :entries => false
+  }
+}
+
+// Returns where each valve starts, or none if there's no real run. `loaded` has the network file's
+// openings.
+pub fn History.openings(
+  self,
+  valves: [Valve],
+  loaded: [Opening],
+  ends_in_line_break: Bool,
+) -> List<Opening>? {
+  require loaded.size == valves.size
+
+  run = @run else return none
+  if @damaged_line is some(number) {
+    fail cannot("its last real run is garbled or cut short, at line {number}")
+  }
+
+  if run.moves_due != 0 {
+    fail cannot("its last real run is cut short, and lacks a move")
+  }
+
+  names = valves.map(valve => logged_name(valve))
+  for name, _ in run.openings {
+    count = names.count(known => known == name)
+    if count == 0 { fail cannot("the network has no valve named {name}") }
+    if count > 1 { fail cannot("more than one valve is logged as {name}") }
+  }
+
+  var openings = List<Opening>()
+  for at, valve in valves {
+    if not run.openings.has(names[at]) and @may_lack_openings(run.stage, ends_in_line_break) {
+      fail cannot("its last real run may be cut short, and has no opening for {valve.name}")
+    }
+
+    opening = run.openings.get(names[at]) else loaded[at]
+    if not (valve.min_opening <= opening <= valve.max_opening) {
+      fail cannot("{valve.name} was left at {opening}%, which is outside its limits")
+    }
+
+    openings.push(opening)
+  }
+
+  openings
+}

@@ -1,0 +1,148 @@
+fn valve_named(name: Str) -> Valve {
+  Valve { name, min_opening: 5, max_opening: 80, hourly_step: 5 }
+}
+
+// The file has north at 20% and east at 10%.
+fn resume(log: Str, names: [Str] = ["north", "east"]) -> List<Opening>? {
+  var history = History.new()
+  for line in log.lines() { history.add(log_line.parse(line)) }
+  history.openings(names.map(name => valve_named(name)), [20, 10], log.ends_with("\n"))
+}
+
+fn refusal(log: Str, names: [Str] = ["north", "east"]) -> Text {
+  _ = resume(log, names) catch e { return e.reason }
+  "none"
+}
+
+const heading = "Balancing a.net from 2027-01-06 22:00 +0000\n"
+
+const entries = """
+  2027-01-06 22:00 +0000  balanced, 2 valves moved, 23.928 kWh
+    Tried 11 settings.
+    valve north  40% -> 45%
+    valve east   30% -> 28%
+    node town  55.44 m  (50 to 60)
+  2027-01-06 23:00 +0000  UNBALANCED, no valve moved: the solver isn't working
+  2027-01-07 00:00 +0000  balanced, 1 valve moved, 24.273 kWh
+    Tried 11 settings.
+    valve north  45% -> 50%
+    node town  54.43 m  (50 to 60)
+
+  """
+
+const night: Text = "{heading}  Resumed: north 40%, east 30%\n{entries}"
+
+// It's for the hour at which `night` stops.
+const rehearsal = """
+  Rehearsing a.net from 2027-01-07 01:00 +0000
+  2027-01-07 01:00 +0000  balanced, 1 valve moved, 24.273 kWh
+    valve north  50% -> 55%
+
+  """
+
+test "a valve starts at its last move, or else the Resumed line, or else the file's opening" {
+  expect resume(night) == [50, 28]
+  expect resume(night.replace("\n", "\r\n"), ["east", "north"]) == [28, 50]
+  expect resume("{heading}  Resumed: north 40%, east 30%\n") == [40, 30]
+  expect resume(heading) == [20, 10]
+}
+
+test "a log with no real run gives no openings" {
+  expect resume(each("", "\n", rehearsal, entries)) is none
+}
+
+test "the file's openings may have been edited since a run that began at them" {
+  expect resume("{heading}{entries}") == [50, 28]
+}
+
+test "earlier runs and rehearsals count for nothing, however damaged" {
+  expect resume("{night}{heading}") == [20, 10]
+  expect resume("{heading}  valve gone  1% -> 2\n\u{0}\n{night}") == [50, 28]
+  expect resume("{night}{rehearsal}  Resumed: gone 1%\n  valve gone  1% -> 2\n\u{0}") == [50, 28]
+  expect resume("{night}{rehearsal[..each(0..=rehearsal.size)]}") == [50, 28]
+}
+
+test "notes, a change of the clocks and damage to the pressures don't matter" {
+  expect resume("{night}\nSeen by the morning shift\n") == [50, 28]
+  expect resume(night.replace("07 00:00 +0000", "07 01:00 +0100")) == [50, 28]
+  expect resume(night.replace("de town  55.44", "\u{0}")) == [50, 28]
+}
+
+test "a record that doesn't add up is refused, at the line where that shows" {
+  for (whole, damaged, line) in [
+    ("from 2027", "from 2x27", 1),
+    ("  Resumed:", each("  Resxmed:", "xxResumed:"), 2),
+    ("east 30%", "east 3o%", 2),
+    ("east 30%", "east 31%", 6),
+    ("  valve east   30% -> 28%\n", "", 7),
+    ("2 valves", "1 valve", 6),
+    ("2027-01-06 23:00", "x027-01-06 23:00", 9),
+    ("07 00:00", "06 23:00", 9),
+    ("-> 45%", "-> 44%", 11),
+    ("  node town  54.43", "  Resumed: east 9%\n", 12),
+  ] {
+    expect refusal(night.replace(whole, damaged))
+      == "its last real run is garbled or cut short, at line {line}"
+  }
+
+  expect refusal("{night}\u{0}\u{0}").ends_with("at line 13")
+}
+
+test "a valve that the network lacks, or can't tell from another, is named" {
+  expect refusal(night, ["north", "west"]) == "the network has no valve named east"
+  expect refusal(night, ["north", "north\u{200e}"]) == "more than one valve is logged as north"
+}
+
+test "a valve has to have been left within its limits" {
+  opening = each(4, 5, 80, 81)
+  expect refusal("{heading}  Resumed: north {opening}%, east 30%\n")
+    == if 5 <= opening <= 80 {
+      "none"
+    } else {
+      "north was left at {opening}%, which is outside its limits"
+    }
+}
+
+test "a valve that's new starts at the file's opening" {
+  after = each(
+    "",
+    "2027-01-06 22:00 +0000  UNBALANCED, no valve moved: the solver isn't working\n{rehearsal}",
+    "Rehearsing a.net from 2027-01-07 22:00 +0000\n  Resumed: north 40%, east 10%\n{rehearsal}",
+  )
+  expect resume("{heading}  Resumed: north 40%\n{after}") == [40, 10]
+}
+
+// The end of `text` in `night`.
+fn end_of(text: Str) -> Int {
+  (night.find_bytes(text) else panic("it's there")) + text.size
+}
+
+// A rehearsal adds the line break that a log lacks. A cut that leaves just the heading can't be
+// told from a run without --resume.
+test "a night that's cut anywhere is refused until the moves that it began are whole" {
+  size = each(heading.size + 1..=night.size)
+  cut = night[..size]
+  log = each(copy cut, "{cut}{if cut.ends_with("\n") { "" } else { "\n" }}{rehearsal}")
+  expected: List<Opening>? = if size >= end_of("-> 50%") {
+    [50, 28]
+  } else if end_of("-> 28%") <= size <= end_of("44 m  (50 to 60)\n")
+      or end_of("UNBALANCED") <= size <= end_of("working\n") {
+    [45, 28]
+  } else if end_of("east 30%") <= size <= end_of("east 30%\n") {
+    [40, 30]
+  } else {
+    none
+  }
+
+  if expected is none {
+    expect resume(log) fails CannotResume { .. }
+  } else {
+    expect resume(log) == expected
+  }
+}
+
+test "a heading that's cut short may have had a Resumed line" {
+  expect resume("{night}{heading[..each("Balancing".size..heading.size)]}") fails CannotResume {
+    ..,
+  }
+}
