@@ -46,6 +46,7 @@ fn Run.add(edit self, line: Line) -> Bool {
 }
 
 pub type History {
+  ends_in_line_break: Bool,
   line_count: Int = 0,
   run: Run? = none,
   damaged_line: Int? = none,  // The first one in that run.
@@ -53,7 +54,7 @@ pub type History {
   was_resumed: Bool = false,  // Whether a rehearsal has since resumed from it.
 }
 
-pub fn History.new() -> History { History {} }
+pub fn History.new(ends_in_line_break: Bool) -> History { History { ends_in_line_break } }
 
 pub fn History.add(edit self, line: Line) {
   @line_count += 1
@@ -73,22 +74,17 @@ pub fn History.add(edit self, line: Line) {
 
 // A Resumed line that's cut off just after an opening looks whole. So does the log, once a
 // rehearsal has added the line break, but one with --resume would have refused to.
-fn History.may_lack_openings(self, stage: Stage, ends_in_line_break: Bool) -> Bool {
+fn History.may_lack_openings(self, stage: Stage) -> Bool {
   match stage {
-    :heading => @is_in_run and not ends_in_line_break
-    :resumed_line => if @is_in_run { not ends_in_line_break } else { not @was_resumed }
+    :heading => @is_in_run and not @ends_in_line_break
+    :resumed_line => if @is_in_run { not @ends_in_line_break } else { not @was_resumed }
     :entries => false
   }
 }
 
 // Returns where each valve starts, or none if there's no real run. `loaded` has the network file's
 // openings.
-pub fn History.openings(
-  self,
-  valves: [Valve],
-  loaded: [Opening],
-  ends_in_line_break: Bool,
-) -> List<Opening>? {
+pub fn History.openings(self, valves: [Valve], loaded: [Opening]) -> List<Opening>? {
   require loaded.size == valves.size
 
   run = @run else return none
@@ -109,7 +105,7 @@ pub fn History.openings(
 
   var openings = List<Opening>()
   for at, valve in valves {
-    if not run.openings.has(names[at]) and @may_lack_openings(run.stage, ends_in_line_break) {
+    if not run.openings.has(names[at]) and @may_lack_openings(run.stage) {
       fail cannot("its last real run may be cut short, and has no opening for {valve.name}")
     }
 

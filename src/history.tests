@@ -4,9 +4,9 @@ fn valve_named(name: Str) -> Valve {
 
 // The file has north at 20% and east at 10%.
 fn resume(log: Str, names: [Str] = ["north", "east"]) -> List<Opening>? {
-  var history = History.new()
+  var history = History.new(log.ends_with("\n"))
   for line in log.lines() { history.add(log_line.parse(line)) }
-  history.openings(names.map(name => valve_named(name)), [20, 10], log.ends_with("\n"))
+  history.openings(names.map(name => valve_named(name)), [20, 10])
 }
 
 fn refusal(log: Str, names: [Str] = ["north", "east"]) -> Text {

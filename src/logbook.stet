@@ -2,15 +2,33 @@
 // and kept to go out with the next entry.
 
 import io
+import ./history { History }
+import ./log_line
 
 // Another program's lock on the log mustn't hold up the night.
 const lock_wait = 5s
 
 pub type Logbook { path: Path, unwritten: Text = "" }
 
-// Fails if the first line can't be written, while the operator is still there to see it.
-pub fn Logbook.open(path: Path, first_line: Str) -> Logbook {
-  io.append_lines(path, "{first_line}\n", wait: lock_wait)
+// Reads what earlier runs have written. A power cut may have left bytes that aren't text.
+pub fn read_history(path: Path) -> History {
+  if io.stat(path)?.kind != :file { fail io.error(path, :not_file) }
+  file = io.open(path)
+
+  // It stops where the log ended between two writes, and holds up no run while it reads.
+  file.lock(wait: lock_wait, shared: true)
+  size = file.size()
+  file.unlock()
+
+  ends_in_line_break = file.read_exact(max(size - 1, 0), 1) is some(['\n'])
+  var history = History.new(ends_in_line_break)
+  file.reader(max_bytes: size).each_line(line => history.add(log_line.parse(line.utf8_lossy())))
+  history
+}
+
+// Fails if the first lines can't be written, while the operator is still there to see it.
+pub fn Logbook.open(path: Path, first_lines: Str) -> Logbook {
+  io.append_lines(path, "{first_lines}\n", wait: lock_wait)
   Logbook { path }
 }
 

@@ -1,4 +1,5 @@
 // rebalancer NETWORK FORECAST LOG [--from TIME] [--hours N] [--look-ahead N] [--rehearse]
+//            [--resume]
 //
 // Rebalances a water network once an hour, and logs what it did for the morning shift.
 import cli
@@ -10,12 +11,14 @@ import tasks
 import time
 import zone { Zone }
 import ./forecast
+import ./history { CannotResume }
 import ./journal { Journal }
-import ./logbook { Logbook }
+import ./log_line { hour_format, resumed_line }
+import ./logbook { Logbook, read_history }
 import ./network { within_step }
 import ./rebalance { is_still_before, rebalance }
 import ./report { Entry }
-import ./session { Session }
+import ./session { Session, SolverDown }
 import ./solver { Solver }
 
 // Keeps a water network balanced overnight, by moving its throttling valves once an hour.
@@ -27,6 +30,7 @@ data Options {
   hours: HourCount?,        // how many hours to run, if not until stopped
   look_ahead: HoursAhead?,  // how many later hours to keep within the valves' reach
   rehearse: Bool,           // go through the hours at once, without waiting for the clock
+  resume: Bool,             // start the valves where the log's last real run left them
 } where not rehearse or hours is not none, "--rehearse needs --hours"
 
 type HourCount = Int where it >= 1
@@ -47,12 +51,16 @@ type Night { session: Session, logbook: Logbook, local: Zone, first_hour: Moment
 // The claims on `run_hour` cover the whole night, since there's no other way to move a valve, and
 // the valves never go back to the file's openings.
 claim never uses Solver.set_valves except [session.offer, session.replay]
-claim never uses session.offer except [Session.apply]
-claim never uses Journal.record except [Session.apply]
+claim never uses session.offer except [Session.apply, Session.resume]
+claim never uses Journal.record except [Session.apply, Session.resume]
 claim never uses Session.apply except [run_hour]
 claim never uses run_hour except [Night.run]
 claim before Night.run(_, _) { not Night.run called }
 claim before Session.load(_) { not Session.load called }
+
+// The solver is told of resumed openings just once, before the first hour.
+claim never uses Session.resume except [resume]
+claim before Session.resume(_, _) { not Session.resume called and not Night.run called }
 
 // Whether `demands` are what the latest reading of the forecast file gave for `hour`.
 spec fn is_forecast(options: Options, hour: Moment, session: Session, demands: [F64]) -> Bool {
@@ -66,11 +74,30 @@ fn next_full_hour(now: Moment, local: Zone) -> Moment {
   if into_hour == 0 { now } else { now + 1h - 1us * into_hour }
 }
 
-fn label(hour: Moment, local: Zone) -> Text { local.format("%Y-%m-%d %H:%M %z", hour) }
+fn label(hour: Moment, local: Zone) -> Text { local.format(hour_format, hour) }
 
 // Standard output only repeats the log, so a reader that has gone or stalled just misses the line.
 fn show(line: Str) {
   tasks.limit_waits(output_wait, () => io.write_stdout("{line}\n")) catch _ {}
+}
+
+// Starts the valves where the log's last real run left them. Returns false if there's no such run,
+// or no valve.
+fn resume(options: Options, edit session: Session) -> Bool {
+  {
+    history = read_history(options.log.path())
+    openings = history.openings(session.network.valves, session.journal.openings) else return false
+    session.resume(openings)
+    not openings.is_empty()
+  } catch e {
+    reason = match e {
+      CannotResume(refusal) => copy refusal.reason
+      io.Error(failure) => "{failure.reason}"
+      SolverDown(_) => "the solver isn't working"
+    }
+
+    fail error.other("can't resume from {options.log}: {system.unquoted_line(reason)}")
+  }
 }
 
 fn start(options: Options) -> Night {
@@ -81,7 +108,7 @@ fn start(options: Options) -> Night {
   }
 
   file = io.read_text(options.network.path())
-  session = Session.load(file) catch e {
+  var session = Session.load(file) catch e {
     fail error.other("{options.network}: {system.unquoted_line(e.message)}")
   }
 
@@ -92,8 +119,12 @@ fn start(options: Options) -> Night {
     fail error.other("the log can't be one of the inputs")
   }
 
-  heading = "{if options.rehearse { "Rehearsing" } else { "Balancing" }} {options.network}"
+  var heading = "{if options.rehearse { "Rehearsing" } else { "Balancing" }} {options.network}"
     + " from {label(first_hour, local)}"
+  if options.resume and resume(options, edit session) {
+    heading.add("\n{resumed_line(session.network.valves, session.journal.openings)}")
+  }
+
   logbook = Logbook.open(log, heading)
   show(heading)
   Night { session, logbook, local, first_hour }

@@ -1,6 +1,6 @@
 // These tests run the real main and the real solver, on a simulated machine and clock.
 import server/scenarios {
-  CommandResult, hour, move_clock, read_file, remove_file, run_command, set_disk_fault,
+  CommandResult, hour, move_clock, power_loss, read_file, remove_file, run_command, set_disk_fault,
   start_command, wait, write_file,
 }
 import sim
@@ -639,5 +639,192 @@ test "four valves, with too many settings to sweep, all get ready for a later ho
         Ahead: 01:00 no forecast, 02:00 no forecast
       """)
     expect log_text().contains("  valve feed_a  23% -> 21%\n  valve feed_b  12% -> 13%\n")
+  })
+}
+
+// A real run on the hillside.
+const two_moves = """
+  Balancing a.net from 2027-01-06 22:00 +0000
+  2027-01-06 22:00 +0000  balanced, 1 valve moved, 23.928 kWh
+    Tried 11 settings.
+    valve feed  20% -> 25%
+    node town  55.44 m  (50 to 60)
+  2027-01-06 23:00 +0000  balanced, 1 valve moved, 24.273 kWh
+    Tried 11 settings.
+    valve feed  25% -> 30%
+    node town  54.43 m  (50 to 60)
+
+  """
+
+const last_night: Text = two_moves + """
+  2027-01-07 00:00 +0000  {none_works}
+    Tried 11 settings.
+    node town  63.61 m  (50 to 60) HIGH
+  2027-01-07 01:00 +0000  balanced, 1 valve moved, 23.739 kWh
+    Tried 11 settings.
+    valve feed  30% -> 35%
+    node town  55.97 m  (50 to 60)
+
+  """
+
+test "a night resumes at the last real run's last move, however often it's rehearsed"
+    with scenarios {
+  with_tool(() => {
+    write_file("log", last_night)
+    busy: List<List<Text>> = [["town,60"], ["town,60"]]
+    for _ in 0..2 {
+      expect rehearse(hillside, busy, "--hours 2 --resume") == shown(0, """
+          Resumed: feed 35%
+        2027-01-07 22:00 +0000  balanced, 1 valve moved, 24.894 kWh
+        2027-01-07 23:00 +0000  balanced, 1 valve moved, 24.380 kWh
+        """)
+      expect rehearse(hillside, busy) == printed(1, [none_works, none_works])
+    }
+
+    expect log_text().count("Rehearsing a.net from 2027-01-07 22:00 +0000\n  Resumed: feed 35%\n")
+      == 2
+    expect log_text().count("  valve feed  35% -> 40%\n") == 2 and read_file("a.net") == hillside
+  })
+}
+
+test "valves that didn't move resume at their run's own Resumed line" with scenarios {
+  with_tool(() => {
+    network = """
+      reservoir works 10
+      reservoir hill 92
+      node town 12 50 60
+      pump lift works town 40 50 75
+      valve west hill town 100 8 5 80 5 10
+      valve east hill town 80 8 5 12 4 8
+      valve bypass hill town 50 8 0 100 0 3
+      """
+    write_file(
+      "log",
+      """
+        Balancing a.net from 2027-01-04 22:00 +0000
+        2027-01-04 22:00 +0000  balanced, 2 valves moved, 23.068 kWh
+          Tried 88 settings.
+          valve west  10% -> 15%
+          valve east   8% -> 12%
+          node town  57.72 m  (50 to 60)
+        2027-01-04 23:00 +0000  balanced, 1 valve moved, 23.446 kWh
+          Tried 55 settings.
+          valve west  15% -> 20%
+          node town  56.76 m  (50 to 60)
+        Balancing a.net from 2027-01-05 22:00 +0000
+          Resumed: west 20%, east 12%, bypass 7%
+        2027-01-05 22:00 +0000  balanced, 1 valve moved, 23.799 kWh
+          Tried 55 settings.
+          valve west  20% -> 25%
+          node town  55.80 m  (50 to 60)
+        2027-01-05 23:00 +0000  balanced, 1 valve moved, 24.129 kWh
+          Tried 55 settings.
+          valve west  25% -> 30%
+          node town  54.86 m  (50 to 60)
+        Rehearsing a.net from 2027-01-06 22:00 +0000
+          Resumed: west 30%, east 12%, bypass 7%
+        2027-01-06 22:00 +0000  balanced, 1 valve moved, 24.438 kWh
+          Tried 55 settings.
+          valve west  30% -> 35%
+          node town  53.93 m  (50 to 60)
+        2027-01-06 23:00 +0000  balanced, 1 valve moved, 23.945 kWh
+          Tried 55 settings.
+          valve west  35% -> 40%
+          node town  55.39 m  (50 to 60)
+
+        """,
+    )
+    hours: List<List<Text>> = [["town,55"], ["town,45"], ["town,40"]]
+    expect rehearse(network, hours, "--hours 1 --resume --look-ahead 2") == shown(0, """
+        Resumed: west 30%, east 12%, bypass 7%
+      2027-01-07 22:00 +0000  balanced, 1 valve moved, 23.627 kWh
+        Ahead: 23:00 ok, 00:00 ok
+      """)
+  })
+}
+
+const one_move = "balanced, 1 valve moved, 23.007 kWh"
+
+test "a last run that moved nothing left the valves at the file's openings" with scenarios {
+  with_tool(() => {
+    write_file(
+      "log",
+      two_moves.replace("2027-01-06", "2027-01-05") + """
+        Balancing a.net from 2027-01-06 22:00 +0000
+        2027-01-06 22:00 +0000  {none_works}
+          Tried 11 settings.
+          node town  62.42 m  (50 to 60) HIGH
+
+        """,
+    )
+    expect rehearse(hillside, [["town,40"]], "--hours 1 --resume")
+      == shown(0, "  Resumed: feed 20%\n2027-01-07 22:00 +0000  {one_move}")
+  })
+}
+
+test "without a log, or a real run in it, there's no Resumed line" with scenarios {
+  with_tool(() => {
+    for _ in 0..2 {
+      expect rehearse(hillside, [["town,40"]], "--hours 1 --resume") == printed(0, [one_move])
+    }
+  })
+}
+
+const no_valves = "reservoir hill 62\nnode town 12 40 60\npipe main hill town 10 300 110\n"
+
+test "a network without valves has no Resumed line" with scenarios {
+  with_tool(() => {
+    write_file("log", "Balancing a.net from 2027-01-06 22:00 +0000\n")
+    expect rehearse(no_valves, [["town,4"]], "--hours 1 --resume")
+      == printed(0, ["balanced, 0 valves moved, 0.000 kWh"])
+  })
+}
+
+test "a run that can't be resumed exits with 2, and adds nothing to the log" with scenarios {
+  with_tool(() => {
+    cases: List<(Text, Text, Text)> = [
+      (hillside.replace("feed", "inlet"), last_night, "the network has no valve named feed"),
+      (no_valves, last_night, "the network has no valve named feed"),
+      (
+        hillside.replace("5 80", "5 34"),
+        last_night,
+        "feed was left at 35%, which is outside its limits",
+      ),
+      (
+        hillside,
+        two_moves.trim_suffix("0%\n  node town  54.43 m  (50 to 60)\n"),
+        "its last real run is garbled or cut short, at line 8",
+      ),
+    ]
+    for (network, log, reason) in cases {
+      write_file("log", log)
+      expect rehearse(network, [["town,40"]], "--hours 1 --resume")
+        == CommandResult { exit_code: 2, stderr: "rebalancer: can't resume from log: {reason}\n" }
+      expect log_text() == log
+    }
+  })
+}
+
+test "bytes that aren't text don't matter outside the record of the openings" with scenarios {
+  with_tool(() => {
+    write_file("log", concat([[0xc3, '\n'], last_night, "  node caf", [0xc3]]))
+    expect rehearse(hillside, [["town,60"]], "--hours 1 --resume").stdout.lines()[1]
+      == "  Resumed: feed 35%"
+  })
+}
+
+test "one command line serves each evening, and each restart after a power cut" with scenarios {
+  with_tool(() => {
+    for (demand, resumed) in [(20, none), (22, some(58)), (10, 64), (24, 64)] {
+      _ = forecast_tonight([demand])
+      process = start_command("net forecast log --resume")
+      wait(40m)
+      expect process.stdout().lines().first_where(line => line.starts_with(" "))
+        == resumed.map(opening => "  Resumed: v {opening}%")
+      power_loss()
+    }
+
+    expect moves_logged() == ["50% -> 58%", "58% -> 64%", "64% -> 69%"]
+    expect read_file("net") == street
   })
 }
