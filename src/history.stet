@@ -13,6 +13,7 @@ type Stage = heading | resumed_line | entries
 
 // What the log has said so far about one real run.
 type Run {
+  name: Text,
   stage: Stage = :heading,
   next_hour: Moment?,
   moves_due: Int = 0,  // The latest headline's moves that have yet to be read.
@@ -38,8 +39,8 @@ fn Run.add(edit self, line: Line) -> Bool {
       @openings[valve] = to
     }
     :other => return @stage is not :heading  // It may be what's left of the Resumed line.
-    :blank => {}
-    :garbled | :balancing(_) | :rehearsing(_) => return false
+    :garbled => return false
+    :blank | :balancing(_, _) | :still_balancing(_, _) | :rehearsing(_) | :still_rehearsing => {}
   }
 
   true
@@ -49,9 +50,10 @@ pub type History {
   ends_in_line_break: Bool,
   line_count: Int = 0,
   run: Run? = none,
-  damaged_line: Int? = none,  // The first one in that run.
-  is_in_run: Bool = false,    // Whether the latest line is that run's.
-  was_resumed: Bool = false,  // Whether a rehearsal has since resumed from it.
+  damaged_line: Int? = none,       // The first one in that run.
+  is_in_run: Bool = false,         // Whether the latest line is that run's.
+  rehearsal_hour: Moment? = none,  // The next hour of the rehearsal that it belongs to instead.
+  was_resumed: Bool = false,       // Whether a rehearsal has since resumed from it.
 }
 
 pub fn History.new(ends_in_line_break: Bool) -> History { History { ends_in_line_break } }
@@ -59,17 +61,37 @@ pub fn History.new(ends_in_line_break: Bool) -> History { History { ends_in_line
 pub fn History.add(edit self, line: Line) {
   @line_count += 1
   match line {
-    :balancing(first_hour) => {
-      @run = Run { next_hour: first_hour }
-      @damaged_line = if first_hour is none { @line_count } else { none }
-      (@is_in_run, @was_resumed) = (true, false)
+    :balancing(name, first_hour) => {
+      @run = Run { name, next_hour: first_hour }
+      (@damaged_line, @is_in_run, @was_resumed) = (none, true, false)
+      if first_hour is none { @note_damage() }
     }
-    :rehearsing(_) => @is_in_run = false
-    :resumed(_) if not @is_in_run => @was_resumed = true
-    else => if @is_in_run and edit @run is some(run) and not run.add(line) {
-      @damaged_line = @damaged_line else @line_count
+    :still_balancing(name, first_hour) => {
+      (@is_in_run, @rehearsal_hour) = (@run?.name == name, none)
+      if first_hour is none { @note_damage() }
+    }
+    :rehearsing(first_hour) => (@is_in_run, @rehearsal_hour) = (false, first_hour)
+    :still_rehearsing => (@is_in_run, @rehearsal_hour) = (false, none)
+    else => {
+      fits = if @is_in_run and edit @run is some(run) { run.add(line) } else { @pass_over(line) }
+      if not fits { @note_damage() }
     }
   }
+}
+
+fn History.note_damage(edit self) { @damaged_line = @damaged_line else @line_count }
+
+// Takes another run's line. Returns false if it's really the last real run's, as it can be in a
+// log from before runs said whose entries they were adding.
+fn History.pass_over(edit self, line: Line) -> Bool {
+  if line is :resumed(_) { @was_resumed = true }
+  if line is :garbled { @rehearsal_hour = none }
+  if line is :headline(hour, _) and @rehearsal_hour is some(expected) {
+    @rehearsal_hour = hour + 1h
+    return hour == expected or @run?.next_hour != hour
+  }
+
+  true
 }
 
 // A Resumed line that's cut off just after an opening looks whole. So does the log, once a

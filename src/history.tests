@@ -146,3 +146,24 @@ test "a heading that's cut short may have had a Resumed line" {
     ..,
   }
 }
+
+const later_entry = """
+  2027-01-07 01:00 +0000  balanced, 1 valve moved, 24.273 kWh
+    valve north  50% -> 47%
+
+  """
+
+test "a run's entries count after another's, if it says that they're its own" {
+  expect resume(
+    "{night}{rehearsal}Still balancing a.net from 2027-01-06 22:00 +0000\n{later_entry}"
+  ) == [47, 28]
+  expect resume("{night}Still balancing a.net from 2027-01-06 21:00 +0000\n{later_entry}")
+    == [50, 28]
+  expect resume("{night}Still rehearsing a.net from 2027-01-06 22:00 +0000\n{later_entry}")
+    == [50, 28]
+  expect refusal("{night}{rehearsal}Still balancing a.net fr").ends_with("at line 16")
+}
+
+test "an older log, whose real run went on under a rehearsal's heading, is refused" {
+  expect refusal("{night}{rehearsal}{later_entry}").ends_with("at line 16")
+}

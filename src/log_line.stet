@@ -8,10 +8,13 @@ import ./network { Opening, Valve }
 pub const hour_format = "%Y-%m-%d %H:%M %z"
 const hour_size = "2027-01-07 22:00 +0000".size
 
-// A heading has no hour if it's garbled or cut short. Valves go by their `logged_name`.
+// A run goes by the rest of its heading, which has no hour if it's garbled or cut short. Valves go
+// by their `logged_name`.
 pub type Line =
-  | balancing(first_hour: Moment?)
+  | balancing(run: Text, first_hour: Moment?)
+  | still_balancing(run: Text, first_hour: Moment?)
   | rehearsing(first_hour: Moment?)
+  | still_rehearsing
   | resumed(openings: Map<Text, Opening>)
   | headline(hour: Moment, move_count: Int)
   | move(valve: Text, from: Opening, to: Opening)
@@ -31,13 +34,23 @@ pub fn resumed_line(valves: [Valve], openings: [Opening]) -> Text {
   "  Resumed: {items.join(", ")}"
 }
 
+// Goes before a run's entry, if that wouldn't otherwise stand under its heading.
+pub fn continuation_line(heading: Str) -> Text {
+  "Still {heading[..1].lower_ascii()}{heading[1..]}"
+}
+
 pub fn parse(line: Str) -> Line {
   if line.is_empty() { return :blank }
   if line.strip_prefix("  valve ") is some(rest) { return parse_move(rest) else :garbled }
   if line.strip_prefix("  Resumed: ") is some(rest) { return parse_resumed(rest) else :garbled }
   if line.starts_with(" ") { return :other }
-  if line.starts_with("Balancing") { return :balancing(heading_hour(line)) }
+  if line.strip_prefix("Balancing") is some(run) { return :balancing(run, heading_hour(line)) }
   if begins_as(line, "Rehearsing") { return :rehearsing(heading_hour(line)) }
+  if begins_as(line, "Still rehearsing") { return :still_rehearsing }
+  if line.strip_prefix("Still balancing") is some(run) {
+    return :still_balancing(run, heading_hour(line))
+  }
+
   if is_note(line) { return :other }
   parse_headline(line) else :garbled
 }

@@ -9,14 +9,23 @@ fn valve_named(name: Str) -> Valve {
 test "a heading gives its first hour, whatever the network file is called" {
   name = each("a.net", "my town from 2020-01-01 00:00 +0000", "Rehearsing é")
   first = at("2027-01-07T16:30:00Z")
-  expect parse("Balancing {name} from 2027-01-07 22:00 +0530") == :balancing(first)
+  expect parse("Balancing {name} from 2027-01-07 22:00 +0530")
+    == :balancing(" {name} from 2027-01-07 22:00 +0530", first)
   expect parse("Rehearsing {name} from 2027-01-07 11:30 -0500") == :rehearsing(first)
 }
 
 test "a heading that's cut short has no hour" {
   rest = " a.net from 2027-01-07 22:00 +0000"
-  expect parse("Balancing{rest[..each(0..rest.size)]}") == :balancing(none)
+  expect parse("Balancing{rest[..each(0..rest.size)]}") is :balancing(_, none)
   expect parse("Rehearsing"[..each(1..=10)]) == :rehearsing(none)
+}
+
+test "a run that goes on after another names itself by its heading" {
+  run = " a.net from 2027-01-07 22:00 +0000"
+  expect continuation_line("Balancing{run}") == "Still balancing{run}"
+  expect parse(continuation_line("Balancing{run}"))
+    == :still_balancing(run, at("2027-01-07T22:00:00Z"))
+  expect parse(continuation_line("Rehearsing{run}")) == :still_rehearsing
 }
 
 test "a headline says how many moves follow it" {

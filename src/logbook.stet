@@ -3,16 +3,32 @@
 
 import io
 import ./history { History }
-import ./log_line
+import ./log_line { continuation_line }
 
 // Another program's lock on the log mustn't hold up the night.
 const lock_wait = 5s
 
-pub type Logbook { path: Path, unwritten: Text = "" }
+pub type Logbook {
+  path: Path,
+  is_stream: Bool,
+  continuation: Text,
+  end: Size? = none,  // The log's size after this run's latest lines.
+  unwritten: Text = "",
+}
+
+// Standard output is a stream even if it's been sent to a file.
+fn is_stream(path: Path) -> Bool {
+  io.stat(path)?.kind != :file
+    or ["/dev/std", "/dev/fd/", "/proc/"].any(start => path.display().starts_with(start))
+}
+
+fn ends_in_line_break(file: io.File, size: Size) -> Bool {
+  size == 0 or file.read_exact(size - 1, 1) is some(['\n'])
+}
 
 // Reads what earlier runs have written. A power cut may have left bytes that aren't text.
 pub fn read_history(path: Path) -> History {
-  if io.stat(path)?.kind != :file { fail io.error(path, :not_file) }
+  if is_stream(path) { fail io.error(path, :not_file) }
   file = io.open(path)
 
   // It stops where the log ended between two writes, and holds up no run while it reads.
@@ -20,25 +36,45 @@ pub fn read_history(path: Path) -> History {
   size = file.size()
   file.unlock()
 
-  ends_in_line_break = file.read_exact(max(size - 1, 0), 1) is some(['\n'])
-  var history = History.new(ends_in_line_break)
+  var history = History.new(ends_in_line_break(file, size))
   file.reader(max_bytes: size).each_line(line => history.add(log_line.parse(line.utf8_lossy())))
   history
 }
 
 // Fails if the first lines can't be written, while the operator is still there to see it.
 pub fn Logbook.open(path: Path, first_lines: Str) -> Logbook {
-  io.append_lines(path, "{first_lines}\n", wait: lock_wait)
-  Logbook { path }
+  (heading, _) = first_lines.cut('\n')
+  var logbook = Logbook {
+    path,
+    is_stream: is_stream(path),
+    continuation: continuation_line(heading),
+  }
+
+  logbook.append("{first_lines}\n")
+  logbook
+}
+
+// If another run may have written since this one did, it first says whose lines these are. Both
+// are done in one turn at the log, so that no run comes between them.
+fn Logbook.append(edit self, lines: Str) {
+  if @is_stream { return io.append_lines(@path, lines, wait: lock_wait) }
+  var log = io.open_appender(@path, wait: lock_wait)
+  var text = if ends_in_line_break(log.file, log.size) { "" } else { "\n" }
+  if @end is some(end) and log.size != end and log.size > 0 { text.add("{@continuation}\n") }
+  log.add(text + lines)
+  log.sync()
+  @end = log.size
 }
 
 pub fn Logbook.add(edit self, lines: Str) {
   // The command may be stopped at any time, so the lines are never left only in memory.
   claim (any io.append_lines(_, written) returned _ { written.ends_with(lines) })
+    or ((any io.Appender.add(_, written) returned _ { written.ends_with(lines) })
+      and io.Appender.sync returned _)
     or (any io.print_error(printed) returned _ { printed.ends_with(lines) })
 
   @unwritten.add(lines)
-  io.append_lines(@path, @unwritten, wait: lock_wait) catch e {
+  @append(@unwritten) catch e {
     io.print_error("rebalancer: the log is behind: {e}\n{lines}")
     return
   }

@@ -828,3 +828,62 @@ test "one command line serves each evening, and each restart after a power cut" 
     expect read_file("net") == street
   })
 }
+
+// The second line that a rehearsal prints.
+fn resumed_at() -> Text {
+  run_command("net forecast log --rehearse --hours 1 --resume").stdout.lines()[1]
+}
+
+// The rehearsal may stop at the very hour, and the very opening, that the real run has reached.
+test "a rehearsal during the night doesn't change where the next run resumes" with scenarios {
+  with_tool(() => {
+    first = forecast_tonight([20, 22, 24])
+    process = start_command("net forecast log --hours 2{each("", " --resume")}")
+    wait(each(1m, 40m))
+    _ = run_command(
+      "net forecast log --rehearse --from {first} --hours {each(1..=3)}{each("", " --resume")}"
+    )
+    expect process.wait_for_exit(2h) == 0 and resumed_at() == "  Resumed: v 64%"
+    expect log_text().count("\nStill balancing net from {label(first, Zone.new_utc())}\n") == 1
+  })
+}
+
+test "a rehearsal and a real run may write to the log in any order" with scenarios {
+  with_tool(() => {
+    first = forecast_tonight([20, 22, 24])
+    move_clock(30m)
+    simulate(only: [], () => {
+      sim.set_max_delay(100ms)
+      both = [
+        start_command("net forecast log --from {first} --hours 3 --rehearse"),
+        start_command("net forecast log --from {first} --hours 1"),
+      ]
+      for process in both { expect process.wait_for_exit(10m) == 0 }
+    })
+
+    expect resumed_at() == "  Resumed: v 58%"
+  })
+}
+
+test "of two real runs that overlap, the one that began last is resumed" with scenarios {
+  with_tool(() => {
+    first = forecast_tonight([20, 19, 22])
+    earlier = start_command("net forecast log --hours 3")
+    wait(1m)
+    later = start_command("net forecast log --from {first + 1h} --hours 1")
+    expect earlier.wait_for_exit(3h) == 0 and later.wait_for_exit(1m) == 0
+    expect moves_logged().last() == "58% -> 64%" and resumed_at() == "  Resumed: v 55%"
+  })
+}
+
+test "a run starts on a new line after a cut, and in a log that's been removed" with scenarios {
+  with_tool(() => {
+    write_file("log", "  node a  4")
+    _ = forecast_tonight([20, 22])
+    process = start_command("net forecast log --hours 2")
+    wait(40m)
+    expect log_text().starts_with("  node a  4\nBalancing net from ")
+    remove_file("log")
+    expect process.wait_for_exit(1h) == 0 and log_text().lines().size == 4
+  })
+}
