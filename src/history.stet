@@ -54,12 +54,19 @@ pub type History {
   is_in_run: Bool = false,         // Whether the latest line is that run's.
   rehearsal_hour: Moment? = none,  // The next hour of the rehearsal that it belongs to instead.
   was_resumed: Bool = false,       // Whether a rehearsal has since resumed from it.
+
+  // The start of the latest hour in which any real run moved a valve.
+  pub readonly last_move_hour: Moment? = none,
 }
 
 pub fn History.new(ends_in_line_break: Bool) -> History { History { ends_in_line_break } }
 
 pub fn History.add(edit self, line: Line) {
   @line_count += 1
+  if @is_in_run and line is :headline(hour, move_count) and move_count > 0 {
+    @last_move_hour = hour
+  }
+
   match line {
     :balancing(name, first_hour) => {
       @run = Run { name, next_hour: first_hour }

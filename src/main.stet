@@ -11,7 +11,7 @@ import tasks
 import time
 import zone { Zone }
 import ./forecast
-import ./history { CannotResume }
+import ./history { CannotResume, History }
 import ./journal { Journal }
 import ./log_line { hour_format, resumed_line }
 import ./logbook { Logbook, read_history }
@@ -46,7 +46,13 @@ const exit_log_incomplete: u8 = 3
 
 const output_wait = 2s
 
-type Night { session: Session, logbook: Logbook, local: Zone, first_hour: Moment }
+type Night {
+  session: Session,
+  logbook: Logbook,
+  local: Zone,
+  first_hour: Moment,
+  last_move_hour: Moment?,
+}
 
 // The claims on `run_hour` cover the whole night, since there's no other way to move a valve, and
 // the valves never go back to the file's openings.
@@ -81,14 +87,14 @@ fn show(line: Str) {
   tasks.limit_waits(output_wait, () => io.write_stdout("{line}\n")) catch _ {}
 }
 
-// Starts the valves where the log's last real run left them. Returns false if there's no such run,
+// Starts the valves where the log's last real run left them. Returns none if there's no such run,
 // or no valve.
-fn resume(options: Options, edit session: Session) -> Bool {
+fn resume(options: Options, edit session: Session) -> History? {
   {
     history = read_history(options.log.path())
-    openings = history.openings(session.network.valves, session.journal.openings) else return false
+    openings = history.openings(session.network.valves, session.journal.openings) else return none
     session.resume(openings)
-    not openings.is_empty()
+    if openings.is_empty() { none } else { history }
   } catch e {
     reason = match e {
       CannotResume(refusal) => copy refusal.reason
@@ -121,13 +127,14 @@ fn start(options: Options) -> Night {
 
   var heading = "{if options.rehearse { "Rehearsing" } else { "Balancing" }} {options.network}"
     + " from {label(first_hour, local)}"
-  if options.resume and resume(options, edit session) {
+  history = if options.resume { resume(options, edit session) } else { none }
+  if history is not none {
     heading.add("\n{resumed_line(session.network.valves, session.journal.openings)}")
   }
 
   logbook = Logbook.open(log, heading)
   show(heading)
-  Night { session, logbook, local, first_hour }
+  Night { session, logbook, local, first_hour, last_move_hour: history?.last_move_hour }
 }
 
 // Returns the forecast's text as well.
@@ -147,7 +154,13 @@ fn check_forecast(options: Options, night: Night) {
   }
 }
 
-fn run_hour(options: Options, hour: Moment, edit session: Session) -> Entry {
+// `last_move_hour` is from the runs before this one.
+fn run_hour(
+  options: Options,
+  hour: Moment,
+  last_move_hour: Moment?,
+  edit session: Session,
+) -> Entry {
   claim within_step(session.network.valves, old session.journal.openings, session.journal.openings)
   claim result.is_balanced or session.journal == old session.journal
   claim result.is_balanced == (Session.apply returned _)
@@ -194,6 +207,10 @@ fn run_hour(options: Options, hour: Moment, edit session: Session) -> Entry {
     if Clock.now() >= hour + 1h {
       return report.skipped("the hour was over before it could be run")
     }
+
+    if last_move_hour is some(moved) and moved - 1h < hour < moved + 1h {
+      return report.skipped("an earlier run has already moved a valve in this hour")
+    }
   }
 
   (demands, text) = read_demands(options, hour, session) catch e { return report.skipped("{e}") }
@@ -205,13 +222,13 @@ fn run_hour(options: Options, hour: Moment, edit session: Session) -> Entry {
 // Returns whether every hour was balanced.
 fn Night.run(edit self, options: Options) -> Bool {
   // The hours are run in order, and none is repeated or left out.
-  claim before run_hour(_, hour, _) { hour == old @first_hour + 1h * run_hour.calls.size }
+  claim before run_hour(_, hour, _, _) { hour == old @first_hour + 1h * run_hour.calls.size }
   claim if options.hours is some(hours) { run_hour.calls.size == hours }
 
   var hours_done = 0, all_balanced = true
   while options.hours != hours_done {
     hour = @first_hour + 1h * hours_done
-    entry = run_hour(options, hour, edit @session)
+    entry = run_hour(options, hour, @last_move_hour, edit @session)
     var summary = "{label(hour, @local)}  {system.unquoted_line(entry.headline)}"
     if entry.ahead_line(hour, @local) is some(line) { summary.add("\n{line}") }
     @logbook.add("{summary}\n{entry.details}")

@@ -887,3 +887,50 @@ test "a run starts on a new line after a cut, and in a log that's been removed" 
     expect process.wait_for_exit(1h) == 0 and log_text().lines().size == 4
   })
 }
+
+// The run in between moves nothing, so the last real run doesn't show the move.
+test "a restart doesn't move a valve a second step in the same hour" with scenarios {
+  with_tool(() => {
+    first = forecast_tonight([20])
+    expect start_command("net forecast log --hours 1").wait_for_exit(1h) == 0
+    wait(10m)
+    again = first + each(-5m, 0m, 10m)
+    write_forecast(again, [22, 22, 22])
+    for _ in 0..2 {
+      ran = run_command("net forecast log --resume --from {again} --hours 1")
+      expect ran.exit_code == 1
+      expect ran.stdout.ends_with("an earlier run has already moved a valve in this hour\n")
+    }
+
+    process = start_command("net forecast log --resume --from {again} --hours 3")
+    wait(49m)
+    expect moves_logged() == ["50% -> 58%"]
+    expect process.wait_for_exit(2h) == 1 and moves_logged() == ["50% -> 58%", "58% -> 64%"]
+  })
+}
+
+test "a rehearsal's move doesn't use up an hour, and a rehearsal may try one again" with scenarios {
+  with_tool(() => {
+    first = forecast_tonight([10])
+    move_clock(30m)
+    tonight = "net forecast log --resume --from {first} --hours 1"
+    expect run_command(tonight).exit_code == 0 and moves_logged().is_empty()
+    write_forecast(first, [20])
+    for options in [" --rehearse", ""] { expect run_command("{tonight}{options}").exit_code == 0 }
+    write_forecast(first, [22])
+    expect run_command("{tonight} --rehearse").exit_code == 0
+    expect moves_logged() == ["50% -> 58%", "50% -> 58%", "58% -> 64%"]
+  })
+}
+
+test "a restart may move a valve in the very next hour" with scenarios {
+  with_tool(() => {
+    _ = forecast_tonight([20, 22])
+    for _ in 0..2 {
+      expect start_command("net forecast log --resume --hours 1").wait_for_exit(2h) == 0
+      wait(1m)
+    }
+
+    expect moves_logged() == ["50% -> 58%", "58% -> 64%"]
+  })
+}
