@@ -2,11 +2,53 @@
 // a city's pressures needn't fit in memory.
 
 import ./log_line { Line, logged_name }
-import ./network { Opening, Valve }
+import ./network { Opening, Valve, within_limits }
 
 pub type CannotResume { pub readonly reason: Text }
 
 fn cannot(reason: Str) -> CannotResume { CannotResume { reason } }
+
+spec fn last_real_run(lines: [Line]) -> Text? {
+  last = lines.last() else return none
+  if last is :balancing(name, _) { name } else { last_real_run(lines[..lines.size - 1]) }
+}
+
+// Whether a line that follows these is the last real run's.
+spec fn ends_in_real_run(lines: [Line]) -> Bool {
+  last = lines.last() else return false
+  match last {
+    :balancing(_, _) => true
+    :still_balancing(name, _) => last_real_run(lines) == name
+    :rehearsing(_) | :still_rehearsing => false
+    else => ends_in_real_run(lines[..lines.size - 1])
+  }
+}
+
+// The valve's last move in the last real run, or else its opening on that run's Resumed line.
+pub spec fn left_at(lines: [Line], valve: Str) -> Opening? {
+  last = lines.last() else return none
+  before = lines[..lines.size - 1]
+  match last {
+    :balancing(_, _) => none
+    :move(moved, _, to) if ends_in_real_run(before) and moved == valve => to
+    :resumed(openings) if ends_in_real_run(before) =>
+      left_at(before, valve) else openings.get(valve)
+    else => left_at(before, valve)
+  }
+}
+
+// Whatever a rehearsal writes, it doesn't change where a valve was left.
+pub proof fn rehearsal_changes_nothing(log: [Line], rehearsal: [Line], valve: Str) {
+  require rehearsal.first() is some(:rehearsing(_) | :still_rehearsing)
+  require every line in rehearsal { line is not :balancing(_, _) | :still_balancing(_, _) }
+  claim left_at(log + rehearsal, valve) == left_at(log, valve)
+  claim last_real_run(log + rehearsal) == last_real_run(log)
+  claim not ends_in_real_run(log + rehearsal)
+
+  if rehearsal.size > 1 {
+    rehearsal_changes_nothing(log, rehearsal[..rehearsal.size - 1], valve)
+  }
+}
 
 // How far a run's record goes.
 type Stage = heading | resumed_line | entries
@@ -19,6 +61,7 @@ type Run {
   moves_due: Int = 0,  // The latest headline's moves that have yet to be read.
   openings: Map<Text, Opening> = Map(),
 }
+  claim if @stage is :heading { @openings.is_empty() and @moves_due == 0 }
 
 // Returns false if the line can't be the run's next, so that part of its record is lost or wrong.
 fn Run.add(edit self, line: Line) -> Bool {
@@ -57,36 +100,47 @@ pub type History {
 
   // The start of the latest hour in which any real run moved a valve.
   pub readonly last_move_hour: Moment? = none,
+  pub readonly lines: ProofOnly<List<Line>> = proof_only([]),
 }
+  claim @run?.name == last_real_run(@lines) and @is_in_run == ends_in_real_run(@lines)
+  claim if @is_in_run { @run is not none }
+  claim if @run is some(run) and @damaged_line is none {
+    every valve: Text { run.openings.get(valve) == left_at(@lines, valve) }
+  }
 
 pub fn History.new(ends_in_line_break: Bool) -> History { History { ends_in_line_break } }
 
 pub fn History.add(edit self, line: Line) {
+  claim identical(@lines, old @lines + [line])
+
   @line_count += 1
   if @is_in_run and line is :headline(hour, move_count) and move_count > 0 {
     @last_move_hour = hour
   }
 
+  var fits = true
   match line {
     :balancing(name, first_hour) => {
       @run = Run { name, next_hour: first_hour }
       (@damaged_line, @is_in_run, @was_resumed) = (none, true, false)
-      if first_hour is none { @note_damage() }
+      fits = first_hour is not none
     }
     :still_balancing(name, first_hour) => {
       (@is_in_run, @rehearsal_hour) = (@run?.name == name, none)
-      if first_hour is none { @note_damage() }
+      fits = first_hour is not none
     }
     :rehearsing(first_hour) => (@is_in_run, @rehearsal_hour) = (false, first_hour)
     :still_rehearsing => (@is_in_run, @rehearsal_hour) = (false, none)
-    else => {
-      fits = if @is_in_run and edit @run is some(run) { run.add(line) } else { @pass_over(line) }
-      if not fits { @note_damage() }
+    else => fits = if @is_in_run and edit @run is some(run) {
+      run.add(line)
+    } else {
+      @pass_over(line)
     }
   }
-}
 
-fn History.note_damage(edit self) { @damaged_line = @damaged_line else @line_count }
+  if not fits { @damaged_line = @damaged_line else @line_count }
+  @lines = proof_only(@lines + [line])
+}
 
 // Takes another run's line. Returns false if it's really the last real run's, as it can be in a
 // log from before runs said whose entries they were adding.
@@ -115,6 +169,20 @@ fn History.may_lack_openings(self, stage: Stage) -> Bool {
 // openings.
 pub fn History.openings(self, valves: [Valve], loaded: [Opening]) -> List<Opening>? {
   require loaded.size == valves.size
+  claim if succeeds { (result is none) == (last_real_run(@lines) is none) }
+  claim if fails { last_real_run(@lines) is not none }
+  claim if succeeds and result is some(openings) {
+    within_limits(valves, openings) and every at, valve in valves {
+      openings[at] == (left_at(@lines, logged_name(valve)) else loaded[at])
+    }
+  }
+
+  // No opening in that run is dropped for want of a valve.
+  claim if succeeds and result is not none {
+    every name: Text {
+      if left_at(@lines, name) is not none { valves.any(valve => logged_name(valve) == name) }
+    }
+  }
 
   run = @run else return none
   if @damaged_line is some(number) {

@@ -107,6 +107,19 @@ fn resume(options: Options, edit session: Session) -> History? {
 }
 
 fn start(options: Options) -> Night {
+  claim if not options.resume { Session.resume never called }
+
+  // With --resume, the night starts at the openings that the log gives for this network's valves.
+  claim if succeeds and options.resume {
+    last read_history(path) returned found
+      and path == options.log.path()
+      and last History.openings(asked, valves, file_openings) returned left
+      and identical(asked, found)
+      and valves == result.session.network.valves
+      and (any Session.load returned loaded { file_openings == loaded.journal.openings })
+      and result.session.journal.openings == (left else file_openings)
+  }
+
   local = zone.local(system.time_zone())
   first_hour = options.from.map(from => from.moment()) else next_full_hour(Clock.now(), local)
   if not options.rehearse and Clock.now() >= first_hour + 1h {
@@ -199,6 +212,14 @@ fn run_hour(
   // Nor can a long search or a recovery carry a move past the hour's first 30 minutes. Every
   // change that the solver accepts is recorded, so this covers them all.
   claim before Journal.record(_, _) { options.rehearse or is_still_before(hour + 30m) }
+
+  // It's not applied in an hour that overlaps the one in which an earlier run last moved a valve.
+  claim before Session.apply(_, _, _) {
+    options.rehearse
+      or last_move_hour is not some(moved)
+      or hour >= moved + 1h
+      or moved >= hour + 1h
+  }
 
   if not options.rehearse {
     if clock.sleep_until(hour) is not :woke { panic("nothing cancels main's task") }

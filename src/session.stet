@@ -61,6 +61,19 @@ pub fn Session.load(file: Str) -> Session {
 // move, and no step limits it. It's recorded, since a reload goes back to the file's openings.
 pub fn Session.resume(edit self, openings: [Opening]) {
   proved require within_limits(@network.valves, openings)
+  claim identical(@network, old @network)
+  claim if succeeds { @journal.openings == openings } else { @journal == old @journal }
+
+  // As with a move, it's offered only after any recovery, and recorded only once it's accepted.
+  claim before offer(_, change_count, moves) {
+    change_count == old @journal.changes.size
+      and leads_to(old @journal.openings, moves, openings)
+      and has_recovered_from_offers(old @needs_recovery)
+  }
+
+  claim @needs_recovery or has_recovered_from_offers(old @needs_recovery)
+  claim before Journal.record(_, change) { last offer(moves: change.moves) returned true }
+  claim after offer returned true { Journal.record called }
 
   if openings == @journal.openings { return }
   @recover_if_needed()
