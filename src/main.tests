@@ -1,7 +1,7 @@
 // These tests run the real main and the real solver, on a simulated machine and clock.
 import server/scenarios {
-  CommandResult, hour, move_clock, power_loss, read_file, remove_file, run_command, set_disk_fault,
-  start_command, wait, write_file,
+  CommandResult, hour, move_clock, power_loss, read_file, read_file_bytes, remove_file, run_command,
+  set_disk_fault, start_command, wait, write_file,
 }
 import sim
 import ./flaky { SlowSolver, hillside, town }
@@ -932,5 +932,57 @@ test "a restart may move a valve in the very next hour" with scenarios {
     }
 
     expect moves_logged() == ["50% -> 58%", "58% -> 64%"]
+  })
+}
+
+type Demand = Int where 17 <= it <= 26
+data Evening { is_rehearsal: Bool, resumes: Bool, demands: [Demand; 2] }
+
+// The model reads only the moves that each command added to the log.
+test "any run of evenings resumes where the last real one ended" (evenings: [Evening; 4])
+    with scenarios {
+  with_tool(() => {
+    var left: Text? = none
+    for evening in evenings {
+      _ = forecast_tonight(evening.demands.map(demand => Int(demand)))
+      earlier_moves = moves_logged().size
+      var command = "net forecast log --hours 2"
+      if evening.is_rehearsal { command.add(" --rehearse") }
+      if evening.resumes { command.add(" --resume") }
+      process = start_command(command)
+      expect process.wait_for_exit(2h) is some(0 | 1)
+
+      resumed = if evening.resumes { copy left } else { none }
+      expect process.stdout().lines().filter_map(line => line.strip_prefix("  Resumed: v ")).first()
+        == resumed
+      var opening: Text = copy resumed else "50%"
+      moves = moves_logged()
+      for move in moves[earlier_moves..] {
+        expect move.starts_with("{opening} -> ")
+        opening = copy move.last_bytes(3)
+      }
+
+      if not evening.is_rehearsal { left = opening }
+    }
+  })
+}
+
+test "after a power cut at any point, a run resumes at the log's last move or refuses"
+    with scenarios {
+  with_tool(() => {
+    _ = forecast_tonight([20, 22])
+    write_file("log", "Balancing net from 2027-01-06 22:00 +0000\n  Resumed: v 52%\n")
+    simulate(only: [:power_loss, :torn_power_loss], () => {
+      _ = start_command("net forecast log --resume --hours 2").wait_for_exit(3h)
+    })
+
+    log = (read_file_bytes("log") else []).utf8_lossy()
+    ran = run_command("net forecast log --rehearse --hours 1 --resume")
+    left = if log.contains("-> 64%") { 64 } else if log.contains("-> 58%") { 58 } else { 52 }
+    if ran.exit_code == 2 {
+      expect ran.stderr.contains("cut short") and (log.has(0) or not log.ends_with("60)\n"))
+    } else {
+      expect ran.stdout.lines()[1] == "  Resumed: v {left}%"
+    }
   })
 }

@@ -1,0 +1,67 @@
+#!/usr/bin/env python3
+"""Resumes the built program: after real crashes, from a city's long log, and with a stream for a log."""
+import os
+import subprocess
+import sys
+from datetime import datetime, timedelta
+from pathlib import Path
+
+EXAMPLE = Path(__file__).parent.parent / "example"
+TOWN = (EXAMPLE / "town.net").read_text()
+EVENING = {"station": 2, "market": 12, "harbour": 8, "school": 6, "heights": 4}
+LAST_NIGHT = "Balancing town.net from 2027-01-06 22:00 +0000\n  Resumed: north 27%, east 36%\n"
+LOGGED_HOURS = int(sys.argv[1]) if len(sys.argv) > 1 else 300
+
+
+def rehearse(network, log, hours, *options, stdout=subprocess.PIPE):
+    Path("town.net").write_text(network)
+    return subprocess.run([os.environ["PROGRAM"], "town.net", "town.csv", log, "--rehearse", "--hours", str(hours),
+                           "--from", "2027-01-07T00:00:00Z", *options],
+                          stdout=stdout, stderr=subprocess.PIPE, text=True, timeout=300)
+
+
+def crash_after_resuming():
+    """The solver aborts all through the first hour, and the second is as if the file had the openings."""
+    hard = TOWN + "iterations 9\n"
+    edited = hard.replace("5     20\n", "5     27\n").replace("8     25\n", "8     36\n")
+    Path("resumed.log").write_text(LAST_NIGHT)
+    assert rehearse(hard, "resumed.log", 2, "--resume").returncode == 1
+    assert rehearse(edited, "edited.log", 2).returncode == 1
+    (first, second), (_, expected) = [Path(log).read_text().split("2027-01-07 01:00")
+                                      for log in ("resumed.log", "edited.log")]
+    assert "replaying 1 change." in first and "valve north  27% -> " in second, (first, second)
+    assert second == expected, (second, expected)
+
+
+def long_log():
+    """One real run, with the pressures of 10,000 nodes for each hour."""
+    pressures = "".join(f"  node n{node:<5}  45.00 m  (30 to 60)\n" for node in range(10_000))
+    with open("long.log", "w") as log:
+        log.write(LAST_NIGHT)
+        for at in range(LOGGED_HOURS):
+            hour = datetime(2027, 1, 6, 22) + timedelta(hours=at)
+            log.write(f"{hour:%Y-%m-%d %H:%M} +0000  balanced, 1 valve moved, 1.000 kWh\n"
+                      f"  valve north  {27 + at % 2}% -> {28 - at % 2}%\n{pressures}")
+    ran = rehearse(TOWN, "long.log", 1, "--resume")
+    assert ran.stdout.splitlines()[1] == f"  Resumed: north {27 + LOGGED_HOURS % 2}%, east 36%", ran
+    os.remove("long.log")
+
+
+def stream_for_a_log():
+    """It can be written as before, even if it leads to a file, but can't be resumed from."""
+    piped = rehearse(TOWN, "/dev/stdout", 2).stdout
+    with open("printed", "w") as printed:
+        rehearse(TOWN, "/dev/stdout", 2, stdout=printed)
+    assert piped.count("  Tried ") == 2 and "Still" not in piped and Path("printed").read_text() == piped
+    for log in "/dev/stdout", "/dev/null":
+        ran = rehearse(TOWN, log, 1, "--resume")
+        assert (ran.returncode, ran.stdout) == (2, "") and "can't resume" in ran.stderr, ran
+
+
+os.environ["TZ"] = "UTC"
+Path("town.csv").write_text("hour,node,demand\n" + "".join(
+    f"2027-01-07T{hour:02}:00:00Z,{node},{demand * scale}\n"
+    for hour, scale in enumerate([0, 1.5]) for node, demand in EVENING.items()))
+crash_after_resuming()
+long_log()
+stream_for_a_log()
