@@ -51,6 +51,8 @@
   doesn't matter, and nor does a note that begins with a letter and follows an entry.
 - A valve that a `Resumed:` line leaves out is taken to be new. But the line counts as cut short if
   it has no line break, or if it's the run's last and a rehearsal without `--resume` follows.
+- A log from before the `Still` lines is refused if a rehearsal's heading is followed by an entry
+  that's out of turn for it, but is the real run's next hour.
 - A log that isn't a file, such as standard output, can't be resumed from.
 - An hour's moves are one change, which the solver accepts whole or not at all. Trying a setting
   moves nothing, and isn't recorded.
