@@ -1,0 +1,111 @@
+# Reviews
+
+## 2027-01-07, after `--resume`
+**Tried** on the built program: real runs and rehearsals that share a log, restarts within an hour,
+and logs that are rotated, cut, garbled, annotated, linked, unable to grow or also standard output.
+Also odd names, time zones and forecasts. These showed nothing wrong:
+- 25 kills of the solver after resuming, on 2,500 nodes. The log matched a calm run's, apart from
+  the `Recovered` lines.
+- Looking ahead on 250 small networks, against a separate exhaustive search.
+- A city of 10,000 nodes and 8 valves, in about the time that README.md gives.
+
+The cases below use this a.net, with 45 L/s at `town` each hour, so a first hour moves `feed` from
+20% to 25%:
+
+    reservoir works 10
+    reservoir hill 92
+    node town 12 50 60
+    pump lift works town 40 50 75
+    valve feed hill town 100 8 5 80 5 20
+
+In a log, `MOVE 06 22 20 25` is short for this entry:
+
+    2027-01-06 22:00 +0000  balanced, 1 valve moved, 23.928 kWh
+      Tried 11 settings.
+      valve feed  20% -> 25%
+      node town  55.44 m  (50 to 60)
+
+### Bugs, worst first
+1. **After the log is rotated during a night, `--resume` silently drops the moves that it holds.**
+   - Input: start a real run. After its heading, and before its hour, rename or empty night.log.
+     The run then logs `feed 20% -> 25%` in the new night.log. Run again with `--resume`.
+   - Right: `Resumed: feed 25%` (rule 13), or at least exit 2, since the record is cut short.
+     README.md also says that a run which finds the log changed first writes `Still balancing`.
+   - Seen: no `Still` line. The next run starts at 20%, with no warning, and exits with 0. With
+     `--from` in the same hour, it moves the valve again. If a rehearsal writes to the new log first,
+     the `Still balancing` line is there, but the next run still starts at 20%.
+
+2. **After a rehearsal, a real run with a garbled heading is skipped, and an older one is resumed.**
+   - Input: `--resume` on this log, or with NUL bytes in place of the garbled line.
+
+         Balancing a.net from 2027-01-06 22:00 +0000
+         MOVE 06 22 20 25
+         Rehearsing a.net from 2027-01-07 22:00 +0000
+           Resumed: feed 25%
+         MOVE 07 22 25 30
+         Balxncing a.net from 2027-01-07 22:00 +0000
+           Resumed: feed 25%
+         MOVE 07 22 25 30
+         MOVE 07 23 30 35
+
+   - Right: exit 2, as it does without the rehearsal's lines. NOTES.md calls a record garbled if its
+     heading can't be read, and by rule 14 a rehearsal changes nothing.
+   - Seen: `Resumed: feed 25%` and exit 0, though the valve was left at 35%. If the garbled heading
+     is the log's only one, it starts at 20%, also with no warning. So does a log saved as UTF-16.
+
+3. **A note in the log can hide the moves after it, or stop `--resume`.**
+   - Input: `--resume` on this log, whose note was added after the night.
+
+         Balancing a.net from 2027-01-06 22:00 +0000
+         MOVE 06 22 20 25
+         Rehearsing this gave the same. AB
+         MOVE 06 23 25 30
+
+   - Right: `Resumed: feed 30%`, as with the note `Seen, AB`. NOTES.md says that a note which begins
+     with a letter and follows an entry doesn't matter.
+   - Seen: `Resumed: feed 25%` and exit 0. It's the same for the initial `R` or `S` on a line alone.
+     These notes give exit 2, even at the log's end: `Überprüft, AB`, `Проверено`,
+     `Still balancing fine at midnight` and `Checked by AB 2027-01-07 06:00 +0000`.
+
+4. **A resumed run takes a second step in an hour, if two real runs overlapped.**
+   - Input: start real run A for hour H. Before H, start real run B from H + 1, and stop it. A then
+     logs `feed 20% -> 25%` under `Still balancing`, and ends. Change H's demand to 30, and run
+     `--resume --from H` within the first 30 minutes of H.
+   - Right: the hour is unbalanced. README.md says so if an earlier run has moved a valve in it, and
+     rule 3 counts the moves of the real runs in the log.
+   - Seen: `balanced`, with `feed 20% -> 16%`. That's 9 from where A had just put it, with a step of 5.
+
+5. **A rehearsal turns a refusal into a wrong start.**
+   - Input: a night that leaves `feed` at 25%, and then the next real run's heading, cut off just
+     before its line break. Rehearse without `--resume`, and then run with it.
+   - Right: exit 2, as it does before the rehearsal (rule 14).
+   - Seen: `Resumed: feed 20%` and exit 0.
+
+6. **A forecast line that holds only spaces or a tab makes the whole forecast unusable.**
+   - Input: a valid forecast, with such a line at its end.
+   - Right: it's ignored, as an empty line is. NOTES.md says that blank rows are ignored.
+   - Seen: a warning, and `UNBALANCED … a row has a different number of cells than the header`.
+
+### Gaps for the owner to decide
+Each was tried, and is either documented or allowed by the spec, but could hurt.
+- **A second real run, started by mistake and stopped at once, hides the rest of the night.** In
+  bug 4, `--resume` goes by B, as the ticket says, and starts at 20% though the log shows 25%. And if
+  the same command runs twice for the same hours, the next `--resume` is refused as garbled.
+- **A move that never reached the log is forgotten.** After a run that couldn't write its last entry
+  and exited with 3, the next `--resume` started at 20%, not 25%, with no warning.
+- **An empty or missing log means the file's openings, with no warning.** So rotating the log by day
+  undoes `--resume`.
+- **Another network's run is resumed** if its valves have the same names. A valve that's missing from
+  the `Resumed:` line starts at the file's opening, with no warning.
+- **A rehearsal can turn a resume into a refusal,** despite rule 14. It does if a power cut leaves NUL
+  bytes in place of its heading, or if a valve was added after a real run that has no entries.
+- **Sending standard output to the log** (`>> night.log`) repeats the headlines, so the next
+  `--resume` is refused.
+- **A solver that hangs stops the night silently.** Nothing was logged until it was let go on.
+- **Valves more than a step from any setting that works never move,** even with `--look-ahead`.
+  With `feed` at 5%, every hour was unbalanced.
+- **The descent can miss every setting that works.** It did on 3 of 400 variants of the example town,
+  with three valves, steps of 10 and bands of half a metre.
+- **Two unlike pumps can crash the solver on a tiny network,** even with `iterations 100000`. Take
+  a.net with the hill at 80, the town at `13 20 60`, and pumps of `200 31 75` and `10 38 75`. At 15,
+  20 or 40 L/s, one or two of the 11 settings are passed over.
