@@ -109,3 +109,86 @@ Each was tried, and is either documented or allowed by the spec, but could hurt.
 - **Two unlike pumps can crash the solver on a tiny network,** even with `iterations 100000`. Take
   a.net with the hill at 80, the town at `13 20 60`, and pumps of `200 31 75` and `10 38 75`. At 15,
   20 or 40 L/s, one or two of the 11 settings are passed over.
+
+## 2027-01-07, second review
+This looked where the review above didn't, and the program hasn't changed since. **Tried** on the
+built program: networks of other shapes than a grid, idle and shut districts, odd forecasts, signals
+and stalled output. Real runs of several hours were tried by shifting the clock that the process
+sees. These showed nothing wrong:
+- Summer time starting (rehearsed) and ending (real, and resumed in the repeated hour), zones offset
+  by half an hour, and a clock set back or forward while one run goes on.
+- 2,100 random networks with up to three pumps, a booster or a shut district. One setting in all was
+  passed over. Shut districts of up to 1,000 nodes didn't crash the solver.
+- 800 nights of the descent with `--look-ahead 1`. No hour shown as `ok` was then unbalanced.
+- 14,688 crashes in one run, with no growth in memory or open files.
+- `nohup`, a stop and continue, and kills, which left no process behind.
+- A forecast of 120 MB with `--look-ahead 12` (6 seconds), and 40 valves on 2,500 nodes (44 seconds).
+
+### Bugs, worst first
+1. **A city with branches or trunk mains takes minutes where README.md says seconds, and can be left
+   unbalanced though a setting works.**
+   - Input: rehearse one hour of this network of 10,000 nodes, with 0.03 L/s at each. `I` goes from
+     0 to 9999, there's no `p0`, and `J` is `(I - 1) / 2`, rounded down.
+
+         reservoir works 10
+         reservoir hill 95
+         pump lift works n0 200 50 75
+         node nI 10 58 90
+         pipe pI nJ nI 100 500 110
+         valve a hill n0 100 8 5 80 5 20
+         valve b hill n0 100 8 5 80 5 20
+         valve c hill n0 300 8 5 80 5 20
+
+   - Right: balanced. With all three valves at 25%, the program itself gives 59.31 m at the lowest
+     node, and 115.479 kWh. With the same pipes laid as 100 lines from `n0`, it tries all 1,331
+     settings in under 3 minutes, and applies that one.
+   - Seen: 15 minutes, `Tried 294 settings`, `UNBALANCED`, and the nodes left `LOW`. One setting takes
+     about 3 seconds.
+   - With 8 valves, README.md gives 35 seconds for 10,000 nodes, and names no shape. A grid of 100 by
+     100 took 33. With 25 mains added from the pump's corner to evenly spaced nodes, it was stopped
+     after 15 minutes and 96 settings. A random tree took 11 minutes.
+
+2. **A district with no demand, behind a pump and a shut valve, gets a pressure that the pump can't
+   give.** It's as if water came through the valve and went backwards through the pump, which
+   NOTES.md rules out.
+   - Input: this network, with a demand of 0 at `town`.
+
+         reservoir works 10
+         reservoir hill 92
+         node town 12 50 70
+         pump lift works town 40 50 75
+         valve feed hill town 100 8 0 80 5 5
+
+   - Right: `feed 5% -> 0%` and 64.67 m, which is the pump's pressure at no flow. That's what the
+     program says for a demand of 0.001.
+   - Seen: `UNBALANCED`, with the town left at `80.00 m HIGH`. It takes the shut valve to give 72.33 m.
+   - With a band of `70 75`, it shuts the valve and logs `balanced` at 72.33 m, though the pump
+     can't hold the minimum (rule 4). With the hill at 200, it logs 126.33 m behind the shut valve.
+
+3. **After the clock is set back, a resumed run moves a valve again in an hour that had a move.**
+   - Input: a.net, as in the review above. A real run moves `feed` at 22:00 and at 23:00, and is
+     stopped. Set the clock back to 22:05, and run with `--resume` and `--from` 22:00.
+   - Right: 22:00 is unbalanced. README.md says so if an earlier run has moved a valve in the hour,
+     and by rule 3 the log's moves count. A run that isn't restarted makes no such move.
+   - Seen: `balanced`, with `feed 30% -> 35%`, seconds after the step to 30%. Only 23:00 is refused.
+
+### Gaps for the owner to decide
+Each was tried, and is either documented or allowed by the spec, but could hurt.
+- **Swapping FORECAST and LOG spoils the forecast.** If the log exists, the command warns, goes on,
+  and adds its entries to the forecast file. The right command then finds every hour unbalanced.
+- **A network file that's cut short can be accepted, with no warning.** Without its last line, the
+  example town is `balanced` with no `east` valve. An opening of `25` cut to `2` is taken as 2%, if
+  the valve's limits allow that.
+- **One bad row spoils every hour of the forecast.** It's so for an impossible date in another month,
+  a repeated header, and a last row cut before its demand. NOTES.md's line on a missing line break
+  reads as if only that row's hour were lost.
+- **A forecast that's being rewritten on the hour costs that hour.** It was whole a second later, but
+  isn't read again.
+- **Some forecast trouble gives no warning at the start:** a misspelt node in a later hour, or a
+  forecast that's piped in, which leaves every hour unbalanced. Rows for the half hour are ignored,
+  even with twice the demand.
+- **If standard error isn't being read, a log that's briefly locked stops the night.** On 2,500
+  nodes, the next hour wasn't run until the entry had been read from standard error.
+- **Looking ahead at an hour that crashes the solver is slow, and is repeated every hour.** On the
+  example town with `iterations 9`, and no demand six hours ahead, each hour took 80 seconds and
+  7,344 crashes, and printed 2.5 MB on standard error.
