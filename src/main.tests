@@ -460,6 +460,44 @@ test "water doesn't reach a node backwards through a pump" with scenarios {
   })
 }
 
+// The pump gives the town 64.67 m at no flow, and the hill gives it 80 m unless `feed` shuts.
+fn idle_town(band: Str) -> Text {
+  """
+    reservoir works 10
+    reservoir hill 92
+    node town 12 {band}
+    pump lift works town 40 50 75
+    valve feed hill town 100 8 0 80 5 5
+    """
+}
+
+test "an idle district behind a shut valve has only its pump's pressure" with scenarios {
+  with_tool(() => {
+    demand = each("0", "0.00001", "0.001")
+    expect rehearse(idle_town("70 75"), [["town,{demand}"]]) == printed(1, [none_works])
+    expect rehearse(idle_town("50 70"), [["town,{demand}"]])
+      == printed(0, ["balanced, 1 valve moved, 17.440 kWh"])
+    expect log_text().ends_with("  valve feed  5% -> 0%\n  node town  64.67 m  (50 to 70)\n")
+  })
+}
+
+test "an idle district gets no pressure backwards through a booster" with scenarios {
+  with_tool(() => {
+    network = """
+      reservoir works 10
+      reservoir hill 130
+      node yard 12 50 70
+      node town 70 30 55
+      pump lift works yard 40 50 75
+      pump boost yard town 20 15 75
+      valve feed hill town 100 8 5 80 5 30
+      """
+    expect rehearse(network, [["yard,0", "town,10"]])
+      == printed(0, ["balanced, 0 valves moved, 20.056 kWh"])
+    expect log_text().contains("  node yard  64.67 m  (50 to 70)\n")
+  })
+}
+
 fn shown(exit_code: u8, lines: Str) -> CommandResult {
   CommandResult { exit_code, stdout: "Rehearsing a.net from 2027-01-07 22:00 +0000\n{lines}\n" }
 }
