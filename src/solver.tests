@@ -4,6 +4,7 @@ import random
 import sim
 import tasks
 import ./network { Node, Valve }
+import ./supply { find_cut_off }
 
 const town: Str = embed "../example/town.net"
 
@@ -144,8 +145,15 @@ fn Part.watts(self, flow: F64) -> F64 {
   design_watts * 2.0 / 3.0 + design_watts / 3.0 * max(flow, 0.0) / design
 }
 
-// Places 0 and 1 are reservoirs. Pipes join each node to an earlier place, and then any parts add
-// loops.
+// Places 0 and 1 are reservoirs, and the nodes have these elevations.
+fn network_file(elevations: [F64], links: [Link]) -> Text {
+  var file = "reservoir n0 50\nreservoir n1 95\n"
+  for at, elevation in elevations { file.add("node n{at + 2} {elevation} 0 99\n") }
+  for name, link in links { file.add(link.line(name)) }
+  file
+}
+
+// Pipes join each node to an earlier place, and then any parts add loops.
 fn random_links(edit rng: random.Rng, places: Int) -> List<Link> {
   var links = List<Link>()
   for to in 2..places {
@@ -172,11 +180,7 @@ test "in any network, water is conserved and each link obeys its law" (seed: u64
   links = random_links(edit rng, places)
   demands = List.filled_by(places - 2, _ => F64(rng.below(4)))
   elevations = List.filled_by(places - 2, _ => F64(rng.below(40) - 10))
-  var file = "reservoir n0 50\nreservoir n1 95\n"
-  for at, elevation in elevations { file.add("node n{at + 2} {elevation} 0 99\n") }
-  for name, link in links { file.add(link.line(name)) }
-
-  solution = Model.load(file).solve(0, [], demands)
+  solution = Model.load(network_file(elevations, links)).solve(0, [], demands)
   var heads: List<F64> = [50.0, 95.0], inflows = List.filled(places, 0.0), watts = 0.0
   for at, pressure in solution.pressures { heads.push(pressure + elevations[at]) }
   for at, link in links {
@@ -188,6 +192,97 @@ test "in any network, water is conserved and each link obeys its law" (seed: u64
 
   for at, demand in demands { expect is_near(inflows[at + 2], demand) }
   expect (F64(solution.watt_hours) - watts).abs() < 0.501
+}
+
+// Any part joins each node to an earlier place, so that districts hang on pumps or are cut off.
+fn random_districts(edit rng: random.Rng, places: Int) -> List<Link> {
+  var links = List<Link>()
+  for at in 2..places + rng.below(places) {
+    to = if at < places { at } else { 2 + rng.below(places - 2) }
+    from = rng.below(to)
+    part: Part = match rng.below(6) {
+      0 => :pipe(F64(1 + rng.below(900)))
+      1 => :valve(10 + rng.below(10) * 10)
+      2 => :valve(0)
+      else => :pump(F64(1 + rng.below(50)))
+    }
+
+    is_reversed = rng.below(4) == 0
+    links.push(
+      if is_reversed { Link { from: to, to: from, part } } else { Link { from, to, part } }
+    )
+  }
+
+  links
+}
+
+// Each list has an item for every place, but for the links and their flows.
+data Districts {
+  links: List<Link>,
+  flows: List<F64>,
+  demands: List<F64>,
+  heads: List<F64>,
+  is_cut_off: List<Bool>,
+}
+
+// Most nodes are idle or nearly so. Each that water reaches takes `extra` on top of its demand.
+fn solve_districts(seed: u64, extra: F64 = 0.0) -> Districts {
+  var rng = random.new(seed)
+  nodes = 1 + rng.below(12)
+  links = random_districts(edit rng, nodes + 2)
+  model = Model.load(network_file(List.filled(nodes, 0.0), links))
+  is_cut_off = find_cut_off(model.network(), model.openings())
+  demands = is_cut_off.map(is_dry => {
+    [0.0, 0.0, 0.0, 0.0, 0.00001, 2.0][rng.below(6)] + if is_dry { 0.0 } else { extra }
+  })
+
+  solution = model.solve(0, [], demands)
+  Districts {
+    links,
+    flows: solution.flows,
+    demands: [0.0, 0.0] + demands,
+    heads: [50.0, 95.0] + solution.pressures,
+    is_cut_off: [false, false] + is_cut_off,
+  }
+}
+
+// In litres a second, the solver's tolerance for each node.
+const negligible_flow = 0.000001
+
+test "only what cut-off nodes draw passes a shut valve or goes backwards through a pump" (
+  seed: u64,
+) {
+  solved = solve_districts(seed)
+  var inflows = List.filled(solved.heads.size, 0.0)
+  for at, link in solved.links {
+    flow = solved.flows[at]
+    inflows[link.from] -= flow
+    inflows[link.to] += flow
+    match (solved.is_cut_off[link.from], solved.is_cut_off[link.to]) {
+      (false, true) => expect flow >= 0.0
+      (true, false) => expect flow <= 0.0
+      (true, true) => {}
+      (false, false) => {
+        expect link.part.is_obeyed(flow, solved.heads[link.from] - solved.heads[link.to])
+        if link.part is :valve(0) { expect flow == 0.0 }
+        if link.part is :pump(_) { expect flow >= 0.0 }
+      }
+    }
+  }
+
+  for at in 2..inflows.size {
+    expect (inflows[at] - solved.demands[at]).abs() <= negligible_flow
+  }
+}
+
+// The last step to no demand may change a pressure only about as much as the step before it.
+test "an idle node has the pressure that it approaches as its demand falls to 0" (seed: u64) {
+  idle = solve_districts(seed)
+  (near, far) = (solve_districts(seed, 0.001), solve_districts(seed, 0.002))
+  for at, head in idle.heads {
+    if idle.is_cut_off[at] { continue }
+    expect (head - near.heads[at]).abs() <= 2.0 * (near.heads[at] - far.heads[at]).abs() + 0.005
+  }
 }
 
 test "an answer without one finite pressure for each node is stopped" {
