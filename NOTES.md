@@ -33,6 +33,8 @@
 12. Nothing that's tried for a later hour moves a valve or is recorded for replay.
 13. A resumed valve starts exactly where the log's last real run left it.
 14. A rehearsal never changes where a later run resumes.
+15. No pressure comes from water passing a shut valve or going backwards through a pump, unless a
+    cut-off node draws it.
 
 ## Other rules
 - A node above its maximum pressure rules a setting out, even one that would bring the pressures
@@ -92,6 +94,8 @@
 - The log can't be the network file or the forecast.
 - Pumps always run, at one speed, and never pass water backwards. One that delivers nothing still
   draws two thirds of its design power. Reservoirs keep their level.
+- A district with no demand has the pressure that it approaches as its demand falls to 0. If only
+  pumps feed it, that's the most that any of them gives at no flow.
 - A node gets all of its demand, so one whose supply is too weak shows a negative pressure. The
   solver even draws a cut-off node's demand through the shut valve, so in an hour that's unbalanced
   for that reason, the other nodes' pressures are logged as if it were still taken.

@@ -4,6 +4,8 @@
 
 #include "hydraulic.h"
 
+#define HEAD_TOLERANCE 1e-9
+
 typedef struct {
   const char *name;
   double head;
@@ -40,6 +42,43 @@ struct HydNetwork {
   int max_iterations;
   Envelope envelope;
 };
+
+static inline size_t place_count(const HydNetwork *network) { return network->node_count + network->reservoir_count; }
+
+/* The head that a link adds at no flow. For a pump, that's a third more than at its design point. */
+static inline double shutoff_head(const Link *link) { return link->kind == HYD_PUMP ? link->pump.head * 4 / 3 : 0; }
+
+/* The sign that a link's flow has to have. */
+typedef enum { BACKWARDS = -1, EITHER_WAY = 0, FORWARDS = 1 } Direction;
+
+/* A link in the course of one solve. */
+typedef struct {
+  double resistance; /* The factor of the flow's power in the head loss. */
+  double flow;
+  double conductance; /* The change in flow for each metre of head. */
+  double head_error;  /* The drop in head along the link, less its loss at this flow. */
+  Direction direction;
+  bool is_closed; /* It carries nothing. Only a one-way link can open again. */
+  int switches;   /* How often it has been closed or opened. */
+} LinkState;
+
+/* What it takes to open and close the one-way links in the course of one solve. */
+typedef struct {
+  const HydNetwork *network;
+  size_t *start, *links; /* Place p's links are at start[p] up to start[p + 1]. */
+  size_t *one_way, one_way_count;
+  size_t *queue;
+  bool *is_reached;
+} Ways;
+
+/* Takes the links with every pump open, and makes leaks of those that cut a node off. */
+Ways ways_new(const HydNetwork *network, LinkState *states);
+void ways_free(Ways *ways);
+
+/* Closes each link whose flow has turned the wrong way, and opens each that the heads would drive
+ * water through. Every node is left with an open way from a reservoir. Some links wait until the
+ * flows have settled. Returns whether any was switched. */
+bool ways_update(Ways *ways, const double *heads, LinkState *states, bool is_settled);
 
 /* Returns a row for each node, such that linked nodes have nearby rows. The caller frees it. */
 size_t *order_nodes(const HydNetwork *network);

@@ -9,19 +9,11 @@
 #define PIPE_EXPONENT 1.852
 
 /* Metres of head lost for each m3/s. The least keeps a still link's gradient above zero. The most
- * stands for a shut valve or a pump's check valve, which leak 0.0001 L/s under 100 m of head. */
+ * is for the leaks that cut-off nodes draw their demand by, of 0.0001 L/s under 100 m of head. */
 #define LEAST_RESISTANCE 1e-3
-#define SHUT_RESISTANCE 1e9
+#define LEAK_RESISTANCE 1e9
 
-#define HEAD_TOLERANCE 1e-9
 #define FLOW_TOLERANCE 1e-9
-
-typedef struct {
-  double resistance; /* The factor of the flow's power in the head loss. */
-  double flow;
-  double conductance; /* The change in flow for each metre of head. */
-  double head_error;  /* The drop in head along the link, less its loss at this flow. */
-} LinkState;
 
 typedef struct {
   double head, gradient;
@@ -29,10 +21,7 @@ typedef struct {
 
 static double area(double diameter) { return M_PI * diameter * diameter / 4; }
 
-/* A pump's curve passes through its design point, and gives a third more head at no flow. */
-static double shutoff_head(const Link *pump) { return pump->pump.head * 4 / 3; }
-
-/* Its efficiency is a parabola that peaks at the design flow, which makes its power linear. */
+/* A pump's efficiency is a parabola that peaks at the design flow, which makes its power linear. */
 static double pump_power(const Link *pump, double flow) {
   double design_power = GRAVITY * pump->pump.flow * pump->pump.head / pump->pump.efficiency;
   return design_power * (2 + fmax(flow, 0) / pump->pump.flow) / 3;
@@ -47,18 +36,19 @@ static LinkState first_guess(const Link *link, const int *openings) {
   } else if (link->kind == HYD_PUMP) {
     state.resistance = link->pump.head / 3 / (link->pump.flow * link->pump.flow);
     state.flow = link->pump.flow;
+    state.direction = FORWARDS;
   } else {
     double open_area = area(link->valve.diameter) * openings[link->valve.number] / 100;
     state.resistance = open_area > 0 ? link->valve.loss / (2 * GRAVITY * open_area * open_area) : INFINITY;
     state.flow = 0.3 * open_area;
+    state.is_closed = open_area == 0;
   }
   return state;
 }
 
 static Loss head_loss(const Link *link, const LinkState *state) {
-  double flow = state->flow, gain = link->kind == HYD_PUMP ? shutoff_head(link) : 0;
-  if (isinf(state->resistance) || (link->kind == HYD_PUMP && flow < 0))
-    return (Loss){SHUT_RESISTANCE * flow - gain, SHUT_RESISTANCE};
+  double flow = state->flow, gain = shutoff_head(link);
+  if (isinf(state->resistance)) return (Loss){LEAK_RESISTANCE * flow - gain, LEAK_RESISTANCE};
 
   double exponent = link->kind == HYD_PIPE ? PIPE_EXPONENT : 2;
   double slope = state->resistance * pow(fabs(flow), exponent - 1);
@@ -74,10 +64,15 @@ static bool measure(const HydNetwork *network, const double *demands, const doub
   for (size_t i = 0; i < network->link_count; i++) {
     const Link *link = &network->links[i];
     LinkState *state = &states[i];
+    if (state->is_closed) {
+      state->conductance = 0;
+      continue;
+    }
     Loss loss = head_loss(link, state);
     state->conductance = 1 / loss.gradient;
     state->head_error = heads[link->from] - heads[link->to] - loss.head;
     double rounding = 1e-13 * (fabs(heads[link->from]) + fabs(heads[link->to]));
+    if (isinf(state->resistance)) rounding += 1e-13 * LEAK_RESISTANCE; /* A leak magnifies its flow's rounding. */
     is_solved &= fabs(state->head_error) <= HEAD_TOLERANCE + rounding;
     if (link->from < network->node_count) surplus[link->from] -= state->flow;
     if (link->to < network->node_count) surplus[link->to] += state->flow;
@@ -116,7 +111,7 @@ static void improve(const HydNetwork *network, double *heads, LinkState *states,
 
 double hyd_solve(const HydNetwork *network, const int *openings, const double *demands, double *pressures,
                  double *flows) {
-  size_t nodes = network->node_count, places = nodes + network->reservoir_count;
+  size_t nodes = network->node_count, places = place_count(network);
   double *heads = hyd_allocate(places, sizeof(double));
   double *work = hyd_allocate(places, sizeof(double)); /* A reservoir's entry stays 0. */
   double *matrix = hyd_allocate(network->envelope.cells, sizeof(double));
@@ -124,10 +119,15 @@ double hyd_solve(const HydNetwork *network, const int *openings, const double *d
   for (size_t i = 0; i < places; i++)
     heads[i] = i < nodes ? network->nodes[i].elevation : network->reservoirs[i - nodes].head;
   for (size_t i = 0; i < network->link_count; i++) states[i] = first_guess(&network->links[i], openings);
+  Ways ways = ways_new(network, states);
 
-  for (int iteration = 0; !measure(network, demands, heads, states, work); iteration++) {
+  for (int iteration = 0;; iteration++) {
+    bool is_solved = measure(network, demands, heads, states, work);
+    if (is_solved && ways_update(&ways, heads, states, true)) is_solved = measure(network, demands, heads, states, work);
+    if (is_solved) break;
     if (iteration == network->max_iterations) hyd_fatal("the flows don't converge");
     improve(network, heads, states, work, matrix);
+    ways_update(&ways, heads, states, false);
   }
 
   double power = 0;
@@ -136,6 +136,7 @@ double hyd_solve(const HydNetwork *network, const int *openings, const double *d
     flows[i] = states[i].flow * 1000;
     if (network->links[i].kind == HYD_PUMP) power += pump_power(&network->links[i], states[i].flow);
   }
+  ways_free(&ways);
   free(heads);
   free(work);
   free(matrix);

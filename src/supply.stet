@@ -1,5 +1,5 @@
-// Which nodes water can't reach. Their pressures don't show it, since the solver gives each shut
-// valve and each pump a small leak.
+// Which nodes water can't reach. Their pressures don't show it, since the solver lets water leak
+// to them through a shut valve or a pump.
 
 import graph { Graph }
 import ./network { Link, Network, Opening }
