@@ -1,6 +1,7 @@
 #!/usr/bin/env python3
 """Times an hour of a city of 10,000 nodes in several shapes, each against a plain grid."""
 import os
+import random
 import subprocess
 import time
 from pathlib import Path
@@ -12,9 +13,33 @@ HOUR = "2027-01-07T22:00:00Z"
 GRID = [(node, node + 1) for node in range(NODES) if node % SIDE < SIDE - 1]
 GRID += [(node, node + SIDE) for node in range(NODES - SIDE)]
 
+rng = random.Random(1)
+
+
+def tree(reach):
+    """Each node hangs on one of the `reach` before it."""
+    return [(rng.randrange(max(node - reach, 0), node), node) for node in range(1, NODES)]
+
+
+def mains(count, sources):
+    return [(rng.choice(sources), end) for end in rng.sample(range(SIDE, NODES), count)]
+
+
+def renumbered(pipes):
+    """The pump stays at n0."""
+    numbers = [0] + rng.sample(range(1, NODES), NODES - 1)
+    return [(numbers[start], numbers[end]) for start, end in rng.sample(pipes, len(pipes))]
+
+
 SHAPES = {
     "tree": [((node - 1) // 2, node) for node in range(1, NODES)],
     "grid with trunk mains": GRID + [(0, node) for node in range(399, NODES, 400)],
+    "bushy tree": renumbered(tree(NODES)),
+    "long tree": renumbered(tree(300)),
+    "tree with loops": renumbered(tree(NODES) + mains(100, range(SIDE))),
+    "star": [(0, node) for node in range(1, NODES)],
+    "grid with many mains": renumbered(GRID + mains(200, [0])),
+    "grid with mains from three works": renumbered(GRID + mains(25, [0, 50, 99])),
 }
 
 
