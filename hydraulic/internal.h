@@ -23,14 +23,15 @@ typedef struct {
   };
 } Link;
 
-/* Where a symmetric matrix with a row for each node keeps its lower half. A row is stored from its
- * first nonzero column to the diagonal, which also leaves room for the Cholesky factor. */
+/* Where the equations keep the conductance between two nodes. Each node has a column, in the order
+ * that they're eliminated, with a cell for each later node that it's joined to by then. */
 typedef struct {
-  size_t rows, cells;
-  size_t *row_of;   /* Each node's row. */
-  size_t *first;    /* Each row's first column. */
-  size_t *diagonal; /* Each row's last cell. */
-} Envelope;
+  size_t size;
+  size_t *column_of; /* Each node's column. */
+  size_t *start;     /* Column c's cells are at start[c] up to start[c + 1]. */
+  size_t *rows;      /* The later node's column for each cell. These rise within a column. */
+  size_t *cell_of;   /* Each link's cell, if it joins two nodes. */
+} Layout;
 
 struct HydNetwork {
   char *text; /* The file, cut into words. Every name points into it. */
@@ -40,7 +41,7 @@ struct HydNetwork {
   HydValve *valves;
   size_t node_count, reservoir_count, link_count, valve_count;
   int max_iterations;
-  Envelope envelope;
+  Layout layout;
 };
 
 static inline size_t place_count(const HydNetwork *network) { return network->node_count + network->reservoir_count; }
@@ -80,17 +81,12 @@ void ways_free(Ways *ways);
  * flows have settled. Returns whether any was switched. */
 bool ways_update(Ways *ways, const double *heads, LinkState *states, bool is_settled);
 
-/* Returns a row for each node, such that linked nodes have nearby rows. The caller frees it. */
-size_t *order_nodes(const HydNetwork *network);
+Layout layout_new(const HydNetwork *network);
+void layout_free(Layout *layout);
 
-Envelope envelope_new(const HydNetwork *network);
-void envelope_free(Envelope *envelope);
-
-/* The cell of one node, or of two that a link joins. */
-size_t envelope_cell(const Envelope *envelope, size_t a, size_t b);
-
-/* Replaces each node's right-hand side with its unknown, and the matrix with its factor. */
-void envelope_solve(const Envelope *envelope, double *matrix, double *values);
+/* Replaces each node's surplus of water with the rise in its head that would carry it away. Takes a
+ * conductance `between` two nodes for each cell, and `to_reservoirs` for each column, and spoils both. */
+void matrix_solve(const Layout *layout, double *between, double *to_reservoirs, double *values);
 
 _Noreturn void hyd_fatal(const char *reason);
 

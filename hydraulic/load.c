@@ -233,7 +233,7 @@ static bool parse(Loader *loader, FILE *file) {
   read_lines(loader, file);
   connect_links(loader);
   check_supply(loader);
-  loader->network->envelope = envelope_new(loader->network);
+  loader->network->layout = layout_new(loader->network);
   return true;
 }
 

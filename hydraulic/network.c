@@ -14,7 +14,7 @@ void *hyd_allocate(size_t count, size_t size) {
 }
 
 void hyd_free(HydNetwork *network) {
-  envelope_free(&network->envelope);
+  layout_free(&network->layout);
   free(network->text);
   free(network->nodes);
   free(network->reservoirs);

@@ -32,7 +32,6 @@ static LinkState first_guess(const Link *link, const int *openings) {
   if (link->kind == HYD_PIPE) { /* Hazen-Williams. */
     state.resistance = 10.667 * link->pipe.length
       / (pow(link->pipe.roughness, PIPE_EXPONENT) * pow(link->pipe.diameter, 4.871));
-    state.flow = 0.3 * area(link->pipe.diameter);
   } else if (link->kind == HYD_PUMP) {
     state.resistance = link->pump.head / 3 / (link->pump.flow * link->pump.flow);
     state.flow = link->pump.flow;
@@ -54,6 +53,17 @@ static Loss head_loss(const Link *link, const LinkState *state) {
   double slope = state->resistance * pow(fabs(flow), exponent - 1);
   if (slope < LEAST_RESISTANCE) return (Loss){LEAST_RESISTANCE * flow - gain, LEAST_RESISTANCE};
   return (Loss){slope * flow - gain, exponent * slope};
+}
+
+/* The pipes start still, since guessed flows would go round the network's loops, and take many steps
+ * to die away. But a still pipe has next to no gradient, so the first step uses the one at 0.3 m/s. */
+static void guess_pipe_gradients(const HydNetwork *network, LinkState *states) {
+  for (size_t i = 0; i < network->link_count; i++) {
+    const Link *link = &network->links[i];
+    if (link->kind != HYD_PIPE) continue;
+    LinkState flowing = {.resistance = states[i].resistance, .flow = 0.3 * area(link->pipe.diameter)};
+    states[i].conductance = 1 / head_loss(link, &flowing).gradient;
+  }
 }
 
 /* Measures each link's error and each node's surplus of water. Returns whether all are negligible. */
@@ -84,24 +94,20 @@ static bool measure(const HydNetwork *network, const double *demands, const doub
 /* Takes one Newton step. `rise` holds each node's surplus, and then its change in head. Solving for
  * the change, and not the head itself, lets the next step mend this one's rounding. */
 static void improve(const HydNetwork *network, double *heads, LinkState *states, double *rise, double *matrix) {
-  const Envelope *envelope = &network->envelope;
-  size_t nodes = network->node_count;
-  memset(matrix, 0, envelope->cells * sizeof *matrix);
+  const Layout *layout = &network->layout;
+  size_t nodes = network->node_count, cells = layout->start[nodes];
+  double *between = matrix, *to_reservoirs = matrix + cells;
+  memset(matrix, 0, (cells + nodes) * sizeof *matrix);
   for (size_t i = 0; i < network->link_count; i++) {
     size_t from = network->links[i].from, to = network->links[i].to;
     double conductance = states[i].conductance, correction = conductance * states[i].head_error;
-    if (from < nodes) {
-      matrix[envelope_cell(envelope, from, from)] += conductance;
-      rise[from] -= correction;
-    }
-    if (to < nodes) {
-      matrix[envelope_cell(envelope, to, to)] += conductance;
-      rise[to] += correction;
-    }
-    if (from < nodes && to < nodes) matrix[envelope_cell(envelope, from, to)] -= conductance;
+    if (from < nodes) rise[from] -= correction;
+    if (to < nodes) rise[to] += correction;
+    if (from < nodes && to < nodes) between[layout->cell_of[i]] += conductance;
+    else if (from < nodes || to < nodes) to_reservoirs[layout->column_of[from < nodes ? from : to]] += conductance;
   }
 
-  envelope_solve(envelope, matrix, rise);
+  matrix_solve(layout, between, to_reservoirs, rise);
   for (size_t i = 0; i < nodes; i++) heads[i] += rise[i];
   for (size_t i = 0; i < network->link_count; i++) {
     const Link *link = &network->links[i];
@@ -114,7 +120,7 @@ double hyd_solve(const HydNetwork *network, const int *openings, const double *d
   size_t nodes = network->node_count, places = place_count(network);
   double *heads = hyd_allocate(places, sizeof(double));
   double *work = hyd_allocate(places, sizeof(double)); /* A reservoir's entry stays 0. */
-  double *matrix = hyd_allocate(network->envelope.cells, sizeof(double));
+  double *matrix = hyd_allocate(network->layout.start[nodes] + nodes, sizeof(double));
   LinkState *states = hyd_allocate(network->link_count, sizeof(LinkState));
   for (size_t i = 0; i < places; i++)
     heads[i] = i < nodes ? network->nodes[i].elevation : network->reservoirs[i - nodes].head;
@@ -126,6 +132,7 @@ double hyd_solve(const HydNetwork *network, const int *openings, const double *d
     if (is_solved && ways_update(&ways, heads, states, true)) is_solved = measure(network, demands, heads, states, work);
     if (is_solved) break;
     if (iteration == network->max_iterations) hyd_fatal("the flows don't converge");
+    if (iteration == 0) guess_pipe_gradients(network, states);
     improve(network, heads, states, work, matrix);
     ways_update(&ways, heads, states, false);
   }

@@ -1,6 +1,6 @@
 // Answers the port in solver.stet. The command makes one call at a time, so a Model has no lock.
 // files: hydraulic
-// cc: -Ihydraulic hydraulic/envelope.c hydraulic/load.c hydraulic/network.c hydraulic/order.c hydraulic/solve.c hydraulic/ways.c -lm
+// cc: -Ihydraulic hydraulic/load.c hydraulic/matrix.c hydraulic/network.c hydraulic/order.c hydraulic/solve.c hydraulic/ways.c -lm
 #include "stet.h"
 #include <math.h>
 #include <stdlib.h>

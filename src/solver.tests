@@ -294,7 +294,7 @@ test "an answer without one finite pressure for each node is stopped" {
   expect tasks.isolated(() => model.solve(0, [], [1.0])) fails tasks.StopReport { .. }
 }
 
-// In the file's order, the matrix would have millions of cells, and this would run out of time.
+// The time mustn't depend on the order of the file. test/shapes.py has other shapes.
 test "a long main is solved quickly, however its nodes are listed" {
   size = 10_007
   var file = "reservoir n0 90\n"
