@@ -926,6 +926,43 @@ test "a run starts on a new line after a cut, and in a log that's been removed" 
   })
 }
 
+test "a run says who it is in a log that's been rotated, and is resumed from there" with scenarios {
+  with_tool(() => {
+    first = forecast_tonight([20])
+    process = start_command("net forecast log --hours 1")
+    wait(1m)
+    if each(true, false) { remove_file("log") } else { write_file("log", "") }
+    expect process.wait_for_exit(1h) == 0
+    expect log_text().starts_with("Still balancing net from {label(first, Zone.new_utc())}\n")
+    expect resumed_at() == "  Resumed: v 58%"
+  })
+}
+
+// An entry on the hillside, for an hour in January.
+fn moved(day_and_hour: Str, from: Int, to: Int) -> Text {
+  """
+    2027-01-{day_and_hour}:00 +0000  balanced, 1 valve moved, 23.385 kWh
+      Tried 11 settings.
+      valve feed  {from}% -> {to}%
+      node town  56.92 m  (50 to 60)
+
+    """
+}
+
+// Why the hillside can't be resumed from this log.
+fn refusal(log: Str) -> Text {
+  write_file("log", log)
+  ran = rehearse(hillside, [["town,45"]], "--hours 1 --resume")
+  expect ran.exit_code == 2 and ran.stdout == "" and log_text() == log
+  ran.stderr.trim_prefix("rebalancer: can't resume from log: ").trim_end()
+}
+
+test "entries that have lost their heading are refused" with scenarios {
+  with_tool(() => {
+    expect refusal(moved("07 23", 25, 30)) == "a run's heading and openings are lost, at line 1"
+  })
+}
+
 // The run in between moves nothing, so the last real run doesn't show the move.
 test "a restart doesn't move a valve a second step in the same hour" with scenarios {
   with_tool(() => {
