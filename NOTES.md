@@ -35,6 +35,7 @@
 14. A rehearsal never changes where a later run resumes.
 15. No pressure comes from water passing a shut valve or going backwards through a pump, unless a
     cut-off node draws it.
+16. A rotated log, once the real run has added an entry, resumes exactly.
 
 ## Other rules
 - A node above its maximum pressure rules a setting out, even one that would bring the pressures
@@ -55,6 +56,8 @@
   it has no line break, or if it's the run's last and a rehearsal without `--resume` follows.
 - A log from before the `Still` lines is refused if a rehearsal's heading is followed by an entry
   that's out of turn for it, but is the real run's next hour.
+- A log counts as replaced if any of the bytes that the run last saw there have changed, or if the
+  run's last write failed. Restated openings mend any damage to that run's own record before them.
 - A log that isn't a file, such as standard output, can't be resumed from.
 - An hour's moves are one change, which the solver accepts whole or not at all. Trying a setting
   moves nothing, and isn't recorded.

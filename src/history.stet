@@ -8,28 +8,39 @@ pub type CannotResume { pub readonly reason: Text }
 
 fn cannot(reason: Str) -> CannotResume { CannotResume { reason } }
 
+// The real run that a line after these would stand under.
+spec fn writer(lines: [Line]) -> Text? {
+  last = lines.last() else return none
+  match last {
+    :balancing(name, _) | :still_balancing(name, _) => name
+    :rehearsing(_) | :still_rehearsing => none
+    else => writer(lines[..lines.size - 1])
+  }
+}
+
+// A run's record begins at its heading, and again wherever it restates its openings.
 spec fn last_real_run(lines: [Line]) -> Text? {
   last = lines.last() else return none
-  if last is :balancing(name, _) { name } else { last_real_run(lines[..lines.size - 1]) }
+  before = lines[..lines.size - 1]
+  match last {
+    :balancing(name, _) => name
+    :restated(_) if writer(before) is not none => writer(before)
+    else => last_real_run(before)
+  }
 }
 
 // Whether a line that follows these is the last real run's.
 spec fn ends_in_real_run(lines: [Line]) -> Bool {
-  last = lines.last() else return false
-  match last {
-    :balancing(_, _) => true
-    :still_balancing(name, _) => last_real_run(lines) == name
-    :rehearsing(_) | :still_rehearsing => false
-    else => ends_in_real_run(lines[..lines.size - 1])
-  }
+  writer(lines) is not none and writer(lines) == last_real_run(lines)
 }
 
-// The valve's last move in the last real run, or else its opening on that run's Resumed line.
+// The valve's last move in the last real run's record, or else the opening that this begins with.
 pub spec fn left_at(lines: [Line], valve: Str) -> Opening? {
   last = lines.last() else return none
   before = lines[..lines.size - 1]
   match last {
     :balancing(_, _) => none
+    :restated(openings) if writer(before) is not none => openings.get(valve)
     :move(moved, _, to) if ends_in_real_run(before) and moved == valve => to
     :resumed(openings) if ends_in_real_run(before) =>
       left_at(before, valve) else openings.get(valve)
@@ -43,7 +54,7 @@ pub proof fn rehearsal_changes_nothing(log: [Line], rehearsal: [Line], valve: St
   require every line in rehearsal { line is not :balancing(_, _) | :still_balancing(_, _) }
   claim left_at(log + rehearsal, valve) == left_at(log, valve)
   claim last_real_run(log + rehearsal) == last_real_run(log)
-  claim not ends_in_real_run(log + rehearsal)
+  claim writer(log + rehearsal) is none
 
   if rehearsal.size > 1 {
     rehearsal_changes_nothing(log, rehearsal[..rehearsal.size - 1], valve)
@@ -57,7 +68,7 @@ type Stage = heading | resumed_line | entries
 type Run {
   name: Text,
   stage: Stage = :heading,
-  next_hour: Moment?,
+  next_hour: Moment?,  // Any may follow restated openings.
   moves_due: Int = 0,  // The latest headline's moves that have yet to be read.
   openings: Map<Text, Opening> = Map(),
 }
@@ -71,7 +82,7 @@ fn Run.add(edit self, line: Line) -> Bool {
       (@stage, @openings) = (:resumed_line, openings)
     }
     :headline(hour, move_count) => {
-      if @next_hour != hour or @moves_due != 0 { return false }
+      if (@next_hour else hour) != hour or @moves_due != 0 { return false }
       (@stage, @next_hour, @moves_due) = (:entries, hour + 1h, move_count)
     }
 
@@ -83,55 +94,81 @@ fn Run.add(edit self, line: Line) -> Bool {
     }
     :other => return @stage is not :heading  // It may be what's left of the Resumed line.
     :garbled => return false
-    :blank | :balancing(_, _) | :still_balancing(_, _) | :rehearsing(_) | :still_rehearsing => {}
+    :balancing(_, _) | :still_balancing(_, _) | :rehearsing(_) | :still_rehearsing => {}
+    :restated(_) | :blank => {}
   }
 
   true
+}
+
+// Why an entry can't be taken for the last real run's or for a rehearsal's.
+type Doubt = no_heading
+
+data Stray { line: Int, doubt: Doubt }
+
+fn Stray.reason(self) -> Text {
+  match @doubt {
+    :no_heading => "a run's heading and openings are lost, at line {@line}"
+  }
 }
 
 pub type History {
   ends_in_line_break: Bool,
   line_count: Int = 0,
   run: Run? = none,
-  damaged_line: Int? = none,       // The first one in that run.
-  is_in_run: Bool = false,         // Whether the latest line is that run's.
-  rehearsal_hour: Moment? = none,  // The next hour of the rehearsal that it belongs to instead.
-  was_resumed: Bool = false,       // Whether a rehearsal has since resumed from it.
+  damaged_line: Int? = none,       // The first one in that run's record.
+  stray: Stray? = none,            // The first since that run began.
+  writer: Text? = none,            // The real run that the latest line stands under.
+  rehearsal_hour: Moment? = none,  // The next hour of the rehearsal that it stands under instead.
+  doubt: Doubt? = :no_heading,     // About an entry that came next.
+  was_resumed: Bool = false,       // Whether a rehearsal has resumed from the last real run.
 
   // The start of the latest hour in which any real run moved a valve.
   pub readonly last_move_hour: Moment? = none,
   pub readonly lines: ProofOnly<List<Line>> = proof_only([]),
 }
-  claim @run?.name == last_real_run(@lines) and @is_in_run == ends_in_real_run(@lines)
-  claim if @is_in_run { @run is not none }
+  claim @run?.name == last_real_run(@lines) and @writer == writer(@lines)
   claim if @run is some(run) and @damaged_line is none {
     every valve: Text { run.openings.get(valve) == left_at(@lines, valve) }
   }
 
 pub fn History.new(ends_in_line_break: Bool) -> History { History { ends_in_line_break } }
 
+fn History.is_in_run(self) -> Bool { @writer is not none and @writer == @run?.name }
+
 pub fn History.add(edit self, line: Line) {
   claim identical(@lines, old @lines + [line])
 
   @line_count += 1
-  if @is_in_run and line is :headline(hour, move_count) and move_count > 0 {
+  if @is_in_run() and line is :headline(hour, move_count) and move_count > 0 {
     @last_move_hour = hour
   }
+
+  if line is :headline(_, _) | :move(_, _, _) { @note_stray() }
 
   var fits = true
   match line {
     :balancing(name, first_hour) => {
-      @run = Run { name, next_hour: first_hour }
-      (@damaged_line, @is_in_run, @was_resumed) = (none, true, false)
+      (@run, @writer) = (Run { name, next_hour: first_hour }, name)
+      (@damaged_line, @stray, @doubt, @was_resumed) = (none, none, none, false)
       fits = first_hour is not none
     }
     :still_balancing(name, first_hour) => {
-      (@is_in_run, @rehearsal_hour) = (@run?.name == name, none)
+      (@writer, @rehearsal_hour) = (name, none)
+      @doubt = if @run is none { :no_heading } else { none }
+
+      // There has been a real run, even if its entry was lost too.
+      if @run is none { @note_stray() }
       fits = first_hour is not none
     }
-    :rehearsing(first_hour) => (@is_in_run, @rehearsal_hour) = (false, first_hour)
-    :still_rehearsing => (@is_in_run, @rehearsal_hour) = (false, none)
-    else => fits = if @is_in_run and edit @run is some(run) {
+    :restated(openings) => if @writer is some(name) {
+      if not @is_in_run() { @stray = none }
+      @run = Run { name, stage: :entries, next_hour: none, openings }
+      (@damaged_line, @doubt) = (none, none)
+    }
+    :rehearsing(first_hour) => (@writer, @rehearsal_hour, @doubt) = (none, first_hour, none)
+    :still_rehearsing => (@writer, @rehearsal_hour, @doubt) = (none, none, none)
+    else => fits = if @is_in_run() and edit @run is some(run) {
       run.add(line)
     } else {
       @pass_over(line)
@@ -140,6 +177,10 @@ pub fn History.add(edit self, line: Line) {
 
   if not fits { @damaged_line = @damaged_line else @line_count }
   @lines = proof_only(@lines + [line])
+}
+
+fn History.note_stray(edit self) {
+  if @stray is none and @doubt is some(doubt) { @stray = Stray { line: @line_count, doubt } }
 }
 
 // Takes another run's line. Returns false if it's really the last real run's, as it can be in a
@@ -159,8 +200,8 @@ fn History.pass_over(edit self, line: Line) -> Bool {
 // rehearsal has added the line break, but one with --resume would have refused to.
 fn History.may_lack_openings(self, stage: Stage) -> Bool {
   match stage {
-    :heading => @is_in_run and not @ends_in_line_break
-    :resumed_line => if @is_in_run { not @ends_in_line_break } else { not @was_resumed }
+    :heading => @is_in_run() and not @ends_in_line_break
+    :resumed_line => if @is_in_run() { not @ends_in_line_break } else { not @was_resumed }
     :entries => false
   }
 }
@@ -170,7 +211,7 @@ fn History.may_lack_openings(self, stage: Stage) -> Bool {
 pub fn History.openings(self, valves: [Valve], loaded: [Opening]) -> List<Opening>? {
   require loaded.size == valves.size
   claim if succeeds { (result is none) == (last_real_run(@lines) is none) }
-  claim if fails { last_real_run(@lines) is not none }
+  claim if fails { last_real_run(@lines) is not none or @stray is not none }
   claim if succeeds and result is some(openings) {
     within_limits(valves, openings) and every at, valve in valves {
       openings[at] == (left_at(@lines, logged_name(valve)) else loaded[at])
@@ -184,6 +225,7 @@ pub fn History.openings(self, valves: [Valve], loaded: [Opening]) -> List<Openin
     }
   }
 
+  if @stray is some(stray) { fail cannot(stray.reason()) }
   run = @run else return none
   if @damaged_line is some(number) {
     fail cannot("its last real run is garbled or cut short, at line {number}")

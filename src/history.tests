@@ -48,7 +48,34 @@ test "a valve starts at its last move, or else the Resumed line, or else the fil
 }
 
 test "a log with no real run gives no openings" {
-  expect resume(each("", "\n", rehearsal, entries)) is none
+  expect resume(each("", "\n", rehearsal, "  node town  5", "Still r{rehearsal[1..]}")) is none
+}
+
+const still = "Still balancing a.net from 2027-01-06 22:00 +0000\n"
+const restated: Text = "{still}  Openings: north 50%, east 28%.\n"
+
+test "entries without their heading and openings are refused, until a later real run" {
+  cases: List<(Text, Int)> = [
+    (entries, 1),
+    ("  node town  5\n  valve north  40% -> 45%\n", 2),
+    ("{still}{entries}", 1),
+    ("{rehearsal}{still}{entries}", 4),
+    ("{entries}{rehearsal}", 1),
+  ]
+  for (log, line) in cases {
+    expect refusal(log) == "a run's heading and openings are lost, at line {line}"
+    expect resume("{log}{night}") == [50, 28]
+  }
+}
+
+test "restated openings stand for all of their run's record before them" {
+  earlier = each("", rehearsal, entries, night, night[..150], night.replace("2027", "2026"))
+  expect resume("{earlier}\n{restated}{later_entry}") == [47, 28]
+}
+
+test "restated openings that are cut short are refused" {
+  cut = restated[..each("Still balancing".size..restated.size - 1)]
+  expect resume(each(copy cut, "{cut}\n{rehearsal}")) fails CannotResume { .. }
 }
 
 test "the file's openings may have been edited since a run that began at them" {

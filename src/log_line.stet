@@ -16,6 +16,7 @@ pub type Line =
   | rehearsing(first_hour: Moment?)
   | still_rehearsing
   | resumed(openings: Map<Text, Opening>)
+  | restated(openings: Map<Text, Opening>)
   | headline(hour: Moment, move_count: Int)
   | move(valve: Text, from: Opening, to: Opening)
   | garbled  // It may have been any of those.
@@ -27,11 +28,19 @@ pub fn logged_name(valve: Valve) -> Text {
   unicode.format_table([[valve.name]], []).trim_suffix("\n")
 }
 
-pub fn resumed_line(valves: [Valve], openings: [Opening]) -> Text {
+fn list_openings(valves: [Valve], openings: [Opening]) -> Text {
   require openings.size == valves.size
 
-  items = List.filled_by(valves.size, at => "{logged_name(valves[at])} {openings[at]}%")
-  "  Resumed: {items.join(", ")}"
+  List.filled_by(valves.size, at => "{logged_name(valves[at])} {openings[at]}%").join(", ")
+}
+
+pub fn resumed_line(valves: [Valve], openings: [Opening]) -> Text {
+  "  Resumed: {list_openings(valves, openings)}"
+}
+
+// Tells a log that has been replaced where the valves stand. The full stop shows that it's whole.
+pub fn restated_line(valves: [Valve], openings: [Opening]) -> Text {
+  "  Openings: {if valves.is_empty() { "none" } else { list_openings(valves, openings) }}."
 }
 
 // Goes before a run's entry, if that wouldn't otherwise stand under its heading.
@@ -43,6 +52,7 @@ pub fn parse(line: Str) -> Line {
   if line.is_empty() { return :blank }
   if line.strip_prefix("  valve ") is some(rest) { return parse_move(rest) else :garbled }
   if line.strip_prefix("  Resumed: ") is some(rest) { return parse_resumed(rest) else :garbled }
+  if line.strip_prefix("  Openings: ") is some(rest) { return parse_restated(rest) else :garbled }
   if line.starts_with(" ") { return :other }
   if line.strip_prefix("Balancing") is some(run) { return :balancing(run, heading_hour(line)) }
   if begins_as(line, "Rehearsing") { return :rehearsing(heading_hour(line)) }
@@ -84,7 +94,14 @@ fn parse_move(text: Str) -> Line? {
   :move(valve, try parse_opening(from), try parse_opening(to))
 }
 
-fn parse_resumed(text: Str) -> Line? {
+fn parse_resumed(text: Str) -> Line? { :resumed(try parse_openings(text)) }
+
+fn parse_restated(text: Str) -> Line? {
+  if text == "none." { return :restated(Map()) }
+  :restated(try parse_openings(try text.strip_suffix(".")))
+}
+
+fn parse_openings(text: Str) -> Map<Text, Opening>? {
   words = text.words().list()
   if words.is_empty() or words.size % 2 != 0 { return none }
   var openings = Map<Text, Opening>()
@@ -95,7 +112,7 @@ fn parse_resumed(text: Str) -> Line? {
     openings[words[at]] = try parse_opening(opening)
   }
 
-  :resumed(openings)
+  openings
 }
 
 // Without its percent sign, a number could be the start of a larger one.

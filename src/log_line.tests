@@ -63,8 +63,13 @@ test "a Resumed line gives each valve one opening" {
 test "any name that a network file allows is read back" (first: Opening, second: Opening) {
   name = each("a,", "5%,", "->", "Resumed:", "valve", "é\u{a0}b", "a\u{200e}b", "a\u{85}b")
   valves = [valve_named(name), valve_named("z")]
-  expect parse(resumed_line(valves, [first, second]))
-    == :resumed(Map.of_pairs([(logged_name(valves[0]), first), ("z", second)]))
+  openings = Map.of_pairs([(logged_name(valves[0]), first), ("z", second)])
+  expect parse(resumed_line(valves, [first, second])) == :resumed(openings)
+  expect parse(restated_line(valves, [first, second])) == :restated(openings)
+}
+
+test "a network without valves has its openings restated too" {
+  expect parse(restated_line([], [])) == :restated(Map())
 }
 
 test "other lines say nothing, unless they may be what's left of the record" {

@@ -12,7 +12,9 @@ pub type Logbook {
   path: Path,
   is_stream: Bool,
   continuation: Text,
-  end: Size? = none,  // The log's size after this run's latest lines.
+  restatement: Text,              // What a new log has to be told, ahead of the unwritten entries.
+  bookmark: io.Bookmark? = none,  // The log as this run last left it.
+  has_begun: Bool = false,
   unwritten: Text = "",
 }
 
@@ -42,31 +44,43 @@ pub fn read_history(path: Path) -> History {
 }
 
 // Fails if the first lines can't be written, while the operator is still there to see it.
-pub fn Logbook.open(path: Path, first_lines: Str) -> Logbook {
+pub fn Logbook.open(path: Path, first_lines: Str, restatement: Str) -> Logbook {
   (heading, _) = first_lines.cut('\n')
   var logbook = Logbook {
     path,
     is_stream: is_stream(path),
     continuation: continuation_line(heading),
+    restatement,
   }
 
   logbook.append("{first_lines}\n")
+  logbook.has_begun = true
   logbook
 }
 
-// If another run may have written since this one did, it first says whose lines these are. Both
-// are done in one turn at the log, so that no run comes between them.
-fn Logbook.append(edit self, lines: Str) {
-  if @is_stream { return io.append_lines(@path, lines, wait: lock_wait) }
-  var log = io.open_appender(@path, wait: lock_wait)
-  var text = if ends_in_line_break(log.file, log.size) { "" } else { "\n" }
-  if @end is some(end) and log.size != end and log.size > 0 { text.add("{@continuation}\n") }
-  log.add(text + lines)
-  log.sync()
-  @end = log.size
+// What has to come before this run's next entry, for a reader to tell whose it is. After a write
+// that failed there's no bookmark, so the log is taken to have been replaced.
+fn Logbook.introduction(self, log: io.Appender) -> Text {
+  match log.change {
+    :grown(from) if from < log.size => "{@continuation}\n"
+    :same | :grown(_) => ""
+    :other => "{@continuation}\n{@restatement}"
+  }
 }
 
-pub fn Logbook.add(edit self, lines: Str) {
+// It looks at the log and adds to it in one turn, so that no other run comes between.
+fn Logbook.append(edit self, lines: Str) {
+  if @is_stream { return io.append_lines(@path, lines, wait: lock_wait) }
+  var log = io.open_appender(@path, @bookmark.take(), wait: lock_wait)
+  var text = if ends_in_line_break(log.file, log.size) { "" } else { "\n" }
+  if @has_begun { text.add(@introduction(log)) }
+  log.add(text + lines)
+  log.sync()
+  @bookmark = log.into_bookmark()
+}
+
+// `restatement` is for the run as these lines leave it.
+pub fn Logbook.add(edit self, lines: Str, restatement: Str) {
   // The command may be stopped at any time, so the lines are never left only in memory.
   claim (any io.append_lines(_, written) returned _ { written.ends_with(lines) })
     or ((any io.Appender.add(_, written) returned _ { written.ends_with(lines) })
@@ -80,6 +94,7 @@ pub fn Logbook.add(edit self, lines: Str) {
   }
 
   @unwritten.clear()
+  @restatement = restatement
 }
 
 pub fn Logbook.unwritten_text(self) -> Str { @unwritten }

@@ -13,7 +13,7 @@ import zone { Zone }
 import ./forecast
 import ./history { CannotResume, History }
 import ./journal { Journal }
-import ./log_line { hour_format, resumed_line }
+import ./log_line { hour_format, restated_line, resumed_line }
 import ./logbook { Logbook, read_history }
 import ./network { within_step }
 import ./rebalance { is_still_before, rebalance }
@@ -87,6 +87,12 @@ fn show(line: Str) {
   tasks.limit_waits(output_wait, () => io.write_stdout("{line}\n")) catch _ {}
 }
 
+// The lines that let a real run be resumed from a log that lacks its earlier ones.
+fn restatement(options: Options, session: Session) -> Text {
+  if options.rehearse { return "" }
+  "{restated_line(session.network.valves, session.journal.openings)}\n"
+}
+
 // Starts the valves where the log's last real run left them. Returns none if there's no such run,
 // or no valve.
 fn resume(options: Options, edit session: Session) -> History? {
@@ -145,7 +151,7 @@ fn start(options: Options) -> Night {
     heading.add("\n{resumed_line(session.network.valves, session.journal.openings)}")
   }
 
-  logbook = Logbook.open(log, heading)
+  logbook = Logbook.open(log, heading, restatement(options, session))
   show(heading)
   Night { session, logbook, local, first_hour, last_move_hour: history?.last_move_hour }
 }
@@ -252,7 +258,7 @@ fn Night.run(edit self, options: Options) -> Bool {
     entry = run_hour(options, hour, @last_move_hour, edit @session)
     var summary = "{label(hour, @local)}  {system.unquoted_line(entry.headline)}"
     if entry.ahead_line(hour, @local) is some(line) { summary.add("\n{line}") }
-    @logbook.add("{summary}\n{entry.details}")
+    @logbook.add("{summary}\n{entry.details}", restatement(options, @session))
     show(summary)
     all_balanced = all_balanced and entry.is_balanced
     hours_done += 1

@@ -922,7 +922,8 @@ test "a run starts on a new line after a cut, and in a log that's been removed" 
     wait(40m)
     expect log_text().starts_with("  node a  4\nBalancing net from ")
     remove_file("log")
-    expect process.wait_for_exit(1h) == 0 and log_text().lines().size == 4
+    expect process.wait_for_exit(1h) == 0 and log_text().lines().size == 6
+    expect log_text().lines()[1] == "  Openings: v 58%."
   })
 }
 
