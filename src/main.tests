@@ -1038,6 +1038,22 @@ test "entries that have lost their heading are refused" with scenarios {
   })
 }
 
+fn real_heading(day_and_hour: Str) -> Text {
+  "Balancing a.net from 2027-01-{day_and_hour}:00 +0000\n"
+}
+
+test "an entry under what may be a damaged heading is refused, with that line" with scenarios {
+  with_tool(() => {
+    night = real_heading("06 22") + moved("06 22", 20, 25)
+    expect refusal("{night}Rehearsing this gave the same. AB\n{moved("06 23", 25, 30)}")
+      == "the entry at line 7 stands under line 6, which may be a damaged heading"
+
+    start = " a.net from 2027-01-07 22:00 +0000\n  Resumed: feed 25%\n{moved("07 22", 25, 30)}"
+    expect refusal("{night}Rehearsing{start}Balxncing{start}{moved("07 23", 30, 35)}")
+      == "the entry at line 14 stands under line 12, which may be a damaged heading"
+  })
+}
+
 // The run in between moves nothing, so the last real run doesn't show the move.
 test "a restart doesn't move a valve a second step in the same hour" with scenarios {
   with_tool(() => {
