@@ -194,3 +194,70 @@ test "a run's entries count after another's, if it says that they're its own" {
 test "an older log, whose real run went on under a rehearsal's heading, is refused" {
   expect refusal("{night}{rehearsal}{later_entry}").ends_with("at line 16")
 }
+
+fn entry(hour: Int, from: Int, to: Int) -> Text {
+  """
+    2027-01-07 {hour.zero_pad(2)}:00 +0000  balanced, 1 valve moved, 24.273 kWh
+      valve north  {from}% -> {to}%
+      node town  54.43 m  (50 to 60)
+
+    """
+}
+
+// Each entry is for the hour after the one above it, so that only the headings tell them apart.
+fn shared_log() -> List<Text> {
+  from = "a.net from 2027-01-07"
+  log = "Balancing {from} 00:00 +0000\n  Resumed: north 20%, east 28%\n{entry(0, 20, 25)}"
+    + "Rehearsing {from} 01:00 +0000\n{entry(1, 25, 30)}"
+    + "Balancing {from} 02:00 +0000\n  Resumed: north 25%, east 28%\n{entry(2, 25, 35)}"
+    + "Rehearsing {from} 03:00 +0000\n{entry(3, 35, 40)}"
+    + "Still balancing {from} 02:00 +0000\n{entry(3, 35, 45)}{entry(4, 45, 50)}"
+    + "Still rehearsing {from} 03:00 +0000\n{entry(4, 40, 55)}"
+  log.lines().map(line => "{line}\n")
+}
+
+fn is_right_or_refused(log: Str) -> Bool {
+  openings = resume(log) catch _ { return true }
+  openings == [50, 28]
+}
+
+test "no damage to a heading starts a valve at the wrong opening" {
+  lines = shared_log()
+  expect resume(lines.join("")) == [50, 28]
+  for at, line in lines {
+    if not line.contains(" from ") { continue }
+    (before, after) = (lines[..at].join(""), lines[at + 1..].join(""))
+    for size in 1..line.size {
+      expect is_right_or_refused("{before}{line[..size]}\n{after}")
+      expect is_right_or_refused("{before}{"\0".repeat(size)}{line[size..]}{after}")
+    }
+
+    // The line break before it may be the byte that's hit.
+    log = lines.join("")
+    for hit in max(before.size - 1, 0)..before.size + line.size {
+      for byte in ["", "x", "7", " ", "#", "\n", "\0", "\u{fffd}"] {
+        expect is_right_or_refused("{log[..hit]}{byte}{log[hit + 1..]}")
+      }
+    }
+  }
+}
+
+const note_starts: List<Text> = [
+  "", "Seen", "R", "S", "B", "Rehearsing", "Still", "Still rehearsing", "Still balancing",
+  "Balancing", "Überprüft", "2027-01-07", "  by AB",
+]
+
+const note_ends: List<Text> = ["", " fine. AB", " at 2027-01-07 03:00 +0000"]
+
+test "no note starts a valve at the wrong opening, and one after a # never matters" {
+  lines = shared_log()
+  for at in 0..=lines.size {
+    (before, after) = (lines[..at].join(""), lines[at..].join(""))
+    for start in note_starts {
+      for end in note_ends {
+        expect is_right_or_refused("{before}{start}{end}\n{after}")
+        expect resume("{before}# {start}{end}\n{after}") == [50, 28]
+      }
+    }
+  }
+}
