@@ -51,11 +51,15 @@
 - A run's record is garbled or cut short if its heading, its `Resumed:` line, a headline or a move
   can't be read, an hour is missing or repeated, an hour has more or fewer moves than its headline
   says, or a move doesn't start where the run had that valve. Other damage, as to the pressures,
-  doesn't matter, and nor does a note that begins with a letter and follows an entry.
+  doesn't matter, and nor does a note that follows an entry, begins with a letter from A to Z, and
+  can't be a damaged heading.
+- A line may be a damaged heading if it begins or ends as a heading does, has a NUL byte, or is
+  unindented and begins with neither such a letter nor an hour. So may any note but a `# ` one, if
+  the next entry isn't for its run's next hour. Of several such lines, the nearest is named.
 - A valve that a `Resumed:` line leaves out is taken to be new. But the line counts as cut short if
   it has no line break, or if it's the run's last and a rehearsal without `--resume` follows.
-- A log from before the `Still` lines is refused if a rehearsal's heading is followed by an entry
-  that's out of turn for it, but is the real run's next hour.
+- An entry that's out of turn for the rehearsal above it has lost its heading, as a real run's may
+  have in a log from before the `Still` lines.
 - A log counts as replaced if any of the bytes that the run last saw there have changed, or if the
   run's last write failed. Restated openings mend any damage to that run's own record before them.
 - A log that isn't a file, such as standard output, can't be resumed from.

@@ -13,7 +13,7 @@ spec fn writer(lines: [Line]) -> Text? {
   last = lines.last() else return none
   match last {
     :balancing(name, _) | :still_balancing(name, _) => name
-    :rehearsing(_) | :still_rehearsing => none
+    :rehearsing(_) | :still_rehearsing | :cut_heading | :garbled_heading => none
     else => writer(lines[..lines.size - 1])
   }
 }
@@ -92,23 +92,25 @@ fn Run.add(edit self, line: Line) -> Bool {
       @moves_due -= 1
       @openings[valve] = to
     }
-    :other => return @stage is not :heading  // It may be what's left of the Resumed line.
+    :note | :other => return @stage is not :heading  // It may be what's left of the Resumed line.
     :garbled => return false
     :balancing(_, _) | :still_balancing(_, _) | :rehearsing(_) | :still_rehearsing => {}
-    :restated(_) | :blank => {}
+    :cut_heading | :garbled_heading | :restated(_) | :comment => {}
   }
 
   true
 }
 
 // Why an entry can't be taken for the last real run's or for a rehearsal's.
-type Doubt = no_heading
+type Doubt = no_heading | damaged_heading(line: Int)
 
 data Stray { line: Int, doubt: Doubt }
 
 fn Stray.reason(self) -> Text {
   match @doubt {
     :no_heading => "a run's heading and openings are lost, at line {@line}"
+    :damaged_heading(above) =>
+      "the entry at line {@line} stands under line {above}, which may be a damaged heading"
   }
 }
 
@@ -121,7 +123,10 @@ pub type History {
   writer: Text? = none,            // The real run that the latest line stands under.
   rehearsal_hour: Moment? = none,  // The next hour of the rehearsal that it stands under instead.
   doubt: Doubt? = :no_heading,     // About an entry that came next.
-  was_resumed: Bool = false,       // Whether a rehearsal has resumed from the last real run.
+  suspect_line: Int? = none,       // What would be to blame, if that entry came out of turn.
+  ends_in_comment: Bool = false,
+  names: Set<Text> = Set(),   // Of the real runs so far.
+  was_resumed: Bool = false,  // Whether a rehearsal has resumed from the last real run.
 
   // The start of the latest hour in which any real run moved a valve.
   pub readonly last_move_hour: Moment? = none,
@@ -144,18 +149,20 @@ pub fn History.add(edit self, line: Line) {
     @last_move_hour = hour
   }
 
-  if line is :headline(_, _) | :move(_, _, _) { @note_stray() }
+  if line is :headline(hour, _) { @check_turn(hour) }
+  if @belongs_to_entry(line) { @note_stray() }
 
   var fits = true
   match line {
     :balancing(name, first_hour) => {
-      (@run, @writer) = (Run { name, next_hour: first_hour }, name)
-      (@damaged_line, @stray, @doubt, @was_resumed) = (none, none, none, false)
+      @run = Run { name, next_hour: first_hour }
+      (@damaged_line, @stray, @was_resumed) = (none, none, false)
+      @names.add(name)
+      @pass_heading(name, none)
       fits = first_hour is not none
     }
     :still_balancing(name, first_hour) => {
-      (@writer, @rehearsal_hour) = (name, none)
-      @doubt = if @run is none { :no_heading } else { none }
+      @pass_heading(name, @doubt_about(name))
 
       // There has been a real run, even if its entry was lost too.
       if @run is none { @note_stray() }
@@ -164,44 +171,86 @@ pub fn History.add(edit self, line: Line) {
     :restated(openings) => if @writer is some(name) {
       if not @is_in_run() { @stray = none }
       @run = Run { name, stage: :entries, next_hour: none, openings }
+      @names.add(name)
       (@damaged_line, @doubt) = (none, none)
     }
-    :rehearsing(first_hour) => (@writer, @rehearsal_hour, @doubt) = (none, first_hour, none)
-    :still_rehearsing => (@writer, @rehearsal_hour, @doubt) = (none, none, none)
-    else => fits = if @is_in_run() and edit @run is some(run) {
-      run.add(line)
+    :rehearsing(first_hour) => {
+      @pass_heading(none, none)
+      (@rehearsal_hour, @suspect_line) = (first_hour, @line_count)
+    }
+    :still_rehearsing => @pass_heading(none, none)
+    :cut_heading | :garbled_heading => {
+      fits = line is :cut_heading or not @is_in_run()
+      @pass_heading(none, :damaged_heading(@line_count))
+    }
+    else => if @is_in_run() and edit @run is some(run) {
+      fits = run.add(line)
     } else {
       @pass_over(line)
     }
   }
 
   if not fits { @damaged_line = @damaged_line else @line_count }
+  if line is :note { @suspect_line = @line_count }
+  @ends_in_comment = line is :comment
   @lines = proof_only(@lines + [line])
+}
+
+// An entry that isn't for its run's next hour may be another run's, whose heading is lost.
+fn History.check_turn(edit self, hour: Moment) {
+  expected = if @is_in_run() { @run?.next_hour } else { @rehearsal_hour }
+  if (expected else hour) != hour {
+    if @suspect_line is some(number) {
+      @doubt = :damaged_heading(number)
+    } else if not @is_in_run() {
+      @doubt = :no_heading
+    }
+  }
+
+  @suspect_line = none
+}
+
+// A Resumed line counts as an entry if a real run may be lacking it.
+fn History.belongs_to_entry(self, line: Line) -> Bool {
+  match line {
+    :headline(_, _) | :move(_, _, _) | :garbled => true
+    :resumed(_) => @run?.stage is none | some(:heading)
+    :restated(_) => @writer is none
+    else => false
+  }
 }
 
 fn History.note_stray(edit self) {
   if @stray is none and @doubt is some(doubt) { @stray = Stray { line: @line_count, doubt } }
 }
 
-// Takes another run's line. Returns false if it's really the last real run's, as it can be in a
-// log from before runs said whose entries they were adding.
-fn History.pass_over(edit self, line: Line) -> Bool {
-  if line is :resumed(_) { @was_resumed = true }
-  if line is :garbled { @rehearsal_hour = none }
-  if line is :headline(hour, _) and @rehearsal_hour is some(expected) {
-    @rehearsal_hour = hour + 1h
-    return hour == expected or @run?.next_hour != hour
-  }
+// About the entries of the real run that says that it's going on.
+fn History.doubt_about(self, name: Str) -> Doubt? {
+  if @run is none { return :no_heading }
+  if @names.has(name) { none } else { :damaged_heading(@line_count) }
+}
 
-  true
+fn History.pass_heading(edit self, take writer: Text?, doubt: Doubt?) {
+  (@writer, @doubt, @rehearsal_hour, @suspect_line) = (writer, doubt, none, none)
+}
+
+// Takes a line that isn't the last real run's.
+fn History.pass_over(edit self, line: Line) {
+  match line {
+    :resumed(_) => @was_resumed = true
+    :garbled => @rehearsal_hour = none
+    :headline(hour, _) if @writer is none => @rehearsal_hour = hour + 1h
+    else => {}
+  }
 }
 
 // A Resumed line that's cut off just after an opening looks whole. So does the log, once a
 // rehearsal has added the line break, but one with --resume would have refused to.
 fn History.may_lack_openings(self, stage: Stage) -> Bool {
+  may_be_cut = not @ends_in_line_break and not @ends_in_comment
   match stage {
-    :heading => @is_in_run() and not @ends_in_line_break
-    :resumed_line => if @is_in_run() { not @ends_in_line_break } else { not @was_resumed }
+    :heading => @is_in_run() and may_be_cut
+    :resumed_line => if @is_in_run() { may_be_cut } else { not @was_resumed }
     :entries => false
   }
 }

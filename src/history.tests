@@ -103,7 +103,6 @@ test "a record that doesn't add up is refused, at the line where that shows" {
     ("east 30%", "east 31%", 6),
     ("  valve east   30% -> 28%\n", "", 7),
     ("2 valves", "1 valve", 6),
-    ("2027-01-06 23:00", "x027-01-06 23:00", 9),
     ("07 00:00", "06 23:00", 9),
     ("-> 45%", "-> 44%", 11),
     ("  node town  54.43", "  Resumed: east 9%\n", 12),
@@ -113,6 +112,8 @@ test "a record that doesn't add up is refused, at the line where that shows" {
   }
 
   expect refusal("{night}\u{0}\u{0}").ends_with("at line 13")
+  expect refusal(night.replace("2027-01-06 23:00", "x027-01-06 23:00"))
+    == "the entry at line 9 stands under line 8, which may be a damaged heading"
 }
 
 test "a valve that the network lacks, or can't tell from another, is named" {
@@ -184,8 +185,8 @@ test "a run's entries count after another's, if it says that they're its own" {
   expect resume(
     "{night}{rehearsal}Still balancing a.net from 2027-01-06 22:00 +0000\n{later_entry}"
   ) == [47, 28]
-  expect resume("{night}Still balancing a.net from 2027-01-06 21:00 +0000\n{later_entry}")
-    == [50, 28]
+  expect refusal("{night}Still balancing a.net from 2027-01-06 21:00 +0000\n{later_entry}")
+    .contains("line 13")
   expect resume("{night}Still rehearsing a.net from 2027-01-06 22:00 +0000\n{later_entry}")
     == [50, 28]
   expect refusal("{night}{rehearsal}Still balancing a.net fr").ends_with("at line 16")
@@ -260,4 +261,24 @@ test "no note starts a valve at the wrong opening, and one after a # never matte
       }
     }
   }
+}
+
+test "a damaged heading matters only with an entry under it, and until the next real run" {
+  damaged = each("R", "Still re", "Rehearsing a.net from 2027-01-0", "Bal", "\u{0}\u{0}", "--")
+  log = "{night}{rehearsal}{damaged}\n"
+  expect resume(log) == [50, 28] and resume("{log}{still}{later_entry}") == [47, 28]
+  expect refusal("{log}Seen, AB\n{later_entry}")
+    == "the entry at line 18 stands under line 16, which may be a damaged heading"
+  expect resume("{log}{later_entry}{night}") == [50, 28]
+}
+
+test "a log whose only real heading is damaged is refused" {
+  expect refusal(night.replace("Balancing", "Balxncing"))
+    == "the entry at line 2 stands under line 1, which may be a damaged heading"
+  expect resume(night.char_list().map(char => "{char}\u{0}").join("")) fails CannotResume { .. }
+}
+
+test "a note after a # needs no line break" {
+  expect resume("{heading}# Seen") == [20, 10]
+  expect resume("{heading}  Resumed: north 40%\n# Seen") == [40, 10]
 }

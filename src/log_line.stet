@@ -13,14 +13,17 @@ const hour_size = "2027-01-07 22:00 +0000".size
 pub type Line =
   | balancing(run: Text, first_hour: Moment?)
   | still_balancing(run: Text, first_hour: Moment?)
-  | rehearsing(first_hour: Moment?)
+  | rehearsing(first_hour: Moment)
   | still_rehearsing
   | resumed(openings: Map<Text, Opening>)
   | restated(openings: Map<Text, Opening>)
   | headline(hour: Moment, move_count: Int)
   | move(valve: Text, from: Opening, to: Opening)
-  | garbled  // It may have been any of those.
-  | blank
+  | cut_heading      // It begins as a heading does, but a note may too.
+  | garbled_heading  // It may have been any line, even a heading.
+  | garbled          // It's what's left of a line under a heading.
+  | note
+  | comment  // A blank line, or a note that can't be anything else.
   | other
 
 // The moves are written as a table, which replaces or drops a few unprintable characters.
@@ -49,31 +52,49 @@ pub fn continuation_line(heading: Str) -> Text {
 }
 
 pub fn parse(line: Str) -> Line {
-  if line.is_empty() { return :blank }
+  if line is "" | "#" or line.starts_with("# ") { return :comment }
+  first_hour = heading_hour(line)
+  if line.starts_with(" ") and first_hour is none { return parse_detail(line) }
+  if line.strip_prefix("Balancing") is some(run) { return :balancing(run, first_hour) }
+  if first_hour is some(hour) {
+    if line.starts_with("Rehearsing ") { return :rehearsing(hour) }
+    if line.starts_with("Still rehearsing ") { return :still_rehearsing }
+  }
+
+  if ["Balancing", "Rehearsing", "Still rehearsing"].any(word => begins_as(line, word)) {
+    return :cut_heading
+  }
+
+  if begins_as(line, "Still balancing") {
+    return :still_balancing(line.strip_prefix("Still balancing") else "", first_hour)
+  }
+
+  // That's an indented line in a log that was saved as UTF-16.
+  if line.starts_with("\0 \0 \0") { return :garbled }
+  if line.has(0) or first_hour is not none { return :garbled_heading }
+  if parse_headline(line) is some(headline) { return headline }
+  if parse_hour(line.first_bytes(hour_size)) is not none { return :garbled }
+  if is_note(line) { :note } else { :garbled_heading }
+}
+
+fn parse_detail(line: Str) -> Line {
   if line.strip_prefix("  valve ") is some(rest) { return parse_move(rest) else :garbled }
   if line.strip_prefix("  Resumed: ") is some(rest) { return parse_resumed(rest) else :garbled }
   if line.strip_prefix("  Openings: ") is some(rest) { return parse_restated(rest) else :garbled }
-  if line.starts_with(" ") { return :other }
-  if line.strip_prefix("Balancing") is some(run) { return :balancing(run, heading_hour(line)) }
-  if begins_as(line, "Rehearsing") { return :rehearsing(heading_hour(line)) }
-  if begins_as(line, "Still rehearsing") { return :still_rehearsing }
-  if line.strip_prefix("Still balancing") is some(run) {
-    return :still_balancing(run, heading_hour(line))
-  }
-
-  if is_note(line) { return :other }
-  parse_headline(line) else :garbled
+  :other
 }
 
 // A power cut can end a line anywhere, even within its first word.
 fn begins_as(line: Str, word: Str) -> Bool { line.starts_with(word) or word.starts_with(line) }
 
-// Whether it's something that a person added, and not what's left of a heading or a headline.
-fn is_note(line: Str) -> Bool {
-  line[0].is_letter() and not line.has(0) and heading_hour(line) is none
+fn heading_hour(line: Str) -> Moment? {
+  parse_hour(try line.last_bytes(" from ".size + hour_size).strip_prefix(" from "))
 }
 
-fn heading_hour(line: Str) -> Moment? { parse_hour(line.last_bytes(hour_size)) }
+// Whether it's something that a person added, and not what's left of a heading or a headline.
+fn is_note(line: Str) -> Bool {
+  line[0].is_letter() and parse_hour(line.last_bytes(hour_size)) is none
+}
 
 fn parse_hour(text: Str) -> Moment? {
   if text.size != hour_size { return none }

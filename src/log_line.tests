@@ -17,7 +17,9 @@ test "a heading gives its first hour, whatever the network file is called" {
 test "a heading that's cut short has no hour" {
   rest = " a.net from 2027-01-07 22:00 +0000"
   expect parse("Balancing{rest[..each(0..rest.size)]}") is :balancing(_, none)
-  expect parse("Rehearsing"[..each(1..=10)]) == :rehearsing(none)
+  for whole in ["Rehearsing{rest}", "Still rehearsing{rest}"] {
+    for size in 1..whole.size { expect parse(whole[..size]) == :cut_heading }
+  }
 }
 
 test "a run that goes on after another names itself by its heading" {
@@ -42,7 +44,7 @@ test "a headline says how many moves follow it" {
 
 test "a headline that's cut short never gives another count" {
   whole = "2027-01-07 22:00 +0000  balanced, 12 valves moved, 0.000 kWh"
-  expect parse(whole[..each(1..whole.size)]) is :garbled | :headline(_, 12)
+  expect parse(whole[..each(1..whole.size)]) is :garbled_heading | :garbled | :headline(_, 12)
 }
 
 test "a move is read only if it's whole, and both openings are percentages" {
@@ -73,8 +75,10 @@ test "a network without valves has its openings restated too" {
 }
 
 test "other lines say nothing, unless they may be what's left of the record" {
-  expect parse(each("  Tried 11 settings.", "  node valve  5.00 m  (5 to 60)", "Seen, AB"))
-    == :other
+  expect parse(each("  Tried 11 settings.", "  node valve  5.00 m  (5 to 60)")) == :other
+  expect parse("Seen, AB") == :note
+  expect parse(each("", "#", "# Balancing a from 2027-01-07 22:00 +0000")) == :comment
+  expect parse("2027-01-07 22:00 +0000  balanc") == :garbled
   expect parse(each("\u{0}\u{0}", "x\u{0}", "2027-01", "Rexearsing a from 2027-01-07 22:00 +0000"))
-    == :garbled
+    == :garbled_heading
 }
