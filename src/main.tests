@@ -1054,6 +1054,47 @@ test "an entry under what may be a damaged heading is refused, with that line" w
   })
 }
 
+fn still(day_and_hour: Str) -> Text { "Still b{real_heading(day_and_hour)[1..]}" }
+
+test "a log whose real runs overlap is refused" with scenarios {
+  with_tool(() => {
+    both = real_heading("07 22") + real_heading(each("07 23", "07 22"))
+    expect refusal(both + still("07 22") + moved("07 22", 20, 25))
+      == "its real runs overlap: the entry at line 4, under line 3, is an earlier run's"
+  })
+}
+
+test "a later real run clears an overlap, and headings without entries are harmless"
+    with scenarios {
+  with_tool(() => {
+    lost = moved("05 23", 25, 30)
+    overlap =
+      real_heading("06 22") + real_heading("06 23") + still("06 22") + moved("06 22", 20, 25)
+    last = real_heading("07 22")
+      + moved("07 22", 20, 25)
+      + "Seen, AB\nRehearsing a.net from 2027-01-0\n{still("07 22")}{moved("07 23", 25, 30)}"
+    write_file("log", "{lost}{overlap}{last}Rehearsing this gave the same. AB\n")
+    expect rehearse(hillside, [["town,45"]], "--hours 1 --resume") == shown(
+      0,
+      "  Resumed: feed 30%\n2027-01-07 22:00 +0000  balanced, 1 valve moved, 22.869 kWh",
+    )
+  })
+}
+
+const already_moved = "an earlier run has already moved a valve in this hour\n"
+
+test "after the clock is set back, a resumed run takes no second step in any hour" with scenarios {
+  with_tool(() => {
+    first = forecast_tonight([20, 22])
+    expect start_command("net forecast log --hours 2").wait_for_exit(2h) == 0
+    move_clock(first + 5m - Clock.now())
+    write_forecast(first, [24, 24, 24])
+    process = start_command("net forecast log --resume --from {first} --hours 3")
+    expect process.wait_for_exit(3h) == 1 and process.stdout().count(already_moved) == 2
+    expect moves_logged() == ["50% -> 58%", "58% -> 64%", "64% -> 69%"]
+  })
+}
+
 // The run in between moves nothing, so the last real run doesn't show the move.
 test "a restart doesn't move a valve a second step in the same hour" with scenarios {
   with_tool(() => {
