@@ -1,7 +1,7 @@
 // These tests run the real main and the real solver, on a simulated machine and clock.
 import server/scenarios {
-  CommandResult, hour, move_clock, power_loss, read_file, read_file_bytes, remove_file, run_command,
-  set_disk_fault, start_command, wait, write_file,
+  CommandResult, HostProcess, hour, move_clock, power_loss, read_file, read_file_bytes, remove_file,
+  run_command, set_disk_fault, start_command, wait, write_file,
 }
 import sim
 import ./flaky { SlowSolver, hillside, town }
@@ -1092,6 +1092,114 @@ test "after the clock is set back, a resumed run takes no second step in any hou
     process = start_command("net forecast log --resume --from {first} --hours 3")
     expect process.wait_for_exit(3h) == 1 and process.stdout().count(already_moved) == 2
     expect moves_logged() == ["50% -> 58%", "58% -> 64%", "64% -> 69%"]
+  })
+}
+
+type FewHours = Int where 0 <= it <= 2
+type Sequel = left_running | stopped | clock_set_back
+data Launch { resumes: Bool, waits: FewHours, is_left_for: FewHours, sequel: Sequel }
+
+// Every hour wants a move. Each run's hours begin at a minute of their own, since two runs that
+// search at the same moment can't see each other's move. The model reads the log in the plainest
+// way.
+test "of any real runs, a resumed one takes no second step, and just an overlap is refused" (
+  launches: [Launch; 4],
+) with scenarios {
+  with_tool(() => {
+    first = forecast_tonight([])
+    move_clock(30m)
+    var text = "hour,node,demand\n", resumed = Set<Text>()
+    for at in -4..12 {
+      for minute in 1..=4 { text.add("{first + 1h * at + 1m * minute},town,60\n") }
+    }
+
+    write_file("forecast", text)
+    write_file("net", hillside.replace("50 60", "0 99"))
+    var processes = List<HostProcess>()
+    for at, launch in launches {
+      from = next_full_hour(Clock.now() - 30m, Zone.new_utc()) + 1h * launch.waits + 1m * (at + 1)
+      if launch.resumes { resumed.add(" net from {label(from, Zone.new_utc())}") }
+      options = "--from {from} --hours 3{if launch.resumes { " --resume" } else { "" }}"
+      processes.push(start_command("net forecast log {options}"))
+      wait(1h * launch.is_left_for + 5m + 10s)
+      if launch.sequel is :stopped { processes[at].signal(:term) }
+      if launch.sequel is :clock_set_back { move_clock(-1h) }
+    }
+
+    for process in processes { process.signal(:term) }
+    var last_run = "", writer = "", moved_in = List<Moment>(), overlaps = false
+    log = log_text()
+    for line in log.lines() {
+      match log_line.parse(line) {
+        :balancing(name, _) => (last_run, writer, overlaps) = (name, name, false)
+        :still_balancing(name, _) => writer = name
+        :headline(start, move_count) => {
+          overlaps = overlaps or writer != last_run
+          is_second = resumed.has(writer) and moved_in.any(other => other - 1h < start < other + 1h)
+          expect move_count == if is_second { 0 } else { 1 }
+          if move_count > 0 { moved_in.push(start) }
+        }
+        else => {}
+      }
+    }
+
+    ran = run_command("net forecast log --rehearse --hours 1 --resume")
+    expect (ran.exit_code == 2) == overlaps and ran.stderr.contains("overlap") == overlaps
+  })
+}
+
+// Without the overlap it's a restart, which a rehearsal or a note mustn't spoil.
+test "two real runs with the same heading overlap only if the earlier goes on" with scenarios {
+  with_tool(() => {
+    _ = forecast_tonight([20])
+    earlier = start_command("net forecast log --hours 1")
+    wait(1m)
+    later = start_command("net forecast log --hours 1")
+    wait(1m)
+    overlaps = each(true, false)
+    (if overlaps { later } else { earlier }).signal(:term)
+    match each("nothing", "rehearsal", "note") {
+      "rehearsal" => _ = run_command("net forecast log --rehearse --hours 1")
+      "note" => write_file("log", "{log_text()}# Seen\n")
+      else => {}
+    }
+
+    wait(hour)
+    ran = run_command("net forecast log --rehearse --hours 1 --resume")
+    expect if overlaps { ran.stderr.contains("overlap") } else { ran.stdout.contains(" v 58%\n") }
+  })
+}
+
+test "a rotated log still shows the hours that have had their step" with scenarios {
+  with_tool(() => {
+    first = forecast_tonight([20, 20])
+    var process = start_command("net forecast log --hours 2")
+    wait(40m)
+    if each(false, true) {
+      process.signal(:term)
+      process = start_command("net forecast log --hours 1 --resume")
+      wait(1m)
+    }
+
+    remove_file("log")
+    expect process.wait_for_exit(1h) == 0
+    write_forecast(first + 50m, [22])
+    expect run_command("net forecast log --resume --from {first + 50m} --hours 1").stdout
+      .ends_with(already_moved)
+  })
+}
+
+test "real runs that overlap in a rotated log are refused" with scenarios {
+  with_tool(() => {
+    first = forecast_tonight([20, 22])
+    earlier = start_command("net forecast log --hours 1")
+    wait(1m)
+    remove_file("log")
+    later = start_command("net forecast log --from {first + each(-5m, 1h)}")
+    wait(1m)
+    later.signal(:term)
+    expect earlier.wait_for_exit(1h) == 0
+    expect run_command("net forecast log --resume --rehearse --hours 1").stderr.contains("overlap")
   })
 }
 
