@@ -1,14 +1,12 @@
 # Notes
 
 ## Open questions about the spec
-- **May a run that shares its log add a line, even without `--resume`?** The ticket says that nothing
-  changes without it, and also that a rehearsal never changes where a later run resumes. But after a
-  rehearsal during the night, the real run's entries stand under the rehearsal's heading, and can't
-  always be told from its own. For now rule 14 wins: a run that finds that the log has changed since
-  its last entry first writes `Still balancing …` or `Still rehearsing …`.
-- **May a resumed run move a valve in an hour in which an earlier run did?** The ticket has the night
-  go on from the resumed openings, but with `--from` that could be a second step in one hour. For now
-  rule 3 wins, and that hour is unbalanced.
+- **Should a real run stop moving valves once it finds that another is going?** A resumed run reads
+  the log at the start of each hour, and leaves the hour alone if any run has moved a valve in it. But
+  two runs that search at the same moment can't see each other's move, so both make theirs. That's one
+  and the same step if they hold the same openings and options. Nor does a run take up the other's
+  moves, so its next may be over a step from where the valve really is. For now both go on, and the
+  next `--resume` is refused.
 
 ## Rules that must always hold
 1. After the solver crashes and recovers, its valves are set just as they were before the crash.
@@ -36,6 +34,8 @@
 15. No pressure comes from water passing a shut valve or going backwards through a pump, unless a
     cut-off node draws it.
 16. A rotated log, once the real run has added an entry, resumes exactly.
+17. A resumed real run takes no second step in an hour. That counts every real run's moves in the
+    log, whatever their order.
 
 ## Other rules
 - A node above its maximum pressure rules a setting out, even one that would bring the pressures
@@ -62,6 +62,12 @@
   have in a log from before the `Still` lines.
 - A log counts as replaced if any of the bytes that the run last saw there have changed, or if the
   run's last write failed. Restated openings mend any damage to that run's own record before them.
+- A replaced log doesn't show which of its runs began first. A run that restates its openings there
+  overlaps the real run above it, unless that one's hours were over by its own first hour.
+- Of two real runs with the same heading, the earlier writes an `Overlap:` line with its next entry.
+  A `Still` line straight after the later one's own lines shows an overlap too.
+- An entry that has lost its heading uses up its hour if it has a move, as a real run's does.
+- If a resumed run can't read the log at the start of an hour, it goes by the moves that it knows of.
 - A log that isn't a file, such as standard output, can't be resumed from.
 - An hour's moves are one change, which the solver accepts whole or not at all. Trying a setting
   moves nothing, and isn't recorded.

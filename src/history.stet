@@ -64,9 +64,13 @@ pub proof fn rehearsal_changes_nothing(log: [Line], rehearsal: [Line], valve: St
 // How far a run's record goes.
 type Stage = heading | resumed_line | entries
 
+// A real run's.
+data Heading { name: Text, first_hour: Moment? }
+
 // What the log has said so far about one real run.
 type Run {
-  name: Text,
+  heading: Heading,
+  has_twin: Bool = false,  // Whether an earlier run in the log has the same name.
   stage: Stage = :heading,
   next_hour: Moment?,  // Any may follow restated openings.
   moves_due: Int = 0,  // The latest headline's moves that have yet to be read.
@@ -95,14 +99,20 @@ fn Run.add(edit self, line: Line) -> Bool {
     :note | :other => return @stage is not :heading  // It may be what's left of the Resumed line.
     :garbled => return false
     :balancing(_, _) | :still_balancing(_, _) | :rehearsing(_) | :still_rehearsing => {}
-    :cut_heading | :garbled_heading | :restated(_) | :comment => {}
+    :cut_heading | :garbled_heading | :restated(_) | :moved_in(_) | :overlap | :comment => {}
   }
 
   true
 }
 
+// Whether all of its hours so far, and at least its first, had ended by then.
+fn Run.is_over_by(self, moment: Moment) -> Bool {
+  first = @heading.first_hour else return true
+  max(first + 1h, @next_hour else first) <= moment
+}
+
 // Why an entry can't be taken for the last real run's or for a rehearsal's.
-type Doubt = no_heading | damaged_heading(line: Int)
+type Doubt = no_heading | damaged_heading(line: Int) | earlier_run(line: Int)
 
 data Stray { line: Int, doubt: Doubt }
 
@@ -111,69 +121,77 @@ fn Stray.reason(self) -> Text {
     :no_heading => "a run's heading and openings are lost, at line {@line}"
     :damaged_heading(above) =>
       "the entry at line {@line} stands under line {above}, which may be a damaged heading"
+    :earlier_run(above) =>
+      "its real runs overlap: the entry at line {@line}, under line {above}, is an earlier run's"
   }
 }
 
 pub type History {
   ends_in_line_break: Bool,
+  ends_in_comment: Bool = false,
   line_count: Int = 0,
+  names: Set<Text> = Set(),  // Of the real runs so far.
+
+  // The last real run, and what has come since it began.
   run: Run? = none,
-  damaged_line: Int? = none,       // The first one in that run's record.
-  stray: Stray? = none,            // The first since that run began.
-  writer: Text? = none,            // The real run that the latest line stands under.
-  rehearsal_hour: Moment? = none,  // The next hour of the rehearsal that it stands under instead.
+  damaged_line: Int? = none,  // The first one in its record.
+  stray: Stray? = none,       // The first such entry.
+  was_resumed: Bool = false,  // Whether a rehearsal has resumed from it.
+
+  // What the latest line stands under.
+  writer: Heading? = none,
+  rehearsal_hour: Moment? = none,  // The next hour, if that's a rehearsal.
   doubt: Doubt? = :no_heading,     // About an entry that came next.
   suspect_line: Int? = none,       // What would be to blame, if that entry came out of turn.
-  ends_in_comment: Bool = false,
-  names: Set<Text> = Set(),   // Of the real runs so far.
-  was_resumed: Bool = false,  // Whether a rehearsal has resumed from the last real run.
+  has_note: Bool = false,
 
-  // The start of the latest hour in which any real run moved a valve.
-  pub readonly last_move_hour: Moment? = none,
+  // The start of each hour in which a real run moved a valve, or one that may have been real did.
+  pub readonly move_hours: Set<Moment> = Set(),
   pub readonly lines: ProofOnly<List<Line>> = proof_only([]),
 }
-  claim @run?.name == last_real_run(@lines) and @writer == writer(@lines)
+  claim @run?.heading.name == last_real_run(@lines) and @writer?.name == writer(@lines)
   claim if @run is some(run) and @damaged_line is none {
     every valve: Text { run.openings.get(valve) == left_at(@lines, valve) }
   }
 
 pub fn History.new(ends_in_line_break: Bool) -> History { History { ends_in_line_break } }
 
-fn History.is_in_run(self) -> Bool { @writer is not none and @writer == @run?.name }
+fn History.is_in_run(self) -> Bool {
+  @writer is some(heading) and @run is some(run) and heading.name == run.heading.name
+}
 
 pub fn History.add(edit self, line: Line) {
   claim identical(@lines, old @lines + [line])
 
   @line_count += 1
-  if @is_in_run() and line is :headline(hour, move_count) and move_count > 0 {
-    @last_move_hour = hour
-  }
-
   if line is :headline(hour, _) { @check_turn(hour) }
   if @belongs_to_entry(line) { @note_stray() }
+  if @writer is not none or @doubt is not none { @note_move_hours(line) }
 
   var fits = true
   match line {
     :balancing(name, first_hour) => {
-      @run = Run { name, next_hour: first_hour }
+      heading = Heading { name, first_hour }
+      @run = Run { heading, has_twin: @names.has(name), next_hour: first_hour }
       (@damaged_line, @stray, @was_resumed) = (none, none, false)
       @names.add(name)
-      @pass_heading(name, none)
+      @pass_heading(heading, none)
       fits = first_hour is not none
     }
     :still_balancing(name, first_hour) => {
-      @pass_heading(name, @doubt_about(name))
+      @pass_heading(Heading { name, first_hour }, @doubt_about(name))
 
       // There has been a real run, even if its entry was lost too.
       if @run is none { @note_stray() }
       fits = first_hour is not none
     }
-    :restated(openings) => if @writer is some(name) {
-      if not @is_in_run() { @stray = none }
-      @run = Run { name, stage: :entries, next_hour: none, openings }
-      @names.add(name)
-      (@damaged_line, @doubt) = (none, none)
+    :restated(openings) => if copy @writer is some(heading) {
+      @settle_doubt(heading)
+      @run = Run { heading, stage: :entries, next_hour: none, openings }
+      @damaged_line = none
+      @names.add(heading.name)
     }
+    :overlap => @doubt = :earlier_run(@line_count)
     :rehearsing(first_hour) => {
       @pass_heading(none, none)
       (@rehearsal_hour, @suspect_line) = (first_hour, @line_count)
@@ -192,8 +210,14 @@ pub fn History.add(edit self, line: Line) {
 
   if not fits { @damaged_line = @damaged_line else @line_count }
   if line is :note { @suspect_line = @line_count }
+  if line is :note | :comment { @has_note = true }
   @ends_in_comment = line is :comment
   @lines = proof_only(@lines + [line])
+}
+
+fn History.note_move_hours(edit self, line: Line) {
+  if line is :headline(hour, move_count) and move_count > 0 { @move_hours.add(hour) }
+  if line is :moved_in(hours) { @move_hours.extend(hours) }
 }
 
 // An entry that isn't for its run's next hour may be another run's, whose heading is lost.
@@ -226,12 +250,31 @@ fn History.note_stray(edit self) {
 
 // About the entries of the real run that says that it's going on.
 fn History.doubt_about(self, name: Str) -> Doubt? {
-  if @run is none { return :no_heading }
-  if @names.has(name) { none } else { :damaged_heading(@line_count) }
+  run = @run else return :no_heading
+
+  // A run has no reason to name itself just below its own lines.
+  is_twin = run.has_twin and @is_in_run() and not @has_note
+  if name != run.heading.name or is_twin { :earlier_run(@line_count) } else { none }
 }
 
-fn History.pass_heading(edit self, take writer: Text?, doubt: Doubt?) {
-  (@writer, @doubt, @rehearsal_hour, @suspect_line) = (writer, doubt, none, none)
+// Takes a run that restates its openings. If its heading isn't in this log, the log doesn't show
+// which run began first. One whose hours were over by then is taken to have come with an older log.
+fn History.settle_doubt(edit self, heading: Heading) {
+  if @is_in_run() {
+    @doubt = none
+  } else if @run is not some(run)
+      or (not @names.has(heading.name)
+        and heading.first_hour is some(first)
+        and run.is_over_by(first)) {
+    (@stray, @doubt) = (none, none)
+  } else {
+    @note_stray()
+  }
+}
+
+fn History.pass_heading(edit self, take writer: Heading?, doubt: Doubt?) {
+  (@writer, @doubt) = (writer, doubt)
+  (@rehearsal_hour, @suspect_line, @has_note) = (none, none, false)
 }
 
 // Takes a line that isn't the last real run's.

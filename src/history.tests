@@ -186,7 +186,7 @@ test "a run's entries count after another's, if it says that they're its own" {
     "{night}{rehearsal}Still balancing a.net from 2027-01-06 22:00 +0000\n{later_entry}"
   ) == [47, 28]
   expect refusal("{night}Still balancing a.net from 2027-01-06 21:00 +0000\n{later_entry}")
-    .contains("line 13")
+    == "its real runs overlap: the entry at line 14, under line 13, is an earlier run's"
   expect resume("{night}Still rehearsing a.net from 2027-01-06 22:00 +0000\n{later_entry}")
     == [50, 28]
   expect refusal("{night}{rehearsal}Still balancing a.net fr").ends_with("at line 16")

@@ -1,7 +1,7 @@
 // What one line of the log says about the runs in it and their valves.
 
 import unicode
-import zone
+import zone { Zone }
 import ./network { Opening, Valve }
 
 // How an hour is written, in local time.
@@ -17,6 +17,8 @@ pub type Line =
   | still_rehearsing
   | resumed(openings: Map<Text, Opening>)
   | restated(openings: Map<Text, Opening>)
+  | moved_in(hours: List<Moment>)
+  | overlap
   | headline(hour: Moment, move_count: Int)
   | move(valve: Text, from: Opening, to: Opening)
   | cut_heading      // It begins as a heading does, but a note may too.
@@ -45,6 +47,14 @@ pub fn resumed_line(valves: [Valve], openings: [Opening]) -> Text {
 pub fn restated_line(valves: [Valve], openings: [Opening]) -> Text {
   "  Openings: {if valves.is_empty() { "none" } else { list_openings(valves, openings) }}."
 }
+
+// Tells a log that has been replaced which hours have had their step.
+pub fn moved_in_line(hours: [Moment], local: Zone) -> Text {
+  "  Moved in: {hours.map(hour => local.format(hour_format, hour)).join(", ")}"
+}
+
+// A run's name can't show that it's the earlier of two that have the same heading.
+pub const overlap_line = "  Overlap: a later run has the same heading."
 
 // Goes before a run's entry, if that wouldn't otherwise stand under its heading.
 pub fn continuation_line(heading: Str) -> Text {
@@ -81,7 +91,8 @@ fn parse_detail(line: Str) -> Line {
   if line.strip_prefix("  valve ") is some(rest) { return parse_move(rest) else :garbled }
   if line.strip_prefix("  Resumed: ") is some(rest) { return parse_resumed(rest) else :garbled }
   if line.strip_prefix("  Openings: ") is some(rest) { return parse_restated(rest) else :garbled }
-  :other
+  if line.strip_prefix("  Moved in: ") is some(rest) { return parse_moved_in(rest) else :garbled }
+  if line == overlap_line { :overlap } else { :other }
 }
 
 // A power cut can end a line anywhere, even within its first word.
@@ -120,6 +131,12 @@ fn parse_resumed(text: Str) -> Line? { :resumed(try parse_openings(text)) }
 fn parse_restated(text: Str) -> Line? {
   if text == "none." { return :restated(Map()) }
   :restated(try parse_openings(try text.strip_suffix(".")))
+}
+
+fn parse_moved_in(text: Str) -> Line? {
+  var hours = List<Moment>()
+  for label in text.split(',') { hours.push(try parse_hour(label.trim())) }
+  :moved_in(hours)
 }
 
 fn parse_openings(text: Str) -> Map<Text, Opening>? {

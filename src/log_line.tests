@@ -70,6 +70,12 @@ test "any name that a network file allows is read back" (first: Opening, second:
   expect parse(restated_line(valves, [first, second])) == :restated(openings)
 }
 
+test "the hours that have had their step are read back" {
+  hours = [at("2027-01-07T22:00:00Z"), at("2027-01-08T00:30:00Z")]
+  line = moved_in_line(hours, zone.parse_posix("IST-5:30") else panic("that's a zone"))
+  expect parse(line) == :moved_in(hours) and parse(line[..line.size - 1]) == :garbled
+}
+
 test "a network without valves has its openings restated too" {
   expect parse(restated_line([], [])) == :restated(Map())
 }

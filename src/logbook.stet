@@ -3,7 +3,7 @@
 
 import io
 import ./history { History }
-import ./log_line { continuation_line }
+import ./log_line { continuation_line, overlap_line }
 
 // Another program's lock on the log mustn't hold up the night.
 const lock_wait = 5s
@@ -11,7 +11,7 @@ const lock_wait = 5s
 pub type Logbook {
   path: Path,
   is_stream: Bool,
-  continuation: Text,
+  heading: Text,
   restatement: Text,              // What a new log has to be told, ahead of the unwritten entries.
   bookmark: io.Bookmark? = none,  // The log as this run last left it.
   has_begun: Bool = false,
@@ -46,13 +46,7 @@ pub fn read_history(path: Path) -> History {
 // Fails if the first lines can't be written, while the operator is still there to see it.
 pub fn Logbook.open(path: Path, first_lines: Str, restatement: Str) -> Logbook {
   (heading, _) = first_lines.cut('\n')
-  var logbook = Logbook {
-    path,
-    is_stream: is_stream(path),
-    continuation: continuation_line(heading),
-    restatement,
-  }
-
+  var logbook = Logbook { path, is_stream: is_stream(path), heading, restatement }
   logbook.append("{first_lines}\n")
   logbook.has_begun = true
   logbook
@@ -61,11 +55,21 @@ pub fn Logbook.open(path: Path, first_lines: Str, restatement: Str) -> Logbook {
 // What has to come before this run's next entry, for a reader to tell whose it is. After a write
 // that failed there's no bookmark, so the log is taken to have been replaced.
 fn Logbook.introduction(self, log: io.Appender) -> Text {
+  continuation = "{continuation_line(@heading)}\n"
   match log.change {
-    :grown(from) if from < log.size => "{@continuation}\n"
+    :grown(from) if @has_twin_after(log.file, from) => "{continuation}{overlap_line}\n"
+    :grown(from) if from < log.size => continuation
     :same | :grown(_) => ""
-    :other => "{@continuation}\n{@restatement}"
+    :other => continuation + @restatement
   }
+}
+
+// Whether another real run has begun under this one's heading.
+fn Logbook.has_twin_after(self, file: io.File, from: Size) -> Bool {
+  if log_line.parse(@heading) is not :balancing(_, _) { return false }
+  var is_found = false
+  file.reader(at: from).each_line(line => { is_found = is_found or line == @heading.bytes })
+  is_found
 }
 
 // It looks at the log and adds to it in one turn, so that no other run comes between.

@@ -13,7 +13,7 @@ import zone { Zone }
 import ./forecast
 import ./history { CannotResume, History }
 import ./journal { Journal }
-import ./log_line { hour_format, restated_line, resumed_line }
+import ./log_line { hour_format, moved_in_line, restated_line, resumed_line }
 import ./logbook { Logbook, read_history }
 import ./network { within_step }
 import ./rebalance { is_still_before, rebalance }
@@ -51,7 +51,7 @@ type Night {
   logbook: Logbook,
   local: Zone,
   first_hour: Moment,
-  last_move_hour: Moment?,
+  move_hours: Set<Moment>,  // The start of each hour that's known to have had its step.
 }
 
 // The claims on `run_hour` cover the whole night, since there's no other way to move a valve, and
@@ -88,9 +88,20 @@ fn show(line: Str) {
 }
 
 // The lines that let a real run be resumed from a log that lacks its earlier ones.
-fn restatement(options: Options, session: Session) -> Text {
+fn restatement(
+  options: Options,
+  session: Session,
+  move_hours: Set<Moment>,
+  first_hour: Moment,
+  local: Zone,
+) -> Text {
   if options.rehearse { return "" }
-  "{restated_line(session.network.valves, session.journal.openings)}\n"
+  var lines = "{restated_line(session.network.valves, session.journal.openings)}\n"
+
+  // An earlier one can't overlap any hour that's still going on when this run's first begins.
+  hours = move_hours.keys().filter(moved => moved > first_hour - 2h).sorted()
+  if not hours.is_empty() { lines.add("{moved_in_line(hours, local)}\n") }
+  lines
 }
 
 // Starts the valves where the log's last real run left them. Returns none if there's no such run,
@@ -151,9 +162,10 @@ fn start(options: Options) -> Night {
     heading.add("\n{resumed_line(session.network.valves, session.journal.openings)}")
   }
 
-  logbook = Logbook.open(log, heading, restatement(options, session))
+  move_hours = history?.move_hours else Set()
+  logbook = Logbook.open(log, heading, restatement(options, session, move_hours, first_hour, local))
   show(heading)
-  Night { session, logbook, local, first_hour, last_move_hour: history?.last_move_hour }
+  Night { session, logbook, local, first_hour, move_hours }
 }
 
 // Returns the forecast's text as well.
@@ -173,11 +185,16 @@ fn check_forecast(options: Options, night: Night) {
   }
 }
 
-// `last_move_hour` is from the runs before this one.
+// Another real run may still be going. Trouble with the log mustn't stop the balancing.
+fn add_logged_hours(options: Options, edit move_hours: Set<Moment>) {
+  history = read_history(options.log.path()) catch _ { return }
+  move_hours.add_all(history.move_hours)
+}
+
 fn run_hour(
   options: Options,
   hour: Moment,
-  last_move_hour: Moment?,
+  edit move_hours: Set<Moment>,
   edit session: Session,
 ) -> Entry {
   claim within_step(session.network.valves, old session.journal.openings, session.journal.openings)
@@ -219,23 +236,21 @@ fn run_hour(
   // change that the solver accepts is recorded, so this covers them all.
   claim before Journal.record(_, _) { options.rehearse or is_still_before(hour + 30m) }
 
-  // It's not applied in an hour that overlaps the one in which an earlier run last moved a valve.
+  // It's not applied in an hour that overlaps any in which a valve is known to have moved.
   claim before Session.apply(_, _, _) {
-    options.rehearse
-      or last_move_hour is not some(moved)
-      or hour >= moved + 1h
-      or moved >= hour + 1h
+    options.rehearse or every moved in old move_hours { hour >= moved + 1h or moved >= hour + 1h }
   }
 
   if not options.rehearse {
     if clock.sleep_until(hour) is not :woke { panic("nothing cancels main's task") }
+    if options.resume { add_logged_hours(options, edit move_hours) }
 
     // Catching up after a suspend would move the valves several steps at once.
     if Clock.now() >= hour + 1h {
       return report.skipped("the hour was over before it could be run")
     }
 
-    if last_move_hour is some(moved) and moved - 1h < hour < moved + 1h {
+    if move_hours.any(moved => moved - 1h < hour < moved + 1h) {
       return report.skipped("an earlier run has already moved a valve in this hour")
     }
   }
@@ -243,6 +258,7 @@ fn run_hour(
   (demands, text) = read_demands(options, hour, session) catch e { return report.skipped("{e}") }
   later = forecast.demands_after(text, hour, options.look_ahead else 0, session.network.nodes)
   round = rebalance(edit session, demands, if options.rehearse { none } else { hour }, later)
+  if session.journal.openings != round.before { move_hours.add(hour) }
   report.describe(session.network, round)
 }
 
@@ -255,10 +271,11 @@ fn Night.run(edit self, options: Options) -> Bool {
   var hours_done = 0, all_balanced = true
   while options.hours != hours_done {
     hour = @first_hour + 1h * hours_done
-    entry = run_hour(options, hour, @last_move_hour, edit @session)
+    entry = run_hour(options, hour, edit @move_hours, edit @session)
     var summary = "{label(hour, @local)}  {system.unquoted_line(entry.headline)}"
     if entry.ahead_line(hour, @local) is some(line) { summary.add("\n{line}") }
-    @logbook.add("{summary}\n{entry.details}", restatement(options, @session))
+    restated = restatement(options, @session, @move_hours, @first_hour, @local)
+    @logbook.add("{summary}\n{entry.details}", restated)
     show(summary)
     all_balanced = all_balanced and entry.is_balanced
     hours_done += 1

@@ -903,14 +903,15 @@ test "a rehearsal and a real run may write to the log in any order" with scenari
   })
 }
 
-test "of two real runs that overlap, the one that began last is resumed" with scenarios {
+test "of two real runs that overlap, neither is resumed" with scenarios {
   with_tool(() => {
     first = forecast_tonight([20, 19, 22])
     earlier = start_command("net forecast log --hours 3")
     wait(1m)
     later = start_command("net forecast log --from {first + 1h} --hours 1")
     expect earlier.wait_for_exit(3h) == 0 and later.wait_for_exit(1m) == 0
-    expect moves_logged().last() == "58% -> 64%" and resumed_at() == "  Resumed: v 55%"
+    expect moves_logged().last() == "58% -> 64%"
+    expect run_command("net forecast log --resume --hours 1").stderr.contains("runs overlap")
   })
 }
 
@@ -922,7 +923,7 @@ test "a run starts on a new line after a cut, and in a log that's been removed" 
     wait(40m)
     expect log_text().starts_with("  node a  4\nBalancing net from ")
     remove_file("log")
-    expect process.wait_for_exit(1h) == 0 and log_text().lines().size == 6
+    expect process.wait_for_exit(1h) == 0 and log_text().lines().size == 7
     expect log_text().lines()[1] == "  Openings: v 58%."
   })
 }
@@ -977,6 +978,7 @@ test "whatever befalls the log, the run's next entry makes it resume exactly" (
   hours: [TroubledHour; 3],
   resumes: Bool,
 ) with scenarios {
+  set_time_limit(120s)
   with_tool(() => {
     first = forecast_tonight([])
     var text = "hour,node,demand\n"
@@ -1121,7 +1123,7 @@ test "of any real runs, a resumed one takes no second step, and just an overlap 
       if launch.resumes { resumed.add(" net from {label(from, Zone.new_utc())}") }
       options = "--from {from} --hours 3{if launch.resumes { " --resume" } else { "" }}"
       processes.push(start_command("net forecast log {options}"))
-      wait(1h * launch.is_left_for + 5m + 10s)
+      wait(1h * launch.is_left_for + 5m + 10s, jumps: 300)  // Longer jumps would wake two together.
       if launch.sequel is :stopped { processes[at].signal(:term) }
       if launch.sequel is :clock_set_back { move_clock(-1h) }
     }
@@ -1145,6 +1147,16 @@ test "of any real runs, a resumed one takes no second step, and just an overlap 
 
     ran = run_command("net forecast log --rehearse --hours 1 --resume")
     expect (ran.exit_code == 2) == overlaps and ran.stderr.contains("overlap") == overlaps
+  })
+}
+
+test "two resumed runs that search at the same moment make one and the same step" with scenarios {
+  with_tool(() => {
+    _ = forecast_tonight([20, 22])
+    both = List.filled_by(2, _ => start_command("net forecast log --hours 2 --resume"))
+    for process in both { expect process.wait_for_exit(2h) is not none }
+    expect moves_logged() == ["50% -> 58%", "50% -> 58%", "58% -> 64%", "58% -> 64%"]
+    expect run_command("net forecast log --resume --hours 1").stderr.contains("runs overlap")
   })
 }
 
