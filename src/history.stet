@@ -114,6 +114,7 @@ fn Run.is_over_by(self, moment: Moment) -> Bool {
 // Why an entry can't be taken for the last real run's or for a rehearsal's.
 type Doubt = no_heading | damaged_heading(line: Int) | earlier_run(line: Int)
 
+// An entry that there's a doubt about.
 data Stray { line: Int, doubt: Doubt }
 
 fn Stray.reason(self) -> Text {
@@ -126,30 +127,49 @@ fn Stray.reason(self) -> Text {
   }
 }
 
+// The lines since the latest one that is or may be a heading.
+type Section {
+  writer: Heading? = none,         // If that's a real run's.
+  rehearsal_hour: Moment? = none,  // The next hour, if it's a rehearsal's.
+  doubt: Doubt? = none,            // About an entry that came next.
+  suspect_line: Int? = none,       // What would be to blame, if that entry came out of turn.
+  has_note: Bool = false,
+}
+
+fn Section.stray_at(self, line: Int) -> Stray? { Stray { line, doubt: try @doubt } }
+
+// An entry that isn't for its run's next hour may be another run's, whose heading is lost.
+fn Section.start_entry(edit self, hour: Moment, real_run_hour: Moment?) {
+  if (real_run_hour else @rehearsal_hour else hour) != hour {
+    if @suspect_line is some(number) {
+      @doubt = :damaged_heading(number)
+    } else if @writer is none {
+      @doubt = :no_heading
+    }
+  }
+
+  @suspect_line = none
+  if @writer is none { @rehearsal_hour = hour + 1h }
+}
+
 pub type History {
   ends_in_line_break: Bool,
   ends_in_comment: Bool = false,
   line_count: Int = 0,
   names: Set<Text> = Set(),  // Of the real runs so far.
+  section: Section = Section { doubt: :no_heading },
 
   // The last real run, and what has come since it began.
   run: Run? = none,
   damaged_line: Int? = none,  // The first one in its record.
-  stray: Stray? = none,       // The first such entry.
+  stray: Stray? = none,       // The first one.
   was_resumed: Bool = false,  // Whether a rehearsal has resumed from it.
-
-  // What the latest line stands under.
-  writer: Heading? = none,
-  rehearsal_hour: Moment? = none,  // The next hour, if that's a rehearsal.
-  doubt: Doubt? = :no_heading,     // About an entry that came next.
-  suspect_line: Int? = none,       // What would be to blame, if that entry came out of turn.
-  has_note: Bool = false,
 
   // The start of each hour in which a real run moved a valve, or one that may have been real did.
   pub readonly move_hours: Set<Moment> = Set(),
   pub readonly lines: ProofOnly<List<Line>> = proof_only([]),
 }
-  claim @run?.heading.name == last_real_run(@lines) and @writer?.name == writer(@lines)
+  claim @run?.heading.name == last_real_run(@lines) and @section.writer?.name == writer(@lines)
   claim if @run is some(run) and @damaged_line is none {
     every valve: Text { run.openings.get(valve) == left_at(@lines, valve) }
   }
@@ -157,16 +177,23 @@ pub type History {
 pub fn History.new(ends_in_line_break: Bool) -> History { History { ends_in_line_break } }
 
 fn History.is_in_run(self) -> Bool {
-  @writer is some(heading) and @run is some(run) and heading.name == run.heading.name
+  @section.writer is some(heading) and @run is some(run) and heading.name == run.heading.name
 }
 
 pub fn History.add(edit self, line: Line) {
   claim identical(@lines, old @lines + [line])
 
   @line_count += 1
-  if line is :headline(hour, _) { @check_turn(hour) }
-  if @belongs_to_entry(line) { @note_stray() }
-  if @writer is not none or @doubt is not none { @note_move_hours(line) }
+  is_in_run = @is_in_run()
+  if line is :headline(hour, _) {
+    @section.start_entry(hour, if is_in_run { @run?.next_hour } else { none })
+  }
+
+  if @belongs_to_entry(line) { @stray = @stray else @section.stray_at(@line_count) }
+  if @section.writer is not none or @section.doubt is not none {
+    if line is :headline(hour, move_count) and move_count > 0 { @move_hours.add(hour) }
+    if line is :moved_in(hours) { @move_hours.extend(hours) }
+  }
 
   var fits = true
   match line {
@@ -175,63 +202,49 @@ pub fn History.add(edit self, line: Line) {
       @run = Run { heading, has_twin: @names.has(name), next_hour: first_hour }
       (@damaged_line, @stray, @was_resumed) = (none, none, false)
       @names.add(name)
-      @pass_heading(heading, none)
+      @section = Section { writer: heading }
       fits = first_hour is not none
     }
     :still_balancing(name, first_hour) => {
-      @pass_heading(Heading { name, first_hour }, @doubt_about(name))
+      @section = Section { writer: Heading { name, first_hour }, doubt: @doubt_about(name) }
 
       // There has been a real run, even if its entry was lost too.
-      if @run is none { @note_stray() }
+      if @run is none { @stray = @stray else @section.stray_at(@line_count) }
       fits = first_hour is not none
     }
-    :restated(openings) => if copy @writer is some(heading) {
-      @settle_doubt(heading)
+    :restated(openings) => if copy @section.writer is some(heading) {
+      if is_in_run {
+        @section.doubt = none
+      } else if @is_older_log(heading) {
+        (@stray, @section.doubt) = (none, none)
+      } else {
+        @stray = @stray else @section.stray_at(@line_count)
+      }
+
+      @names.add(heading.name)
       @run = Run { heading, stage: :entries, next_hour: none, openings }
       @damaged_line = none
-      @names.add(heading.name)
     }
-    :overlap => @doubt = :earlier_run(@line_count)
-    :rehearsing(first_hour) => {
-      @pass_heading(none, none)
-      (@rehearsal_hour, @suspect_line) = (first_hour, @line_count)
+    :overlap => @section.doubt = :earlier_run(@line_count)
+    :rehearsing(first_hour) => @section = Section {
+      rehearsal_hour: first_hour,
+      suspect_line: @line_count,
     }
-    :still_rehearsing => @pass_heading(none, none)
+    :still_rehearsing => @section = Section {}
     :cut_heading | :garbled_heading => {
-      fits = line is :cut_heading or not @is_in_run()
-      @pass_heading(none, :damaged_heading(@line_count))
+      @section = Section { doubt: :damaged_heading(@line_count) }
+      fits = line is :cut_heading or not is_in_run
     }
-    else => if @is_in_run() and edit @run is some(run) {
-      fits = run.add(line)
-    } else {
-      @pass_over(line)
-    }
+    :resumed(_) if not is_in_run => @was_resumed = true
+    :garbled if not is_in_run => @section.rehearsal_hour = none
+    else => if is_in_run and edit @run is some(run) { fits = run.add(line) }
   }
 
   if not fits { @damaged_line = @damaged_line else @line_count }
-  if line is :note { @suspect_line = @line_count }
-  if line is :note | :comment { @has_note = true }
+  if line is :note { @section.suspect_line = @line_count }
+  if line is :note | :comment { @section.has_note = true }
   @ends_in_comment = line is :comment
   @lines = proof_only(@lines + [line])
-}
-
-fn History.note_move_hours(edit self, line: Line) {
-  if line is :headline(hour, move_count) and move_count > 0 { @move_hours.add(hour) }
-  if line is :moved_in(hours) { @move_hours.extend(hours) }
-}
-
-// An entry that isn't for its run's next hour may be another run's, whose heading is lost.
-fn History.check_turn(edit self, hour: Moment) {
-  expected = if @is_in_run() { @run?.next_hour } else { @rehearsal_hour }
-  if (expected else hour) != hour {
-    if @suspect_line is some(number) {
-      @doubt = :damaged_heading(number)
-    } else if not @is_in_run() {
-      @doubt = :no_heading
-    }
-  }
-
-  @suspect_line = none
 }
 
 // A Resumed line counts as an entry if a real run may be lacking it.
@@ -239,13 +252,9 @@ fn History.belongs_to_entry(self, line: Line) -> Bool {
   match line {
     :headline(_, _) | :move(_, _, _) | :garbled => true
     :resumed(_) => @run?.stage is none | some(:heading)
-    :restated(_) => @writer is none
+    :restated(_) => @section.writer is none
     else => false
   }
-}
-
-fn History.note_stray(edit self) {
-  if @stray is none and @doubt is some(doubt) { @stray = Stray { line: @line_count, doubt } }
 }
 
 // About the entries of the real run that says that it's going on.
@@ -253,38 +262,16 @@ fn History.doubt_about(self, name: Str) -> Doubt? {
   run = @run else return :no_heading
 
   // A run has no reason to name itself just below its own lines.
-  is_twin = run.has_twin and @is_in_run() and not @has_note
+  is_twin = run.has_twin and @is_in_run() and not @section.has_note
   if name != run.heading.name or is_twin { :earlier_run(@line_count) } else { none }
 }
 
-// Takes a run that restates its openings. If its heading isn't in this log, the log doesn't show
-// which run began first. One whose hours were over by then is taken to have come with an older log.
-fn History.settle_doubt(edit self, heading: Heading) {
-  if @is_in_run() {
-    @doubt = none
-  } else if @run is not some(run)
-      or (not @names.has(heading.name)
-        and heading.first_hour is some(first)
-        and run.is_over_by(first)) {
-    (@stray, @doubt) = (none, none)
-  } else {
-    @note_stray()
-  }
-}
-
-fn History.pass_heading(edit self, take writer: Heading?, doubt: Doubt?) {
-  (@writer, @doubt) = (writer, doubt)
-  (@rehearsal_hour, @suspect_line, @has_note) = (none, none, false)
-}
-
-// Takes a line that isn't the last real run's.
-fn History.pass_over(edit self, line: Line) {
-  match line {
-    :resumed(_) => @was_resumed = true
-    :garbled => @rehearsal_hour = none
-    :headline(hour, _) if @writer is none => @rehearsal_hour = hour + 1h
-    else => {}
-  }
+// Whether the lines so far can't overlap this run, whose log they've replaced. They don't show
+// which run began first, so they're taken to be older if their last real run was over by its first
+// hour.
+fn History.is_older_log(self, heading: Heading) -> Bool {
+  run = @run else return true
+  not @names.has(heading.name) and heading.first_hour is some(first) and run.is_over_by(first)
 }
 
 // A Resumed line that's cut off just after an opening looks whole. So does the log, once a
