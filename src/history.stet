@@ -48,6 +48,43 @@ pub spec fn left_at(lines: [Line], valve: Str) -> Opening? {
   }
 }
 
+// Whether a line that follows these stands under a rehearsal's whole heading.
+spec fn ends_in_rehearsal(lines: [Line]) -> Bool {
+  last = lines.last() else return false
+  match last {
+    :rehearsing(_) | :still_rehearsing => true
+    :balancing(_, _) | :still_balancing(_, _) | :cut_heading | :garbled_heading => false
+    else => ends_in_rehearsal(lines[..lines.size - 1])
+  }
+}
+
+// Whether an entry since the last real run began stands under neither its heading nor a
+// rehearsal's.
+spec fn has_stray_entry(lines: [Line]) -> Bool {
+  last = lines.last() else return false
+  before = lines[..lines.size - 1]
+  match last {
+    :balancing(_, _) => false
+    :restated(_) if writer(before) is not none and not ends_in_real_run(before) => false
+    :headline(_, _) | :move(_, _, _) =>
+      has_stray_entry(before) or not (ends_in_real_run(before) or ends_in_rehearsal(before))
+    else => has_stray_entry(before)
+  }
+}
+
+// Whether any line but a rehearsal's says that a valve moved in this hour.
+pub spec fn was_moved_in(lines: [Line], hour: Moment) -> Bool {
+  last = lines.last() else return false
+  before = lines[..lines.size - 1]
+  says_so = match last {
+    :headline(start, move_count) => start == hour and move_count > 0
+    :moved_in(hours) => hours.has(hour)
+    else => false
+  }
+
+  was_moved_in(before, hour) or (says_so and not ends_in_rehearsal(before))
+}
+
 // Whatever a rehearsal writes, it doesn't change where a valve was left.
 pub proof fn rehearsal_changes_nothing(log: [Line], rehearsal: [Line], valve: Str) {
   require rehearsal.first() is some(:rehearsing(_) | :still_rehearsing)
@@ -172,6 +209,12 @@ pub type History {
   claim @run?.heading.name == last_real_run(@lines) and @section.writer?.name == writer(@lines)
   claim if @run is some(run) and @damaged_line is none {
     every valve: Text { run.openings.get(valve) == left_at(@lines, valve) }
+  }
+
+  claim @section.doubt is not none or ends_in_real_run(@lines) or ends_in_rehearsal(@lines)
+  claim if has_stray_entry(@lines) { @stray is not none }
+  claim every hour: Moment {
+    if was_moved_in(@lines, hour) { @move_hours.has(hour) }
   }
 
 pub fn History.new(ends_in_line_break: Bool) -> History { History { ends_in_line_break } }
@@ -303,6 +346,9 @@ pub fn History.openings(self, valves: [Valve], loaded: [Opening]) -> List<Openin
       if left_at(@lines, name) is not none { valves.any(valve => logged_name(valve) == name) }
     }
   }
+
+  // Nor is a move passed over for want of its heading, or because it's an earlier run's.
+  claim if succeeds { not has_stray_entry(@lines) }
 
   if @stray is some(stray) { fail cannot(stray.reason()) }
   run = @run else return none

@@ -11,7 +11,7 @@ import tasks
 import time
 import zone { Zone }
 import ./forecast
-import ./history { CannotResume, History }
+import ./history { CannotResume, History, was_moved_in }
 import ./journal { Journal }
 import ./log_line { hour_format, moved_in_line, restated_line, resumed_line }
 import ./logbook { Logbook, read_history }
@@ -75,6 +75,8 @@ spec fn is_forecast(options: Options, hour: Moment, session: Session, demands: [
     and forecast.gives(text, hour, session.network.nodes, demands)
 }
 
+spec fn are_apart(hour: Moment, other: Moment) -> Bool { hour >= other + 1h or other >= hour + 1h }
+
 fn next_full_hour(now: Moment, local: Zone) -> Moment {
   into_hour = (now.micros() + local.offset_at(now).seconds * 1_000_000).floor_mod(1h.micros())
   if into_hour == 0 { now } else { now + 1h - 1us * into_hour }
@@ -137,6 +139,12 @@ fn start(options: Options) -> Night {
       and result.session.journal.openings == (left else file_openings)
   }
 
+  // It knows of the hours that have had their step, even if the log is then rotated.
+  claim if succeeds and options.resume and not result.session.network.valves.is_empty() {
+    last read_history returned found
+      and (History.openings returned none or result.move_hours == found.move_hours)
+  }
+
   local = zone.local(system.time_zone())
   first_hour = options.from.map(from => from.moment()) else next_full_hour(Clock.now(), local)
   if not options.rehearse and Clock.now() >= first_hour + 1h {
@@ -183,6 +191,14 @@ fn check_forecast(options: Options, night: Night) {
   if forecast.may_be_cut_short(text) {
     fail error.other("{options.forecast}: its last row has no line break, so it won't be used")
   }
+}
+
+fn has_had_step(hour: Moment, move_hours: Set<Moment>) -> Bool {
+  claim result or every moved: Moment {
+    if move_hours.has(moved) { are_apart(hour, moved) }
+  }
+
+  move_hours.any(moved => hour < moved + 1h and moved < hour + 1h)
 }
 
 // Another real run may still be going. Trouble with the log mustn't stop the balancing.
@@ -236,10 +252,31 @@ fn run_hour(
   // change that the solver accepts is recorded, so this covers them all.
   claim before Journal.record(_, _) { options.rehearse or is_still_before(hour + 30m) }
 
-  // It's not applied in an hour that overlaps any in which a valve is known to have moved.
+  // It's not applied in an hour that overlaps any in which a valve is known to have moved, or with
+  // --resume, any that the log has a real move for once the hour has begun.
   claim before Session.apply(_, _, _) {
-    options.rehearse or every moved in old move_hours { hour >= moved + 1h or moved >= hour + 1h }
+    options.rehearse or every moved: Moment {
+      if (old move_hours).has(moved) { are_apart(hour, moved) }
+    }
   }
+
+  claim before Session.apply(_, _, _) {
+    options.rehearse or not options.resume or read_history called
+  }
+
+  claim before read_history(path) {
+    path == options.log.path() and clock.sleep_until(hour) returned :woke
+  }
+
+  claim before Session.apply(_, _, _) {
+    every read_history returned found {
+      every moved: Moment {
+        if was_moved_in(found.lines, moved) { are_apart(hour, moved) }
+      }
+    }
+  }
+
+  claim move_hours.has_all(old move_hours)
 
   if not options.rehearse {
     if clock.sleep_until(hour) is not :woke { panic("nothing cancels main's task") }
@@ -250,7 +287,7 @@ fn run_hour(
       return report.skipped("the hour was over before it could be run")
     }
 
-    if move_hours.any(moved => moved - 1h < hour < moved + 1h) {
+    if has_had_step(hour, move_hours) {
       return report.skipped("an earlier run has already moved a valve in this hour")
     }
   }
