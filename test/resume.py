@@ -1,9 +1,9 @@
 #!/usr/bin/env python3
-"""Resumes the built program: after real crashes, from a city's long log, and with a stream for a log."""
+"""Resumes the built program: after real crashes, from a city's long log or a rotated one, and with a stream for a log."""
 import os
 import subprocess
 import sys
-from datetime import datetime, timedelta
+from datetime import datetime, timedelta, timezone
 from pathlib import Path
 
 EXAMPLE = Path(__file__).parent.parent / "example"
@@ -47,6 +47,32 @@ def long_log():
     os.remove("long.log")
 
 
+def rotated_log(rotate):
+    """A real run's log is rotated before its hour, and a rehearsal is the first to write to the new one."""
+    Path("live.log").write_text(LAST_NIGHT)
+    hour = f"{datetime.now(timezone.utc):%Y-%m-%dT%H:%M:%SZ}"
+    forecast = "hour,node,demand\n" + "".join(f"{hour},{node},{demand * 1.5}\n" for node, demand in EVENING.items())
+    Path("live.net").write_text(TOWN.replace("8     25\n", "0     25\n"))  # The east valve can't move.
+
+    # With a pipe for a forecast, the run waits for this script once it has written its heading.
+    os.mkfifo("live.csv")
+    run = subprocess.Popen([os.environ["PROGRAM"], "live.net", "live.csv", "live.log", "--resume", "--from", hour,
+                            "--hours", "1"], stdout=subprocess.DEVNULL)
+    try:
+        with open("live.csv", "w") as pipe:
+            rotate("live.log")
+            rehearse(TOWN, "live.log", 2)
+            Path("next.csv").write_text(forecast)
+            os.replace("next.csv", "live.csv")
+            pipe.write(forecast)
+        assert run.wait(120) == 0
+    finally:
+        run.kill()
+    os.remove("live.csv")
+    resumed = rehearse(TOWN, "live.log", 1, "--resume").stdout
+    assert "\n  Resumed: north 32%, east 36%\n" in resumed, Path("live.log").read_text()
+
+
 def stream_for_a_log():
     """It can be written as before, even if it leads to a file, but can't be resumed from."""
     piped = rehearse(TOWN, "/dev/stdout", 2).stdout
@@ -64,4 +90,6 @@ Path("town.csv").write_text("hour,node,demand\n" + "".join(
     for hour, scale in enumerate([0, 1.5]) for node, demand in EVENING.items()))
 crash_after_resuming()
 long_log()
+rotated_log(lambda log: os.rename(log, "old.log"))
+rotated_log(lambda log: os.truncate(log, 0))
 stream_for_a_log()
