@@ -3,10 +3,10 @@
 ## Open questions about the spec
 - **Should a real run stop moving valves once it finds that another is going?** A resumed run reads
   the log at the start of each hour, and leaves the hour alone if any run has moved a valve in it. But
-  two runs that search at the same moment can't see each other's move, so both make theirs. That's one
-  and the same step if they hold the same openings and options. Nor does a run take up the other's
-  moves, so its next may be over a step from where the valve really is. For now both go on, and the
-  next `--resume` is refused.
+  two runs that search at the same moment can't see each other's move, so both make theirs,
+  despite rule 17. That's one and the same step if they hold the same openings and options. Nor does a
+  run take up the other's moves, so its next may be over a step from where the valve really is. For now
+  both go on, and the next `--resume` is refused.
 
 ## Rules that must always hold
 1. After the solver crashes and recovers, its valves are set just as they were before the crash.
@@ -48,7 +48,7 @@
   among those that the log says were replayed.
 - A run isn't resumed if it left a valve outside the limits that the network file now gives. Valves
   are matched by name, and the file's name isn't compared with the one in the heading.
-- A run's record is garbled or cut short if its heading, its `Resumed:` line, a headline or a move
+- A run's record is garbled or cut short if its heading, a line of its openings, a headline or a move
   can't be read, an hour is missing or repeated, an hour has more or fewer moves than its headline
   says, or a move doesn't start where the run had that valve. Other damage, as to the pressures,
   doesn't matter, and nor does a note that follows an entry, begins with a letter from A to Z, and
@@ -65,7 +65,8 @@
 - A replaced log doesn't show which of its runs began first. A run that restates its openings there
   overlaps the real run above it, unless that one's hours were over by its own first hour.
 - Of two real runs with the same heading, the earlier writes an `Overlap:` line with its next entry.
-  A `Still` line straight after the later one's own lines shows an overlap too.
+  A `Still` line straight after the later one's own lines shows an overlap too. But if the log was
+  replaced meanwhile, the earlier just restates its openings, and is resumed.
 - An entry that has lost its heading uses up its hour if it has a move, as a real run's does.
 - If a resumed run can't read the log at the start of an hour, it goes by the moves that it knows of.
 - A log that isn't a file, such as standard output, can't be resumed from.

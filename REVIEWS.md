@@ -1,4 +1,6 @@
 # Reviews
+The bugs below have since been fixed, but for the first review's 5 and 6, and the notes in its 3 that
+give exit 2. A note that begins with `# ` never does.
 
 ## 2027-01-07, after `--resume`
 **Tried** on the built program: real runs and rehearsals that share a log, restarts within an hour,
