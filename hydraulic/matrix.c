@@ -60,7 +60,8 @@ void matrix_solve(const Layout *layout, double *between, double *to_reservoirs, 
   eliminate(layout, columns, between, to_reservoirs, by_column);
   for (size_t column = layout->size; column-- > 0;) {
     double sum = by_column[column];
-    for (size_t i = layout->start[column]; i < layout->start[column + 1]; i++) sum += between[i] * by_column[layout->rows[i]];
+    for (size_t i = layout->start[column]; i < layout->start[column + 1]; i++)
+      sum += between[i] * by_column[layout->rows[i]];
     by_column[column] = sum / columns[column].total;
   }
   for (size_t node = 0; node < layout->size; node++) values[node] = by_column[layout->column_of[node]];

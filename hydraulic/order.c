@@ -74,7 +74,8 @@ static void drop_repeats(Vertex *vertex) {
   qsort(vertex->neighbours, vertex->count, sizeof(size_t), compare_sizes);
   vertex->degree = 1;
   for (size_t i = 1; i < vertex->count; i++)
-    if (vertex->neighbours[i] != vertex->neighbours[i - 1]) vertex->neighbours[vertex->degree++] = vertex->neighbours[i];
+    if (vertex->neighbours[i] != vertex->neighbours[i - 1])
+      vertex->neighbours[vertex->degree++] = vertex->neighbours[i];
   vertex->count = vertex->degree;
 }
 

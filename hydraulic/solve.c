@@ -129,7 +129,8 @@ double hyd_solve(const HydNetwork *network, const int *openings, const double *d
 
   for (int iteration = 0;; iteration++) {
     bool is_solved = measure(network, demands, heads, states, work);
-    if (is_solved && ways_update(&ways, heads, states, true)) is_solved = measure(network, demands, heads, states, work);
+    if (is_solved && ways_update(&ways, heads, states, true))
+      is_solved = measure(network, demands, heads, states, work);
     if (is_solved) break;
     if (iteration == network->max_iterations) hyd_fatal("the flows don't converge");
     if (iteration == 0) guess_pipe_gradients(network, states);

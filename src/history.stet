@@ -101,7 +101,7 @@ pub proof fn rehearsal_changes_nothing(log: [Line], rehearsal: [Line], valve: St
 // How far a run's record goes.
 type Stage = heading | resumed_line | entries
 
-// A real run's.
+// A real run's heading.
 data Heading { name: Text, first_hour: Moment? }
 
 // What the log has said so far about one real run.
@@ -199,7 +199,7 @@ pub type History {
   // The last real run, and what has come since it began.
   run: Run? = none,
   damaged_line: Int? = none,  // The first one in its record.
-  stray: Stray? = none,       // The first one.
+  stray: Stray? = none,       // The first since it began.
   was_resumed: Bool = false,  // Whether a rehearsal has resumed from it.
 
   // The start of each hour in which a real run moved a valve, or one that may have been real did.

@@ -1,5 +1,5 @@
 #!/usr/bin/env python3
-"""Resumes the built program: after real crashes, from a city's long log or a rotated one, and with a stream for a log."""
+"""Resumes the built program: after real crashes, and from a long log, a rotated one and a stream."""
 import os
 import subprocess
 import sys
