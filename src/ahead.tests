@@ -1,9 +1,10 @@
 import clock { FakeClock }
 import random
 import sim
-import ./flaky { Fault, FlakySolver, Process, SlowSolver, SolverProcess, hillside, town }
+import ./flaky { Fault, FlakySolver, Process, SlowSolver, SolverProcess }
 import ./network { Move }
 import ./rebalance { Round, rebalance }
+import ./samples { evening, hillside, town }
 import ./solver { Model, Solution, Solver }
 
 with Process = SolverProcess {}, Solver = FlakySolver {}
@@ -261,7 +262,7 @@ test "whatever crashes, a plan keeps to the rules, and doesn't cost this hour" (
     + "valve a hill market 20 8 0 99 {step} 0\nvalve b hill harbour 20 8 0 99 {step} 0\n"
   limits = [(5, 80, 2), (10, 90, 2), (0, 99, step), (0, 99, step)]
   bands = [(30.0, 70.0), (30.0, 60.0), (30.0, 69.0), (30.0, 55.0), (25.0, 55.0)]
-  hours = tenths_of_evening.map(load => [0.2, 1.2, 0.8, 0.6, 0.4].map(share => share * F64(load)))
+  hours = tenths_of_evening.map(load => evening.map(demand => demand * F64(load) / 10.0))
 
   var session = Session.load(file)
   Process.plan(List.filled(calm_calls, Fault.nothing) + faults)

@@ -1,4 +1,5 @@
 import random
+import ./samples { plain_valve }
 
 // For each leg, the lowest and highest opening of each valve that keep its own node in band.
 type Windows = List<List<(Int, Int)>>
@@ -28,11 +29,8 @@ fn widest_start(valve: Valve, held: Opening, windows: [(Int, Int)]) -> Int? {
 
 test "valves that don't affect each other get their cheapest route, if they have one" (seed: u64) {
   var rng = random.new(seed)
-  valves = List.filled_by(1 + rng.below(4), _ => Valve {
-    name: "v",
-    min_opening: 40 + rng.below(10),
-    max_opening: 50 + rng.below(20),
-    hourly_step: rng.below(7),
+  valves = List.filled_by(1 + rng.below(4), _ => {
+    plain_valve(40 + rng.below(10), 50 + rng.below(20), rng.below(7))
   })
 
   held = List.filled(valves.size, Opening(50))
@@ -58,8 +56,7 @@ test "valves that don't affect each other get their cheapest route, if they have
   }
 }
 
-const two_valves: List<Valve> =
-  List.filled(2, Valve { name: "v", min_opening: 0, max_opening: 100, hourly_step: 5 })
+const two_valves: List<Valve> = List.filled(2, plain_valve())
 
 test "one valve opens as another closes, where either alone does harm" {
   route = mend(two_valves, [50, 50], [[50, 50], [50, 50]], (leg, to) => {

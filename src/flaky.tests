@@ -4,18 +4,6 @@ import sim
 import ./network { Move, Network, Opening }
 import ./solver { Model, Refusal, Solution, Solver }
 
-pub const town: Str = embed "../example/town.net"
-
-// A wider valve takes less energy. The town is in its band at 30 L/s for up to 16%, at 35 L/s for
-// up to 25%, at 40 L/s for up to 34%, and at 55 L/s from 26% on.
-pub const hillside = """
-  reservoir works 10
-  reservoir hill 92
-  node town 12 50 60
-  pump lift works town 40 50 75
-  valve feed hill town 100 8 5 80 5 20
-  """
-
 // What befalls one call. A solver that died while it was idle comes back without any call failing.
 pub type Fault = nothing | died_idle | crashes_before | crashes_after
 

@@ -1,12 +1,10 @@
-fn valve_named(name: Str) -> Valve {
-  Valve { name, min_opening: 5, max_opening: 80, hourly_step: 5 }
-}
+import ./samples { plain_valve }
 
 // The file has north at 20% and east at 10%.
 fn resume(log: Str, names: [Str] = ["north", "east"]) -> List<Opening>? {
   var history = History.new(log.ends_with("\n"))
   for line in log.lines() { history.add(log_line.parse(line)) }
-  history.openings(names.map(name => valve_named(name)), [20, 10])
+  history.openings(names.map(name => plain_valve(5, 80, 5, name)), [20, 10])
 }
 
 fn refusal(log: Str, names: [Str] = ["north", "east"]) -> Text {
@@ -82,7 +80,7 @@ test "the file's openings may have been edited since a run that began at them" {
   expect resume("{heading}{entries}") == [50, 28]
 }
 
-test "earlier runs and rehearsals count for nothing, however damaged" {
+test "neither an earlier run nor a later rehearsal gives an opening, even if its end is damaged" {
   expect resume("{night}{heading}") == [20, 10]
   expect resume("{heading}  valve gone  1% -> 2\n\u{0}\n{night}") == [50, 28]
   expect resume("{night}{rehearsal}  Resumed: gone 1%\n  valve gone  1% -> 2\n\u{0}") == [50, 28]

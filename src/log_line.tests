@@ -1,10 +1,7 @@
 import time
+import ./samples { plain_valve }
 
 fn at(text: Str) -> Moment { time.parse(text) else panic("that's a time") }
-
-fn valve_named(name: Str) -> Valve {
-  Valve { name, min_opening: 0, max_opening: 100, hourly_step: 5 }
-}
 
 test "a heading gives its first hour, whatever the network file is called" {
   name = each("a.net", "my town from 2020-01-01 00:00 +0000", "Rehearsing é")
@@ -64,7 +61,7 @@ test "a Resumed line gives each valve one opening" {
 
 test "any name that a network file allows is read back" (first: Opening, second: Opening) {
   name = each("a,", "5%,", "->", "Resumed:", "valve", "é\u{a0}b", "a\u{200e}b", "a\u{85}b")
-  valves = [valve_named(name), valve_named("z")]
+  valves = [plain_valve(name: name), plain_valve(name: "z")]
   openings = Map.of_pairs([(logged_name(valves[0]), first), ("z", second)])
   expect parse(resumed_line(valves, [first, second])) == :resumed(openings)
   expect parse(restated_line(valves, [first, second])) == :restated(openings)

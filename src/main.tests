@@ -4,12 +4,10 @@ import server/scenarios {
   run_command, set_disk_fault, start_command, wait, write_file,
 }
 import sim
-import ./flaky { SlowSolver, hillside, town }
+import ./flaky { SlowSolver }
 import ./network { Move }
+import ./samples { evening, hillside, street, town }
 import ./solver { Model, Solution }
-
-// At 20 L/s, the node needs the valve to be 58% open, and at 22 L/s, 64%.
-const street = "reservoir r 50\nnode a 0 48 60\nvalve v r a 100 2 0 100 10 50\n"
 
 fn with_tool(scene: fn()) {
   scenarios.run(main, autostart: false, files: [("net", street)], scene)
@@ -27,6 +25,12 @@ fn write_forecast(first: Moment, demands: [Int]) {
   var text = "hour,node,demand\n"
   for at, demand in demands { text.add("{first + 1h * at},a,{demand}\n") }
   write_file("forecast", text)
+}
+
+// The town's "node,demand" rows, at a percentage of its evening demands.
+fn town_rows(percent: Int) -> List<Text> {
+  nodes = ["station", "market", "harbour", "school", "heights"]
+  List.filled_by(nodes.size, at => "{nodes[at]},{evening[at] * F64(percent) / 100.0}")
 }
 
 fn log_text() -> Text { read_file("log") else "" }
@@ -133,9 +137,7 @@ test "after a late --from, a valve doesn't move two steps within seconds" with s
     move_clock(first + 59m + 56s - Clock.now())
     var text = "hour,node,demand\n"
     for start in [first, first + 1h] {
-      for row in ["station,3.2", "market,19.2", "harbour,12.8", "school,9.6", "heights,6.4"] {
-        text.add("{start},{row}\n")
-      }
+      for row in town_rows(160) { text.add("{start},{row}\n") }
     }
 
     write_file("forecast", text)
@@ -586,11 +588,7 @@ test "a later hour isn't ok if a node that's cut off has a demand in it" with sc
 
 test "looking three hours ahead balances the town's whole night" with scenarios {
   with_tool(() => {
-    shares = [("station", 2), ("market", 12), ("harbour", 8), ("school", 6), ("heights", 4)]
-    hours = [160, 150, 130, 100, 70, 50, 45, 45, 60, 100, 160].map(percent => {
-      shares.map(((node, share)) => "{node},{F64(share * percent) / 100.0}")
-    })
-
+    hours = [160, 150, 130, 100, 70, 50, 45, 45, 60, 100, 160].map(percent => town_rows(percent))
     ran = rehearse(town, hours, "--hours 11 --look-ahead 3")
     expect ran == shown(0, """
       2027-01-07 22:00 +0000  balanced, 2 valves moved, 22.415 kWh
@@ -1270,16 +1268,16 @@ test "any run of evenings resumes where the last real one ended" (evenings: [Eve
     with scenarios {
   with_tool(() => {
     var left: Text? = none
-    for evening in evenings {
-      _ = forecast_tonight(evening.demands.map(demand => Int(demand)))
+    for tonight in evenings {
+      _ = forecast_tonight(tonight.demands.map(demand => Int(demand)))
       earlier_moves = moves_logged().size
       var command = "net forecast log --hours 2"
-      if evening.is_rehearsal { command.add(" --rehearse") }
-      if evening.resumes { command.add(" --resume") }
+      if tonight.is_rehearsal { command.add(" --rehearse") }
+      if tonight.resumes { command.add(" --resume") }
       process = start_command(command)
       expect process.wait_for_exit(2h) is some(0 | 1)
 
-      resumed = if evening.resumes { copy left } else { none }
+      resumed = if tonight.resumes { copy left } else { none }
       expect process.stdout().lines().filter_map(line => line.strip_prefix("  Resumed: v ")).first()
         == resumed
       var opening: Text = copy resumed else "50%"
@@ -1289,7 +1287,7 @@ test "any run of evenings resumes where the last real one ended" (evenings: [Eve
         opening = copy move.last_bytes(3)
       }
 
-      if not evening.is_rehearsal { left = opening }
+      if not tonight.is_rehearsal { left = opening }
     }
   })
 }

@@ -1,9 +1,12 @@
-fn valve(min_opening: Opening, max_opening: Opening, hourly_step: Opening) -> Valve {
-  Valve { name: "v", min_opening, max_opening, hourly_step }
-}
+import ./samples { plain_valve }
 
 test "it counts through the settings, within each valve's step and limits" {
-  valves = [valve(0, 100, 1), valve(30, 30, 5), valve(10, 90, 0), valve(89, 90, 5)]
+  valves = [
+    plain_valve(0, 100, 1),
+    plain_valve(30, 30, 5),
+    plain_valve(10, 90, 0),
+    plain_valve(89, 90, 5),
+  ]
   held: List<Opening> = [50, 30, 40, 90]
   expect all_settings(valves, held) == [
     [49, 30, 40, 89],
@@ -21,5 +24,9 @@ test "with no valves, there's one setting" {
 }
 
 test "many valves don't overflow the count" {
-  expect not has_at_most(List.filled(100, valve(0, 100, 100)), List.filled(100, Opening(50)), 5000)
+  expect not has_at_most(
+    List.filled(100, plain_valve(0, 100, 100)),
+    List.filled(100, Opening(50)),
+    5000,
+  )
 }

@@ -1,15 +1,16 @@
+import ./samples { street }
 import ./session { Session }
 
-// At 20 L/s, the node needs the valve to be 58% open, and at 22 L/s, 64%.
-const street = "reservoir r 50\nnode a 0 48 60\nvalve v r a 100 2 0 70 10 50\n"
+// Its valve opens to 70% at most.
+const limited_street: Text = street.replace("0 100 10 50", "0 70 10 50")
 
 fn plan_for(demands: [F64?]) -> Plan {
   forecasts = demands.map(demand => demand.map(litres => List.filled(1, litres)))
-  Plan.new(Session.load(street).network, [50], forecasts)
+  Plan.new(Session.load(limited_street).network, [50], forecasts)
 }
 
 fn Plan.takes(edit self, hour: Size, opening: Opening) -> Bool {
-  var session = Session.load(street)
+  var session = Session.load(limited_street)
   demands = @forecasts[hour] else panic("the hour has a forecast")
   trial = session.solve([opening], demands) else panic("the solver is up")
   @add(Leg { hour, trial })

@@ -1,11 +1,10 @@
 import clock { FakeClock }
 import sim
-import ./flaky { Fault, FlakySolver, Process, SolverProcess, town }
+import ./flaky { Fault, FlakySolver, Process, SolverProcess }
+import ./samples { evening, town }
 import ./solver { Solver }
 
 with Process = SolverProcess {}, Solver = FlakySolver {}
-
-const evening: List<F64> = [2.0, 12.0, 8.0, 6.0, 4.0]
 
 test "the valves open a step an hour, as long as that saves energy" {
   var session = Session.load(town)

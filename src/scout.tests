@@ -1,12 +1,10 @@
 import clock { FakeClock }
 import sim
 import ./flaky { FlakySolver, Process, SolverProcess }
+import ./samples { street }
 import ./solver { Solver }
 
 with Process = SolverProcess {}, Solver = FlakySolver {}
-
-// At 20 L/s, the node needs the valve to be 58% open, and at 22 L/s, 64%.
-const street = "reservoir r 50\nnode a 0 48 60\nvalve v r a 100 2 0 100 10 50\n"
 
 fn scout_for(session: Session, time_limit: Duration = 15m, hour_start: Moment? = none) -> Scout {
   Scout.new(Search.new(session, [20.0], time_limit), [[20.0], [22.0]], hour_start)

@@ -1,11 +1,10 @@
 import sim
-import ./flaky { FlakySolver, Process, SlowSolver, SolverProcess, town }
+import ./flaky { FlakySolver, Process, SlowSolver, SolverProcess }
 import ./network { Move }
+import ./samples { evening, town }
 import ./solver { Model, Solver }
 
 with Process = SolverProcess {}, Solver = FlakySolver {}
-
-const evening: List<F64> = [2.0, 12.0, 8.0, 6.0, 4.0]
 
 fn searched(file: Str, demands: [F64], time_limit: Duration = 1h) -> Search {
   var session = Session.load(file)

@@ -1,13 +1,12 @@
 import sim
-import ./flaky { Fault, FlakySolver, Process, SolverProcess, town }
+import ./flaky { Fault, FlakySolver, Process, SolverProcess }
+import ./samples { evening, town }
 
 with Process = SolverProcess {}, Solver = FlakySolver {}
 
-const demands: List<F64> = [2.0, 12.0, 8.0, 6.0, 4.0]
-
 // Returns false if the solver couldn't try the setting.
 fn Session.move_to(edit self, setting: [Opening]) -> Bool {
-  trial = @solve(setting, demands) else return false
+  trial = @solve(setting, evening) else return false
   @apply(trial, none)
   true
 }
@@ -27,10 +26,10 @@ const two_changes: List<List<Move>> = [
 
 test "after a crash, the changes are replayed in order and the answer is the same" {
   var session = started()
-  expected = session.solve([17, 27], demands)?.solution
+  expected = session.solve([17, 27], evening)?.solution
 
   Process.plan([each(:died_idle, :crashes_before, :crashes_after)])
-  expect session.solve([17, 27], demands)?.solution == expected and expected is not none
+  expect session.solve([17, 27], evening)?.solution == expected and expected is not none
   expect Process.accepted() == two_changes and session.model.openings() == [16, 27]
   expect session.recoveries == 1
 }
@@ -39,14 +38,14 @@ test "a crash at any point of a replay starts it again" {
   var session = started()
   calm = List.filled(each(0..4), Fault.nothing)
   Process.plan([Fault.crashes_before] + calm + [each(Fault.died_idle, Fault.crashes_after)])
-  expect session.solve([17, 27], demands) is not none
+  expect session.solve([17, 27], evening) is not none
   expect Process.accepted() == two_changes
 }
 
 test "a setting that always crashes the solver is given up, with the valves restored" {
   var session = started()
   Process.make_hard([17, 27])
-  expect session.solve([17, 27], demands) is none
+  expect session.solve([17, 27], evening) is none
   expect Process.accepted() == two_changes
 }
 
@@ -71,7 +70,7 @@ test "a solver that stays down is restored when it does come back" {
   expect session.move_to([16, 28]) fails SolverDown {}
 
   Process.set_down(false)
-  expect session.solve([16, 28], demands) is not none
+  expect session.solve([16, 28], evening) is not none
   expect Process.accepted() == two_changes
 }
 
@@ -89,7 +88,7 @@ test "a solver that comes back with other openings isn't used" {
   Process.restart()
   for _ in 0..2 { Process.accept([Move { valve: 0, to: 70 }]) }
   expect session.recover() fails SolverDown {}
-  expect session.solve([16, 28], demands) fails SolverDown {}
+  expect session.solve([16, 28], evening) fails SolverDown {}
 }
 
 test "resumed openings may be many steps from the file's, and are replayed after a crash" {
@@ -101,7 +100,7 @@ test "resumed openings may be many steps from the file's, and are replayed after
   expect session.move_to([70, 27])
 
   Process.plan([:crashes_before])
-  expect session.solve([70, 28], demands) is not none
+  expect session.solve([70, 28], evening) is not none
   expect session.model.openings() == [70, 27] and Process.accepted() == session.journal.changes
 }
 
@@ -133,6 +132,6 @@ test "whatever crashes, the solver holds just what was applied" (
   }
 
   Process.plan([])
-  expect session.solve(applied, demands) is not none
+  expect session.solve(applied, evening) is not none
   expect session.model.openings() == applied and Process.accepted() == session.journal.changes
 }

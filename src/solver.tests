@@ -4,9 +4,8 @@ import random
 import sim
 import tasks
 import ./network { Node, Valve }
+import ./samples { evening, town }
 import ./supply { find_cut_off }
-
-const town: Str = embed "../example/town.net"
 
 fn load_error(file: Str) -> Text {
   _ = Model.load(file) catch e { return e.message }
@@ -308,14 +307,13 @@ test "a long main is solved quickly, however its nodes are listed" {
 
 test "a change that's accepted is held, and solved as its trial was" {
   model = Model.load(town)
-  demands = [2.0, 12.0, 8.0, 6.0, 4.0]
   moves = [Move { valve: 1, to: 30 }]
-  trial = model.solve(0, moves, demands)
-  expect trial != model.solve(0, [], demands)
+  trial = model.solve(0, moves, evening)
+  expect trial != model.solve(0, [], evening)
 
   model.set_valves(0, moves)
   expect model.openings() == [20, 30] and model.change_count() == 1
-  expect model.solve(1, [], demands) == trial
+  expect model.solve(1, [], evening) == trial
 }
 
 test "a valve can be set to either of its limits" {

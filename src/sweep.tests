@@ -1,12 +1,9 @@
 import random
-
-fn valve(min_opening: Opening, max_opening: Opening, hourly_step: Opening) -> Valve {
-  Valve { name: "v", min_opening, max_opening, hourly_step }
-}
+import ./samples { plain_valve }
 
 fn drawn_valve(edit rng: random.Rng) -> Valve {
   least = rng.below(3)
-  valve(least, least + rng.below(6), rng.below(3))
+  plain_valve(least, least + rng.below(6), rng.below(3))
 }
 
 fn all_settings(valves: [Valve]) -> List<List<Opening>> {
@@ -60,10 +57,16 @@ test "a route is found just when there is one, and from the earliest start" (see
 
 test "where the valves can stand still, nothing else is asked about" {
   var asked = 0
-  route = find_route([valve(0, 100, 10), valve(0, 100, 10)], [50, 50], [[55, 45]], 13, (_, _) => {
-    asked += 1
-    true
-  })
+  route = find_route(
+    [plain_valve(0, 100, 10), plain_valve(0, 100, 10)],
+    [50, 50],
+    [[55, 45]],
+    13,
+    (_, _) => {
+      asked += 1
+      true
+    },
+  )
 
   expect route == List.filled(13, [55, 45]) and asked == 13
 }
