@@ -7,44 +7,18 @@ import sim
 import ./flaky { SlowSolver }
 import ./network { Move }
 import ./samples { evening, hillside, street, town }
+import ./scenes/helpers {
+  Demand, Rows, at_ten, forecast_street, forecast_tonight, full_hour_from, log_text, moves_logged,
+  none_works, printed, rehearse, resumed_at, start_evening, ten_at_night, town_rows, with_tool,
+  write_forecast,
+}
 import ./solver { Model, Solution }
 
-fn with_tool(scene: fn()) {
-  scenarios.run(main, autostart: false, files: [("net", street)], scene)
-}
-
-// Writes a forecast that begins with the next full hour, half an hour from now.
-fn forecast_tonight(demands: [Int]) -> Moment {
-  first = next_full_hour(Clock.now(), Zone.new_utc()) + 1h
-  move_clock(first - 30m - Clock.now())
-  write_forecast(first, demands)
-  first
-}
-
-fn write_forecast(first: Moment, demands: [Int]) {
-  var text = "hour,node,demand\n"
-  for at, demand in demands { text.add("{first + 1h * at},a,{demand}\n") }
-  write_file("forecast", text)
-}
-
-// The town's "node,demand" rows, at a percentage of its evening demands.
-fn town_rows(percent: Int) -> List<Text> {
-  nodes = ["station", "market", "harbour", "school", "heights"]
-  List.filled_by(nodes.size, at => "{nodes[at]},{evening[at] * F64(percent) / 100.0}")
-}
-
-fn log_text() -> Text { read_file("log") else "" }
-
-fn moves_logged() -> List<Text> {
-  log_text().lines().filter_map(line => line.strip_prefix("  valve v  ").map(move => "{move}"))
-}
-
 const rehearsal = "net forecast log --rehearse --from 2027-01-07T23:00:00+01:00 --hours 3"
-const two_hours = "hour,node,demand\n2027-01-07T22:00:00Z,a,20\n2027-01-07T23:00:00Z,a,40\n"
 
 test "a night's log has each hour's moves and pressures" with scenarios {
   with_tool(() => {
-    write_file("forecast", two_hours)
+    forecast_street(ten_at_night(), [20, 40])
     ran = run_command(rehearsal)
     expect ran.exit_code == 1 and ran.stderr == ""
     expect log_text() == """
@@ -72,7 +46,7 @@ test "it waits for each hour, and reads the forecast again" with scenarios {
     wait(2m)
     expect moves_logged() == ["50% -> 58%"]
 
-    write_forecast(first, [20, 22])
+    forecast_street(first, [20, 22])
     wait(58m)
     expect moves_logged().size == 1
     expect process.wait_for_exit(2m) == 0
@@ -88,7 +62,7 @@ test "a forecast that's missing costs only that hour" with scenarios {
     wait(hour)
     expect process.stderr().contains("warning") and log_text().contains("no such file")
 
-    write_forecast(first, [20, 20])
+    forecast_street(first, [20, 20])
     wait(hour)
     expect moves_logged() == ["50% -> 58%"] and process.exit_code() is none
     process.signal(:term)
@@ -98,7 +72,8 @@ test "a forecast that's missing costs only that hour" with scenarios {
 
 test "a last row with no line break is a warning, and costs only its hour" with scenarios {
   with_tool(() => {
-    write_file("forecast", two_hours.trim_suffix("0\n"))
+    forecast_street(ten_at_night(), [20, 40])
+    write_file("forecast", (read_file("forecast") else "").trim_suffix("0\n"))
     expect run_command(rehearsal).stderr
       == "rebalancer: warning: forecast: its last row has no line break, so it won't be used\n"
     expect moves_logged() == ["50% -> 58%"]
@@ -133,14 +108,9 @@ const too_late = "UNBALANCED, no valve moved: it was too late in the hour to mov
 
 test "after a late --from, a valve doesn't move two steps within seconds" with scenarios {
   with_tool(() => {
-    first = forecast_tonight([])
+    first = start_evening()
     move_clock(first + 59m + 56s - Clock.now())
-    var text = "hour,node,demand\n"
-    for start in [first, first + 1h] {
-      for row in town_rows(160) { text.add("{start},{row}\n") }
-    }
-
-    write_file("forecast", text)
+    write_forecast([first], List.filled(2, town_rows(160)))
     write_file("town", town)
     expect start_command("town forecast log --from {first} --hours 2").wait_for_exit(1m) == 1
     expect log_text().lines().filter(line => line.contains("valve east"))
@@ -321,7 +291,7 @@ test "two commands that share a log lose no entry" with scenarios {
 
 test "a mistake at the start exits with 2" with scenarios {
   with_tool(() => {
-    write_file("forecast", two_hours)
+    forecast_street(ten_at_night(), [20, 40])
     write_file("bad", "node a 0 20\n")
     for (arguments, message) in [
       ("bad forecast log", "bad: line 1: the maximum pressure is missing"),
@@ -356,28 +326,6 @@ test "the night starts on a full hour of local time" {
   expect next_full_hour(now + 20m, india) == now + 20m
 }
 
-// Rehearses a network from 22:00, with a list of "node,demand" rows for each hour.
-fn rehearse(network: Str, hours: [List<Text>], options: Str? = none) -> CommandResult {
-  first = time.parse("2027-01-07T22:00:00Z") else panic("that's a time")
-  var text = "hour,node,demand\n"
-  for at, rows in hours {
-    for row in rows { text.add("{first + 1h * at},{row}\n") }
-  }
-
-  write_file("a.net", network)
-  write_file("forecast", text)
-  run_command("a.net forecast log --rehearse --from {first} {options else "--hours {hours.size}"}")
-}
-
-fn printed(exit_code: u8, headlines: [Str]) -> CommandResult {
-  var stdout = "Rehearsing a.net from 2027-01-07 22:00 +0000\n"
-  hours = ["2027-01-07 22:00", "2027-01-07 23:00", "2027-01-08 00:00"]
-  for at, headline in headlines { stdout.add("{hours[at]} +0000  {headline}\n") }
-  CommandResult { exit_code, stdout }
-}
-
-const none_works = "UNBALANCED, no valve moved: no setting tried holds every node in its band"
-
 // The hill gives the school 72 m through `feed`, which is 10% open and may shut.
 fn school(town_band: Str, school_band: Str, link_limits: Str) -> Text {
   """
@@ -394,7 +342,7 @@ fn school(town_band: Str, school_band: Str, link_limits: Str) -> Text {
 test "a node with no demand isn't cut off to bring it into its band" with scenarios {
   with_tool(() => {
     ran = rehearse(school("30 70", "25 65", "0 0 0 0"), [["town,20", "school,0"]])
-    expect ran == printed(1, [none_works])
+    expect ran == printed(1, "{at_ten}  {none_works}")
     expect log_text().contains("  node school  72.00 m  (25 to 65) HIGH\n")
   })
 }
@@ -403,7 +351,7 @@ test "a node with no minimum and no demand may be cut off, whatever its maximum"
   with_tool(() => {
     band = each("0 65", "0 1")
     ran = rehearse(school("30 70", band, "0 0 0 0"), [["town,20", "school,0"]])
-    expect ran == printed(0, ["balanced, 1 valve moved, 21.800 kWh"])
+    expect ran == printed(0, "{at_ten}  balanced, 1 valve moved, 21.800 kWh")
     expect log_text().contains("  valve feed  10% -> 0%\n")
     expect log_text().contains("  node school  cut off  ({band.replace(" ", " to ")})\n")
   })
@@ -412,7 +360,7 @@ test "a node with no minimum and no demand may be cut off, whatever its maximum"
 test "a valve may shut if water still comes backwards through another" with scenarios {
   with_tool(() => {
     ran = rehearse(school("30 60.6", "25 60", "0 80 10 10"), [["town,20", "school,0"]])
-    expect ran == printed(0, ["balanced, 1 valve moved, 21.800 kWh"])
+    expect ran == printed(0, "{at_ten}  balanced, 1 valve moved, 21.800 kWh")
     expect log_text().contains("  valve feed  10% -> 0%\n") and not log_text().contains("cut off")
   })
 }
@@ -426,8 +374,10 @@ test "a district that starts cut off has its valve opened" with scenarios {
       valve feed hill school 100 8 0 80 10 0
       pipe spur school field 200 100 110
       """
-    expect rehearse(network, [["school,0", "field,0"], ["school,0", "field,0"]])
-      == printed(0, ["balanced, 1 valve moved, 0.000 kWh", "balanced, 0 valves moved, 0.000 kWh"])
+    expect rehearse(network, [["school,0", "field,0"], ["school,0", "field,0"]]) == printed(0, """
+      2027-01-07 22:00 +0000  balanced, 1 valve moved, 0.000 kWh
+      2027-01-07 23:00 +0000  balanced, 0 valves moved, 0.000 kWh
+      """)
     expect log_text().contains("  valve feed  0% -> 1%\n")
   })
 }
@@ -435,9 +385,11 @@ test "a district that starts cut off has its valve opened" with scenarios {
 test "a node that's shut off on purpose is low in an hour with any demand" with scenarios {
   with_tool(() => {
     network = "reservoir hill 92\nnode school 20 0 80\nvalve feed hill school 100 8 0 0 0 0\n"
-    balanced = "balanced, 0 valves moved, 0.000 kWh"
-    expect rehearse(network, [["school,0"], ["school,0.00001"], ["school,0"]])
-      == printed(1, [balanced, none_works, balanced])
+    expect rehearse(network, [["school,0"], ["school,0.00001"], ["school,0"]]) == printed(1, """
+      2027-01-07 22:00 +0000  balanced, 0 valves moved, 0.000 kWh
+      2027-01-07 23:00 +0000  {none_works}
+      2027-01-08 00:00 +0000  balanced, 0 valves moved, 0.000 kWh
+      """)
     expect log_text().lines().filter(line => line.starts_with("  node")) == [
       "  node school  cut off  (0 to 80)",
       "  node school  cut off  (0 to 80) LOW",
@@ -457,7 +409,7 @@ test "water doesn't reach a node backwards through a pump" with scenarios {
       pump boost inlet town 10 30 75
       pipe main hill town 500 200 110
       """
-    expect rehearse(network, [["inlet,0", "town,10"]]) == printed(1, [none_works])
+    expect rehearse(network, [["inlet,0", "town,10"]]) == printed(1, "{at_ten}  {none_works}")
     expect log_text().contains("  node inlet  cut off  (5 to 60) LOW\n")
   })
 }
@@ -476,9 +428,9 @@ fn idle_town(band: Str) -> Text {
 test "an idle district behind a shut valve has only its pump's pressure" with scenarios {
   with_tool(() => {
     demand = each("0", "0.00001", "0.001")
-    expect rehearse(idle_town("70 75"), [["town,{demand}"]]) == printed(1, [none_works])
+    expect rehearse(idle_town("70 75"), [["town,{demand}"]]) == printed(1, "{at_ten}  {none_works}")
     expect rehearse(idle_town("50 70"), [["town,{demand}"]])
-      == printed(0, ["balanced, 1 valve moved, 17.440 kWh"])
+      == printed(0, "{at_ten}  balanced, 1 valve moved, 17.440 kWh")
     expect log_text().ends_with("  valve feed  5% -> 0%\n  node town  64.67 m  (50 to 70)\n")
   })
 }
@@ -495,21 +447,17 @@ test "an idle district gets no pressure backwards through a booster" with scenar
       valve feed hill town 100 8 5 80 5 30
       """
     expect rehearse(network, [["yard,0", "town,10"]])
-      == printed(0, ["balanced, 0 valves moved, 20.056 kWh"])
+      == printed(0, "{at_ten}  balanced, 0 valves moved, 20.056 kWh")
     expect log_text().contains("  node yard  64.67 m  (50 to 70)\n")
   })
 }
 
-fn shown(exit_code: u8, lines: Str) -> CommandResult {
-  CommandResult { exit_code, stdout: "Rehearsing a.net from 2027-01-07 22:00 +0000\n{lines}\n" }
-}
-
-const falling: List<List<Text>> = [["town,40"], ["town,40"], ["town,35"], ["town,30"]]
+const falling: List<Rows> = [["town,40"], ["town,40"], ["town,35"], ["town,30"]]
 
 test "looking ahead pays a little to stay within reach of a fall in demand" with scenarios {
   with_tool(() => {
     ran = rehearse(hillside, falling, "--hours 4 --look-ahead 2")
-    expect ran == shown(0, """
+    expect ran == printed(0, """
       2027-01-07 22:00 +0000  balanced, 1 valve moved, 23.007 kWh
         Ahead: 23:00 ok, 00:00 ok
       2027-01-07 23:00 +0000  balanced, 1 valve moved, 22.900 kWh (0.418 above the cheapest)
@@ -525,7 +473,7 @@ test "looking ahead pays a little to stay within reach of a fall in demand" with
 test "looking one hour ahead can see a fall too late" with scenarios {
   with_tool(() => {
     ran = rehearse(hillside, falling, "--hours 4 --look-ahead 1")
-    expect ran == shown(1, """
+    expect ran == printed(1, """
       2027-01-07 22:00 +0000  balanced, 1 valve moved, 23.007 kWh
         Ahead: 23:00 ok
       2027-01-07 23:00 +0000  balanced, 1 valve moved, 22.482 kWh
@@ -545,7 +493,7 @@ test "a plan goes on past an hour that it can't balance, and one with no forecas
       [["town,40"], ["town,200"], [], ["town,30"]],
       "--hours 4 --look-ahead 3",
     )
-    expect ran == shown(1, """
+    expect ran == printed(1, """
       2027-01-07 22:00 +0000  balanced, 1 valve moved, 23.446 kWh (0.439 above the cheapest)
         Ahead: 23:00 at risk, 00:00 no forecast, 01:00 ok
       2027-01-07 23:00 +0000  UNBALANCED, no valve moved: no setting tried holds every node in its band
@@ -564,7 +512,7 @@ test "a plan looks past --hours, and puts a nearer hour first" with scenarios {
       [["town,40"], ["town,30"], ["town,55"], ["town,55"]],
       "--hours 1 --look-ahead 3",
     )
-    expect ran == shown(0, """
+    expect ran == printed(0, """
       2027-01-07 22:00 +0000  balanced, 1 valve moved, 23.446 kWh (0.439 above the cheapest)
         Ahead: 23:00 ok, 00:00 at risk, 01:00 at risk
       """)
@@ -579,7 +527,7 @@ test "a later hour isn't ok if a node that's cut off has a demand in it" with sc
       [["school,0"], ["school,0.0001"], ["school,0"]],
       "--hours 1 --look-ahead 2",
     )
-    expect ran == shown(0, """
+    expect ran == printed(0, """
       2027-01-07 22:00 +0000  balanced, 0 valves moved, 0.000 kWh
         Ahead: 23:00 at risk, 00:00 ok
       """)
@@ -590,7 +538,7 @@ test "looking three hours ahead balances the town's whole night" with scenarios 
   with_tool(() => {
     hours = [160, 150, 130, 100, 70, 50, 45, 45, 60, 100, 160].map(percent => town_rows(percent))
     ran = rehearse(town, hours, "--hours 11 --look-ahead 3")
-    expect ran == shown(0, """
+    expect ran == printed(0, """
       2027-01-07 22:00 +0000  balanced, 2 valves moved, 22.415 kWh
         Ahead: 23:00 ok, 00:00 ok, 01:00 ok
       2027-01-07 23:00 +0000  balanced, 2 valves moved, 21.368 kWh
@@ -646,7 +594,7 @@ test "each hour plans by the forecast as it then reads, and a late one has no ti
     move_clock(first + 26m - Clock.now())
     process = start_command("net forecast log --from {first} --hours 2 --look-ahead 1")
     wait(1m)
-    write_forecast(first, [20, 22, 24])
+    forecast_street(first, [20, 22, 24])
     expect process.wait_for_exit(1h) == 0 and moves_logged() == ["50% -> 58%", "58% -> 64%"]
     plans = log_text().lines().filter(line => line.starts_with("  Ahead: "))
     expect plans.map(line => copy line["  Ahead: 00:00 ".size..]) == ["unknown", "ok"]
@@ -660,13 +608,13 @@ test "four valves, with too many settings to sweep, all get ready for a later ho
       network.add("node {node} 20 40 60\nvalve feed_{node} hill {node} 100 8 1 80 5 {opening}\n")
     }
 
-    hours: List<List<Text>> = [
+    hours: List<Rows> = [
       ["a,10", "b,8", "c,10", "d,8"],
       ["a,9", "b,9", "c,9", "d,9"],
       ["a,5", "b,16", "c,5", "d,16"],
     ]
 
-    expect rehearse(network, hours, "--hours 3 --look-ahead 2") == shown(0, """
+    expect rehearse(network, hours, "--hours 3 --look-ahead 2") == printed(0, """
       2027-01-07 22:00 +0000  balanced, 4 valves moved, 0.000 kWh
         Ahead: 23:00 ok, 00:00 ok
       2027-01-07 23:00 +0000  balanced, 4 valves moved, 0.000 kWh
@@ -707,14 +655,15 @@ test "a night resumes at the last real run's last move, however often it's rehea
     with scenarios {
   with_tool(() => {
     write_file("log", last_night)
-    busy: List<List<Text>> = [["town,60"], ["town,60"]]
+    busy: List<Rows> = [["town,60"], ["town,60"]]
     for _ in 0..2 {
-      expect rehearse(hillside, busy, "--hours 2 --resume") == shown(0, """
+      expect rehearse(hillside, busy, "--hours 2 --resume") == printed(0, """
           Resumed: feed 35%
         2027-01-07 22:00 +0000  balanced, 1 valve moved, 24.894 kWh
         2027-01-07 23:00 +0000  balanced, 1 valve moved, 24.380 kWh
         """)
-      expect rehearse(hillside, busy) == printed(1, [none_works, none_works])
+      expect rehearse(hillside, busy)
+        == printed(1, "{at_ten}  {none_works}\n2027-01-07 23:00 +0000  {none_works}")
     }
 
     expect log_text().count("Rehearsing a.net from 2027-01-07 22:00 +0000\n  Resumed: feed 35%\n")
@@ -770,8 +719,8 @@ test "valves that didn't move resume at their run's own Resumed line" with scena
 
         """,
     )
-    hours: List<List<Text>> = [["town,55"], ["town,45"], ["town,40"]]
-    expect rehearse(network, hours, "--hours 1 --resume --look-ahead 2") == shown(0, """
+    hours: List<Rows> = [["town,55"], ["town,45"], ["town,40"]]
+    expect rehearse(network, hours, "--hours 1 --resume --look-ahead 2") == printed(0, """
         Resumed: west 30%, east 12%, bypass 7%
       2027-01-07 22:00 +0000  balanced, 1 valve moved, 23.627 kWh
         Ahead: 23:00 ok, 00:00 ok
@@ -794,14 +743,15 @@ test "a last run that moved nothing left the valves at the file's openings" with
         """,
     )
     expect rehearse(hillside, [["town,40"]], "--hours 1 --resume")
-      == shown(0, "  Resumed: feed 20%\n2027-01-07 22:00 +0000  {one_move}")
+      == printed(0, "  Resumed: feed 20%\n{at_ten}  {one_move}")
   })
 }
 
 test "without a log, or a real run in it, there's no Resumed line" with scenarios {
   with_tool(() => {
     for _ in 0..2 {
-      expect rehearse(hillside, [["town,40"]], "--hours 1 --resume") == printed(0, [one_move])
+      expect rehearse(hillside, [["town,40"]], "--hours 1 --resume")
+        == printed(0, "{at_ten}  {one_move}")
     }
   })
 }
@@ -812,7 +762,7 @@ test "a network without valves has no Resumed line" with scenarios {
   with_tool(() => {
     write_file("log", "Balancing a.net from 2027-01-06 22:00 +0000\n")
     expect rehearse(no_valves, [["town,4"]], "--hours 1 --resume")
-      == printed(0, ["balanced, 0 valves moved, 0.000 kWh"])
+      == printed(0, "{at_ten}  balanced, 0 valves moved, 0.000 kWh")
   })
 }
 
@@ -865,11 +815,6 @@ test "one command line serves each evening, and each restart after a power cut" 
   })
 }
 
-// The second line that a rehearsal prints.
-fn resumed_at() -> Text {
-  run_command("net forecast log --rehearse --hours 1 --resume").stdout.lines()[1]
-}
-
 // The rehearsal may stop at the very hour, and the very opening, that the real run has reached.
 test "a rehearsal during the night doesn't change where the next run resumes" with scenarios {
   with_tool(() => {
@@ -880,7 +825,7 @@ test "a rehearsal during the night doesn't change where the next run resumes" wi
       "net forecast log --rehearse --from {first} --hours {each(1..=3)}{each("", " --resume")}"
     )
     expect process.wait_for_exit(2h) == 0 and resumed_at() == "  Resumed: v 64%"
-    expect log_text().count("\nStill balancing net from {label(first, Zone.new_utc())}\n") == 1
+    expect log_text().count("\nStill balancing net from {helpers.label(first)}\n") == 1
   })
 }
 
@@ -933,7 +878,7 @@ test "a run says who it is in a log that's been rotated, and is resumed from the
     wait(1m)
     if each(true, false) { remove_file("log") } else { write_file("log", "") }
     expect process.wait_for_exit(1h) == 0
-    expect log_text().starts_with("Still balancing net from {label(first, Zone.new_utc())}\n")
+    expect log_text().starts_with("Still balancing net from {helpers.label(first)}\n")
     expect resumed_at() == "  Resumed: v 58%"
   })
 }
@@ -949,6 +894,8 @@ type Mishap =
   | disk_full
 
 data TroubledHour { mishaps: [Mishap?; 2], demands: [Demand; 2] }
+
+fn TroubledHour.rows(self) -> Rows { ["a,{@demands[0]}", "b,{@demands[1]}"] }
 
 const two_streets: Text = "{street}node b 0 48 60\nvalve w r b 100 2 0 100 10 50\n"
 const older_log = "Balancing net from 1999-01-06 22:00 +0000\n  Resumed: v 61%, w 55%\n"
@@ -978,15 +925,8 @@ test "whatever befalls the log, the run's next entry makes it resume exactly" (
 ) with scenarios {
   set_time_limit(120s)
   with_tool(() => {
-    first = forecast_tonight([])
-    var text = "hour,node,demand\n"
-    for at, troubled in hours {
-      text.add(
-        "{first + 1h * at},a,{troubled.demands[0]}\n{first + 1h * at},b,{troubled.demands[1]}\n"
-      )
-    }
-
-    write_file("forecast", text)
+    first = start_evening()
+    write_forecast([first], hours.map(troubled => troubled.rows()))
     write_file("net", two_streets)
     for name in ["log", "calm"] { write_file(name, older_log) }
     options = "--from {first} --hours 3{if resumes { " --resume" } else { "" }}"
@@ -1074,10 +1014,8 @@ test "a later real run clears an overlap, and headings without entries are harml
       + moved("07 22", 20, 25)
       + "Seen, AB\nRehearsing a.net from 2027-01-0\n{still("07 22")}{moved("07 23", 25, 30)}"
     write_file("log", "{lost}{overlap}{last}Rehearsing this gave the same. AB\n")
-    expect rehearse(hillside, [["town,45"]], "--hours 1 --resume") == shown(
-      0,
-      "  Resumed: feed 30%\n2027-01-07 22:00 +0000  balanced, 1 valve moved, 22.869 kWh",
-    )
+    expect rehearse(hillside, [["town,45"]], "--hours 1 --resume")
+      == printed(0, "  Resumed: feed 30%\n{at_ten}  balanced, 1 valve moved, 22.869 kWh")
   })
 }
 
@@ -1088,7 +1026,7 @@ test "after the clock is set back, a resumed run takes no second step in any hou
     first = forecast_tonight([20, 22])
     expect start_command("net forecast log --hours 2").wait_for_exit(2h) == 0
     move_clock(first + 5m - Clock.now())
-    write_forecast(first, [24, 24, 24])
+    forecast_street(first, [24, 24, 24])
     process = start_command("net forecast log --resume --from {first} --hours 3")
     expect process.wait_for_exit(3h) == 1 and process.stdout().count(already_moved) == 2
     expect moves_logged() == ["50% -> 58%", "58% -> 64%", "64% -> 69%"]
@@ -1106,19 +1044,15 @@ test "of any real runs, a resumed one takes no second step, and just an overlap 
   launches: [Launch; 4],
 ) with scenarios {
   with_tool(() => {
-    first = forecast_tonight([])
+    first = start_evening()
     move_clock(30m)
-    var text = "hour,node,demand\n", resumed = Set<Text>()
-    for at in -4..12 {
-      for minute in 1..=4 { text.add("{first + 1h * at + 1m * minute},town,60\n") }
-    }
-
-    write_file("forecast", text)
+    firsts = [1m, 2m, 3m, 4m].map(minutes => first - 4h + minutes)
+    write_forecast(firsts, List.filled(16, ["town,60"]))
     write_file("net", hillside.replace("50 60", "0 99"))
-    var processes = List<HostProcess>()
+    var processes = List<HostProcess>(), resumed = Set<Text>()
     for at, launch in launches {
-      from = next_full_hour(Clock.now() - 30m, Zone.new_utc()) + 1h * launch.waits + 1m * (at + 1)
-      if launch.resumes { resumed.add(" net from {label(from, Zone.new_utc())}") }
+      from = full_hour_from(Clock.now() - 30m) + 1h * launch.waits + 1m * (at + 1)
+      if launch.resumes { resumed.add(" net from {helpers.label(from)}") }
       options = "--from {from} --hours 3{if launch.resumes { " --resume" } else { "" }}"
       processes.push(start_command("net forecast log {options}"))
       wait(1h * launch.is_left_for + 5m + 10s, jumps: 300)  // Longer jumps would wake two together.
@@ -1193,7 +1127,7 @@ test "a rotated log still shows the hours that have had their step" with scenari
 
     remove_file("log")
     expect process.wait_for_exit(1h) == 0
-    write_forecast(first + 50m, [22])
+    forecast_street(first + 50m, [22])
     expect run_command("net forecast log --resume --from {first + 50m} --hours 1").stdout
       .ends_with(already_moved)
   })
@@ -1220,7 +1154,7 @@ test "a restart doesn't move a valve a second step in the same hour" with scenar
     expect start_command("net forecast log --hours 1").wait_for_exit(1h) == 0
     wait(10m)
     again = first + each(-5m, 0m, 10m)
-    write_forecast(again, [22, 22, 22])
+    forecast_street(again, [22, 22, 22])
     for _ in 0..2 {
       ran = run_command("net forecast log --resume --from {again} --hours 1")
       expect ran.exit_code == 1
@@ -1240,9 +1174,9 @@ test "a rehearsal's move doesn't use up an hour, and a rehearsal may try one aga
     move_clock(30m)
     tonight = "net forecast log --resume --from {first} --hours 1"
     expect run_command(tonight).exit_code == 0 and moves_logged().is_empty()
-    write_forecast(first, [20])
+    forecast_street(first, [20])
     for options in [" --rehearse", ""] { expect run_command("{tonight}{options}").exit_code == 0 }
-    write_forecast(first, [22])
+    forecast_street(first, [22])
     expect run_command("{tonight} --rehearse").exit_code == 0
     expect moves_logged() == ["50% -> 58%", "50% -> 58%", "58% -> 64%"]
   })
@@ -1260,7 +1194,6 @@ test "a restart may move a valve in the very next hour" with scenarios {
   })
 }
 
-type Demand = Int where 17 <= it <= 26
 data Evening { is_rehearsal: Bool, resumes: Bool, demands: [Demand; 2] }
 
 // The model reads only the moves that each command added to the log.
