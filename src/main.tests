@@ -1,20 +1,141 @@
-// These tests run the real main and the real solver, on a simulated machine and clock.
+// A plain night, its forecast, and mistakes at the start. scenes/ has the command's other tests.
+import sim
 import server/scenarios {
   CommandResult, HostProcess, hour, move_clock, power_loss, read_file, read_file_bytes, remove_file,
   run_command, set_disk_fault, start_command, wait, write_file,
 }
-import sim
-import ./flaky { SlowSolver }
-import ./network { Move }
-import ./samples { evening, hillside, street, town }
+import ./log_line
+import ./samples { hillside, street, town }
 import ./scenes/helpers {
   Demand, Rows, at_ten, forecast_street, forecast_tonight, full_hour_from, log_text, moves_logged,
   none_works, printed, rehearse, resumed_at, start_evening, ten_at_night, town_rows, with_tool,
   write_forecast,
 }
-import ./solver { Model, Solution }
 
 const rehearsal = "net forecast log --rehearse --from 2027-01-07T23:00:00+01:00 --hours 3"
+
+// The hill gives the school 72 m through `feed`, which is 10% open and may shut.
+fn school(town_band: Str, school_band: Str, link_limits: Str) -> Text {
+  """
+    reservoir works 10
+    reservoir hill 92
+    node town 12 {town_band}
+    node school 20 {school_band}
+    pump lift works town 40 50 75
+    valve feed hill school 100 8 0 80 10 10
+    valve link school town 100 8 {link_limits}
+    """
+}
+
+// The pump gives the town 64.67 m at no flow, and the hill gives it 80 m unless `feed` shuts.
+fn idle_town(band: Str) -> Text {
+  """
+    reservoir works 10
+    reservoir hill 92
+    node town 12 {band}
+    pump lift works town 40 50 75
+    valve feed hill town 100 8 0 80 5 5
+    """
+}
+
+const falling: List<Rows> = [["town,40"], ["town,40"], ["town,35"], ["town,30"]]
+
+// A real run on the hillside.
+const two_moves = """
+  Balancing a.net from 2027-01-06 22:00 +0000
+  2027-01-06 22:00 +0000  balanced, 1 valve moved, 23.928 kWh
+    Tried 11 settings.
+    valve feed  20% -> 25%
+    node town  55.44 m  (50 to 60)
+  2027-01-06 23:00 +0000  balanced, 1 valve moved, 24.273 kWh
+    Tried 11 settings.
+    valve feed  25% -> 30%
+    node town  54.43 m  (50 to 60)
+
+  """
+
+const last_night: Text = two_moves + """
+  2027-01-07 00:00 +0000  {none_works}
+    Tried 11 settings.
+    node town  63.61 m  (50 to 60) HIGH
+  2027-01-07 01:00 +0000  balanced, 1 valve moved, 23.739 kWh
+    Tried 11 settings.
+    valve feed  30% -> 35%
+    node town  55.97 m  (50 to 60)
+
+  """
+
+const one_move = "balanced, 1 valve moved, 23.007 kWh"
+
+const no_valves = "reservoir hill 62\nnode town 12 40 60\npipe main hill town 10 300 110\n"
+
+type Mishap =
+  | removed
+  | emptied
+  | cut(keep: u16)
+  | lost_start(size: u16)
+  | overwritten_at_same_size
+  | replaced_by_older_log
+  | rehearsed(resumes: Bool)
+  | disk_full
+
+data TroubledHour { mishaps: [Mishap?; 2], demands: [Demand; 2] }
+
+fn TroubledHour.rows(self) -> Rows { ["a,{@demands[0]}", "b,{@demands[1]}"] }
+
+const two_streets: Text = "{street}node b 0 48 60\nvalve w r b 100 2 0 100 10 50\n"
+const older_log = "Balancing net from 1999-01-06 22:00 +0000\n  Resumed: v 61%, w 55%\n"
+
+fn Mishap.happen(self) {
+  log = log_text()
+  match self {
+    :removed => if read_file("log") is not none { remove_file("log") }
+    :emptied => write_file("log", "")
+    :cut(keep) => write_file("log", log[..Int(keep) % (log.size + 1)])
+    :lost_start(size) => write_file("log", log[Int(size) % (log.size + 1)..])
+    :overwritten_at_same_size => write_file("log", "\n".repeat(log.size))
+    :replaced_by_older_log => write_file("log", older_log.replace("55%", "54%"))
+    :rehearsed(resumes) => {
+      _ = run_command(
+        "net forecast log --rehearse --hours 2{if resumes { " --resume" } else { "" }}"
+      )
+    }
+    :disk_full => {}  // It has to last until the hour's entry.
+  }
+}
+
+// An entry on the hillside, for an hour in January.
+fn moved(day_and_hour: Str, from: Int, to: Int) -> Text {
+  """
+    2027-01-{day_and_hour}:00 +0000  balanced, 1 valve moved, 23.385 kWh
+      Tried 11 settings.
+      valve feed  {from}% -> {to}%
+      node town  56.92 m  (50 to 60)
+
+    """
+}
+
+// Why the hillside can't be resumed from this log.
+fn refusal(log: Str) -> Text {
+  write_file("log", log)
+  ran = rehearse(hillside, [["town,45"]], "--hours 1 --resume")
+  expect ran.exit_code == 2 and ran.stdout == "" and log_text() == log
+  ran.stderr.trim_prefix("rebalancer: can't resume from log: ").trim_end()
+}
+
+fn real_heading(day_and_hour: Str) -> Text {
+  "Balancing a.net from 2027-01-{day_and_hour}:00 +0000\n"
+}
+
+fn still(day_and_hour: Str) -> Text { "Still b{real_heading(day_and_hour)[1..]}" }
+
+const already_moved = "an earlier run has already moved a valve in this hour\n"
+
+type FewHours = Int where 0 <= it <= 2
+type Sequel = left_running | stopped | clock_set_back
+data Launch { resumes: Bool, waits: FewHours, is_left_for: FewHours, sequel: Sequel }
+
+data Evening { is_rehearsal: Bool, resumes: Bool, demands: [Demand; 2] }
 
 test "a night's log has each hour's moves and pressures" with scenarios {
   with_tool(() => {
@@ -34,23 +155,6 @@ test "a night's log has each hour's moves and pressures" with scenarios {
 
       """
     expect ran.stdout.lines() == log_text().lines().filter(line => not line.starts_with(" "))
-  })
-}
-
-test "it waits for each hour, and reads the forecast again" with scenarios {
-  with_tool(() => {
-    first = forecast_tonight([20, 20])
-    process = start_command("net forecast log --hours 2")
-    wait(29m)
-    expect moves_logged().is_empty()
-    wait(2m)
-    expect moves_logged() == ["50% -> 58%"]
-
-    forecast_street(first, [20, 22])
-    wait(58m)
-    expect moves_logged().size == 1
-    expect process.wait_for_exit(2m) == 0
-    expect moves_logged() == ["50% -> 58%", "58% -> 64%"]
   })
 }
 
@@ -78,202 +182,6 @@ test "a last row with no line break is a warning, and costs only its hour" with 
       == "rebalancer: warning: forecast: its last row has no line break, so it won't be used\n"
     expect moves_logged() == ["50% -> 58%"]
     expect log_text().contains("23:00 +0000  UNBALANCED, no valve moved: forecast: its last row")
-  })
-}
-
-test "hours that pass in a suspend are logged, and not caught up" with scenarios {
-  with_tool(() => {
-    _ = forecast_tonight([20, 22, 20])
-    process = start_command("net forecast log --hours 3")
-    wait(1m)
-    move_clock(2h + 45m)
-    expect process.wait_for_exit(5m) == 1
-    expect log_text().count("the hour was over") == 2 and moves_logged() == ["50% -> 58%"]
-  })
-}
-
-// The street's 21 settings take over ten minutes.
-test "a setting that's found after its hour isn't applied" with scenarios, Solver = SlowSolver {} {
-  with_tool(() => {
-    first = forecast_tonight([20, 18])
-    move_clock(first + 55m - Clock.now())
-    process = start_command("net forecast log --from {first} --hours 2")
-    expect process.wait_for_exit(1h) == 1
-    expect log_text().count("UNBALANCED, no valve moved: the hour was over before its setting") == 1
-    expect moves_logged() == ["50% -> 52%"]
-  })
-}
-
-const too_late = "UNBALANCED, no valve moved: it was too late in the hour to move a valve"
-
-test "after a late --from, a valve doesn't move two steps within seconds" with scenarios {
-  with_tool(() => {
-    first = start_evening()
-    move_clock(first + 59m + 56s - Clock.now())
-    write_forecast([first], List.filled(2, town_rows(160)))
-    write_file("town", town)
-    expect start_command("town forecast log --from {first} --hours 2").wait_for_exit(1m) == 1
-    expect log_text().lines().filter(line => line.contains("valve east"))
-      == ["  valve east   25% -> 33%"]
-    expect log_text().lines()[1].ends_with(too_late)
-  })
-}
-
-test "an hour that's too late for its move logs the pressures as they stand" with scenarios {
-  with_tool(() => {
-    first = forecast_tonight([20])
-    process = start_command("net forecast log --hours 1")
-    wait(1m)
-    move_clock(first + each(30m, 58m) - Clock.now())
-    expect process.wait_for_exit(2m) == 1
-    expect log_text()
-      .ends_with("{too_late}\n  Tried 21 settings.\n  node a  47.36 m  (48 to 60) LOW\n")
-  })
-}
-
-test "a late hour that needs no move is balanced" with scenarios {
-  with_tool(() => {
-    first = forecast_tonight([10])
-    move_clock(first + 59m - Clock.now())
-    expect run_command("net forecast log --from {first} --hours 1").exit_code == 0
-    expect log_text().contains("balanced, 0 valves moved, 0.000 kWh\n  Tried 21 settings.\n")
-  })
-}
-
-// The search takes ten and a half minutes.
-test "a search has to end in its hour's first half" with scenarios, Solver = SlowSolver {} {
-  with_tool(() => {
-    first = forecast_tonight([20])
-    late = each(19m, 20m)
-    move_clock(first + late - Clock.now())
-    exit_code = start_command("net forecast log --from {first} --hours 1").wait_for_exit(1h)
-    if late == 19m {
-      expect exit_code == 0 and moves_logged() == ["50% -> 58%"]
-    } else {
-      expect exit_code == 1 and moves_logged().is_empty() and log_text().contains(too_late)
-    }
-  })
-}
-
-type SecondInHour = Int where 0 <= it < 3600
-type SolveSeconds = Int where 0 <= it <= 60
-data Suspend { after: SecondInHour, lasts: SecondInHour }
-
-shared type MoveTimes { times: List<Moment> = [] }
-shared port Moves = MoveTimes { note, noted }
-
-fn MoveTimes.note(edit self, now: Moment) { @times.push(now) }
-
-fn MoveTimes.noted(self) -> List<Moment> { @times }
-
-// Notes when the valves move.
-data WatchedSolver { seconds: SolveSeconds }
-
-WatchedSolver is Solver {
-  forward load, network, openings, change_count
-
-  fn solve(self, model: Model, change_count: Size, moves: [Move], demands: [F64]) -> Solution {
-    Sim.delay(@seconds * 1000)
-    model.solve(change_count, moves, demands)
-  }
-
-  fn set_valves(self, model: Model, change_count: Size, moves: [Move]) {
-    Moves.note(Clock.now())
-    model.set_valves(change_count, moves)
-  }
-}
-
-test "however time is lost, two steps are over half an hour apart" (
-  late: SecondInHour,
-  seconds: SolveSeconds,
-  suspends: [Suspend; 2],
-) with scenarios, Moves = MoveTimes {}, Solver = WatchedSolver { seconds } {
-  with_tool(() => {
-    // Each of these hours needs a move.
-    first = forecast_tonight([18, 19, 20])
-    move_clock(first + 1s * late - Clock.now())
-    process = start_command("net forecast log --from {first} --hours 3")
-    for suspend in suspends {
-      wait(1s * suspend.after)
-      move_clock(1s * suspend.lasts)
-    }
-
-    expect process.wait_for_exit(4h) is not none
-    times = Moves.noted()
-    expect times.size == moves_logged().size
-    for at in 1..times.size { expect times[at] - times[at - 1] > 30m }
-    for moved in times { expect (moved - first).micros() % 1h.micros() < 30m.micros() }
-  })
-}
-
-test "a rehearsal moves valves however late it is" with scenarios {
-  with_tool(() => {
-    first = forecast_tonight([20])
-    move_clock(first + each(45m, 2h) - Clock.now())
-    expect run_command("net forecast log --rehearse --from {first} --hours 1").exit_code == 0
-    expect moves_logged() == ["50% -> 58%"]
-  })
-}
-
-test "setting the clock back doesn't repeat an hour" with scenarios {
-  with_tool(() => {
-    _ = forecast_tonight([20, 22])
-    process = start_command("net forecast log --hours 2")
-    wait(31m)
-    move_clock(-1h)
-    wait(100m)
-    expect moves_logged() == ["50% -> 58%"]
-    expect process.wait_for_exit(1h) == 0
-  })
-}
-
-test "an entry that can't be written goes out with the next" with scenarios {
-  with_tool(() => {
-    _ = forecast_tonight([20, 22])
-    process = start_command("net forecast log --hours 2")
-    wait(1m)
-    set_disk_fault(:full)
-    wait(hour)
-    expect process.stderr().contains("the log is behind")
-
-    set_disk_fault(:ok)
-    expect process.wait_for_exit(1h) == 0
-    expect moves_logged() == ["50% -> 58%", "58% -> 64%"]
-  })
-}
-
-test "entries that never reach the log are printed at the end" with scenarios {
-  with_tool(() => {
-    _ = forecast_tonight([20])
-    process = start_command("net forecast log --hours 1")
-    wait(1m)
-    set_disk_fault(:full)
-    expect process.wait_for_exit(1h) == 3 and process.stderr().contains("50% -> 58%")
-    set_disk_fault(:ok)
-  })
-}
-
-test "an entry that can't be written isn't lost when the command is stopped" with scenarios {
-  with_tool(() => {
-    _ = forecast_tonight([20])
-    process = start_command("net forecast log")
-    wait(1m)
-    set_disk_fault(:full)
-    wait(hour)
-    process.signal(:int)
-    expect process.wait_for_exit(1m) is not none and process.stderr().contains("50% -> 58%")
-    set_disk_fault(:ok)
-  })
-}
-
-test "the night goes on when nothing reads its output" with scenarios {
-  with_tool(() => {
-    _ = forecast_tonight([20, 22, 24])
-    process = start_command("net forecast log --hours 3")
-    wait(1m)
-    process.close_output()
-    expect process.wait_for_exit(3h) == 0
-    expect moves_logged() == ["50% -> 58%", "58% -> 64%", "64% -> 69%"]
   })
 }
 
@@ -324,19 +232,6 @@ test "the night starts on a full hour of local time" {
   now = time.parse("2027-01-07T16:10:00Z") else panic("that's a time")
   expect label(next_full_hour(now, india), india) == "2027-01-07 22:00 +0530"
   expect next_full_hour(now + 20m, india) == now + 20m
-}
-
-// The hill gives the school 72 m through `feed`, which is 10% open and may shut.
-fn school(town_band: Str, school_band: Str, link_limits: Str) -> Text {
-  """
-    reservoir works 10
-    reservoir hill 92
-    node town 12 {town_band}
-    node school 20 {school_band}
-    pump lift works town 40 50 75
-    valve feed hill school 100 8 0 80 10 10
-    valve link school town 100 8 {link_limits}
-    """
 }
 
 test "a node with no demand isn't cut off to bring it into its band" with scenarios {
@@ -414,17 +309,6 @@ test "water doesn't reach a node backwards through a pump" with scenarios {
   })
 }
 
-// The pump gives the town 64.67 m at no flow, and the hill gives it 80 m unless `feed` shuts.
-fn idle_town(band: Str) -> Text {
-  """
-    reservoir works 10
-    reservoir hill 92
-    node town 12 {band}
-    pump lift works town 40 50 75
-    valve feed hill town 100 8 0 80 5 5
-    """
-}
-
 test "an idle district behind a shut valve has only its pump's pressure" with scenarios {
   with_tool(() => {
     demand = each("0", "0.00001", "0.001")
@@ -451,8 +335,6 @@ test "an idle district gets no pressure backwards through a booster" with scenar
     expect log_text().contains("  node yard  64.67 m  (50 to 70)\n")
   })
 }
-
-const falling: List<Rows> = [["town,40"], ["town,40"], ["town,35"], ["town,30"]]
 
 test "looking ahead pays a little to stay within reach of a fall in demand" with scenarios {
   with_tool(() => {
@@ -626,31 +508,6 @@ test "four valves, with too many settings to sweep, all get ready for a later ho
   })
 }
 
-// A real run on the hillside.
-const two_moves = """
-  Balancing a.net from 2027-01-06 22:00 +0000
-  2027-01-06 22:00 +0000  balanced, 1 valve moved, 23.928 kWh
-    Tried 11 settings.
-    valve feed  20% -> 25%
-    node town  55.44 m  (50 to 60)
-  2027-01-06 23:00 +0000  balanced, 1 valve moved, 24.273 kWh
-    Tried 11 settings.
-    valve feed  25% -> 30%
-    node town  54.43 m  (50 to 60)
-
-  """
-
-const last_night: Text = two_moves + """
-  2027-01-07 00:00 +0000  {none_works}
-    Tried 11 settings.
-    node town  63.61 m  (50 to 60) HIGH
-  2027-01-07 01:00 +0000  balanced, 1 valve moved, 23.739 kWh
-    Tried 11 settings.
-    valve feed  30% -> 35%
-    node town  55.97 m  (50 to 60)
-
-  """
-
 test "a night resumes at the last real run's last move, however often it's rehearsed"
     with scenarios {
   with_tool(() => {
@@ -728,8 +585,6 @@ test "valves that didn't move resume at their run's own Resumed line" with scena
   })
 }
 
-const one_move = "balanced, 1 valve moved, 23.007 kWh"
-
 test "a last run that moved nothing left the valves at the file's openings" with scenarios {
   with_tool(() => {
     write_file(
@@ -755,8 +610,6 @@ test "without a log, or a real run in it, there's no Resumed line" with scenario
     }
   })
 }
-
-const no_valves = "reservoir hill 62\nnode town 12 40 60\npipe main hill town 10 300 110\n"
 
 test "a network without valves has no Resumed line" with scenarios {
   with_tool(() => {
@@ -883,41 +736,6 @@ test "a run says who it is in a log that's been rotated, and is resumed from the
   })
 }
 
-type Mishap =
-  | removed
-  | emptied
-  | cut(keep: u16)
-  | lost_start(size: u16)
-  | overwritten_at_same_size
-  | replaced_by_older_log
-  | rehearsed(resumes: Bool)
-  | disk_full
-
-data TroubledHour { mishaps: [Mishap?; 2], demands: [Demand; 2] }
-
-fn TroubledHour.rows(self) -> Rows { ["a,{@demands[0]}", "b,{@demands[1]}"] }
-
-const two_streets: Text = "{street}node b 0 48 60\nvalve w r b 100 2 0 100 10 50\n"
-const older_log = "Balancing net from 1999-01-06 22:00 +0000\n  Resumed: v 61%, w 55%\n"
-
-fn Mishap.happen(self) {
-  log = log_text()
-  match self {
-    :removed => if read_file("log") is not none { remove_file("log") }
-    :emptied => write_file("log", "")
-    :cut(keep) => write_file("log", log[..Int(keep) % (log.size + 1)])
-    :lost_start(size) => write_file("log", log[Int(size) % (log.size + 1)..])
-    :overwritten_at_same_size => write_file("log", "\n".repeat(log.size))
-    :replaced_by_older_log => write_file("log", older_log.replace("55%", "54%"))
-    :rehearsed(resumes) => {
-      _ = run_command(
-        "net forecast log --rehearse --hours 2{if resumes { " --resume" } else { "" }}"
-      )
-    }
-    :disk_full => {}  // It has to last until the hour's entry.
-  }
-}
-
 // The model is a rehearsal of the same night, in a log that's left alone.
 test "whatever befalls the log, the run's next entry makes it resume exactly" (
   hours: [TroubledHour; 3],
@@ -953,33 +771,10 @@ test "whatever befalls the log, the run's next entry makes it resume exactly" (
   })
 }
 
-// An entry on the hillside, for an hour in January.
-fn moved(day_and_hour: Str, from: Int, to: Int) -> Text {
-  """
-    2027-01-{day_and_hour}:00 +0000  balanced, 1 valve moved, 23.385 kWh
-      Tried 11 settings.
-      valve feed  {from}% -> {to}%
-      node town  56.92 m  (50 to 60)
-
-    """
-}
-
-// Why the hillside can't be resumed from this log.
-fn refusal(log: Str) -> Text {
-  write_file("log", log)
-  ran = rehearse(hillside, [["town,45"]], "--hours 1 --resume")
-  expect ran.exit_code == 2 and ran.stdout == "" and log_text() == log
-  ran.stderr.trim_prefix("rebalancer: can't resume from log: ").trim_end()
-}
-
 test "entries that have lost their heading are refused" with scenarios {
   with_tool(() => {
     expect refusal(moved("07 23", 25, 30)) == "a run's heading and openings are lost, at line 1"
   })
-}
-
-fn real_heading(day_and_hour: Str) -> Text {
-  "Balancing a.net from 2027-01-{day_and_hour}:00 +0000\n"
 }
 
 test "an entry under what may be a damaged heading is refused, with that line" with scenarios {
@@ -993,8 +788,6 @@ test "an entry under what may be a damaged heading is refused, with that line" w
       == "the entry at line 14 stands under line 12, which may be a damaged heading"
   })
 }
-
-fn still(day_and_hour: Str) -> Text { "Still b{real_heading(day_and_hour)[1..]}" }
 
 test "a log whose real runs overlap is refused" with scenarios {
   with_tool(() => {
@@ -1019,8 +812,6 @@ test "a later real run clears an overlap, and headings without entries are harml
   })
 }
 
-const already_moved = "an earlier run has already moved a valve in this hour\n"
-
 test "after the clock is set back, a resumed run takes no second step in any hour" with scenarios {
   with_tool(() => {
     first = forecast_tonight([20, 22])
@@ -1032,10 +823,6 @@ test "after the clock is set back, a resumed run takes no second step in any hou
     expect moves_logged() == ["50% -> 58%", "58% -> 64%", "64% -> 69%"]
   })
 }
-
-type FewHours = Int where 0 <= it <= 2
-type Sequel = left_running | stopped | clock_set_back
-data Launch { resumes: Bool, waits: FewHours, is_left_for: FewHours, sequel: Sequel }
 
 // Every hour wants a move. Each run's hours begin at a minute of their own, since two runs that
 // search at the same moment can't see each other's move. The model reads the log in the plainest
@@ -1193,8 +980,6 @@ test "a restart may move a valve in the very next hour" with scenarios {
     expect moves_logged() == ["50% -> 58%", "58% -> 64%"]
   })
 }
-
-data Evening { is_rehearsal: Bool, resumes: Bool, demands: [Demand; 2] }
 
 // The model reads only the moves that each command added to the log.
 test "any run of evenings resumes where the last real one ended" (evenings: [Evening; 4])
