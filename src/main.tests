@@ -2,12 +2,17 @@
 import server/scenarios {
   CommandResult, hour, read_file, remove_file, run_command, start_command, wait, write_file,
 }
-import ./samples { street }
+import ./samples { hillside, street }
 import ./scenes/helpers {
-  forecast_street, forecast_tonight, log_text, moves_logged, ten_at_night, with_tool,
+  forecast_street, forecast_tonight, log_text, moves_logged, printed, rehearse, ten_at_night,
+  with_tool, write_forecast,
 }
 
 const rehearsal = "net forecast log --rehearse --from 2027-01-07T23:00:00+01:00 --hours 3"
+
+fn cut_forecast(end: Str) {
+  write_file("forecast", (read_file("forecast") else "").trim_suffix(end))
+}
 
 test "a night's log has each hour's moves and pressures" with scenarios {
   with_tool(() => {
@@ -30,6 +35,32 @@ test "a night's log has each hour's moves and pressures" with scenarios {
   })
 }
 
+test "three valves with too many settings to try are balanced by a descent" with scenarios {
+  with_tool(() => {
+    network = """
+      reservoir works 10
+      reservoir hill 92
+      node town 12 50 60
+      node school 20 46 51.5
+      node quay 8 50 61.5
+      pump lift works town 40 50 75
+      pipe lane town school 700 150 110
+      pipe shore town quay 600 150 110
+      valve north hill town 100 8 0 80 10 10
+      valve east hill school 60 8 0 80 10 20
+      valve south hill quay 50 8 0 80 10 20
+      """
+    expect rehearse(network, [["town,25", "school,12", "quay,8"]])
+      == printed(0, "2027-01-07 22:00 +0000  balanced, 3 valves moved, 22.860 kWh")
+    expect log_text().lines()[2..6] == [
+      "  Tried 47 settings.",
+      "  valve north  10% -> 20%",
+      "  valve east   20% -> 30%",
+      "  valve south  20% -> 16%",
+    ]
+  })
+}
+
 test "a forecast that's missing costs only that hour" with scenarios {
   with_tool(() => {
     first = forecast_tonight([20, 20])
@@ -49,11 +80,25 @@ test "a forecast that's missing costs only that hour" with scenarios {
 test "a last row with no line break is a warning, and costs only its hour" with scenarios {
   with_tool(() => {
     forecast_street(ten_at_night(), [20, 40])
-    write_file("forecast", (read_file("forecast") else "").trim_suffix("0\n"))
+    cut_forecast("0\n")
     expect run_command(rehearsal).stderr
       == "rebalancer: warning: forecast: its last row has no line break, so it won't be used\n"
     expect moves_logged() == ["50% -> 58%"]
     expect log_text().contains("23:00 +0000  UNBALANCED, no valve moved: forecast: its last row")
+  })
+}
+
+test "a last row with no line break isn't used, even if it's whole" with scenarios {
+  with_tool(() => {
+    write_file("a.net", hillside)
+    write_forecast([ten_at_night()], [["town,45"], ["town,45"]])
+    cut_forecast("\n")
+    ran = run_command("a.net forecast log --rehearse --from {ten_at_night()} --hours 2")
+    expect ran.stderr.contains("warning")
+    expect CommandResult { ..ran, stderr: "" } == printed(1, """
+      2027-01-07 22:00 +0000  balanced, 1 valve moved, 23.928 kWh
+      2027-01-07 23:00 +0000  UNBALANCED, no valve moved: forecast: its last row has no line break, so it may be cut short
+      """)
   })
 }
 

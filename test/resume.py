@@ -13,9 +13,9 @@ LAST_NIGHT = "Balancing town.net from 2027-01-06 22:00 +0000\n  Resumed: north 2
 LOGGED_HOURS = int(sys.argv[1]) if len(sys.argv) > 1 else 300
 
 
-def rehearse(network, log, hours, *options, stdout=subprocess.PIPE):
+def rehearse(network, log, hours, *options, csv="town.csv", stdout=subprocess.PIPE):
     Path("town.net").write_text(network)
-    return subprocess.run([os.environ["PROGRAM"], "town.net", "town.csv", log, "--rehearse", "--hours", str(hours),
+    return subprocess.run([os.environ["PROGRAM"], "town.net", csv, log, "--rehearse", "--hours", str(hours),
                            "--from", "2027-01-07T00:00:00Z", *options],
                           stdout=stdout, stderr=subprocess.PIPE, text=True, timeout=300)
 
@@ -31,6 +31,21 @@ def crash_after_resuming():
                                       for log in ("resumed.log", "edited.log")]
     assert "replaying 1 change." in first and "valve north  27% -> " in second, (first, second)
     assert second == expected, (second, expected)
+
+
+def crash_on_every_setting():
+    """The resumed opening is replayed after each crash, and the hour isn't blamed on the network."""
+    network = ("reservoir works 10\nreservoir hill 92\nnode town 12 50 60\npump lift works town 40 50 75\n"
+               "valve feed hill town 100 8 5 80 5 20\niterations 1\n")
+    Path("hillside.csv").write_text("hour,node,demand\n2027-01-07T00:00:00Z,town,45\n")
+    Path("hillside.log").write_text("Balancing a.net from 2027-01-06 22:00 +0000\n"
+                                    "2027-01-06 22:00 +0000  balanced, 1 valve moved, 23.928 kWh\n"
+                                    "  valve feed  20% -> 25%\n")
+    ran = rehearse(network, "hillside.log", 1, "--resume", csv="hillside.csv")
+    assert ran.returncode == 1 and ran.stdout.splitlines()[1:] == [
+        "  Resumed: feed 25%",
+        "2027-01-07 00:00 +0000  UNBALANCED, no valve moved: the solver crashed on every setting tried"], ran.stdout
+    assert "22 crashes of the solver by reloading and replaying 1 change." in Path("hillside.log").read_text()
 
 
 def long_log():
@@ -89,6 +104,7 @@ Path("town.csv").write_text("hour,node,demand\n" + "".join(
     f"2027-01-07T{hour:02}:00:00Z,{node},{demand * scale}\n"
     for hour, scale in enumerate([0, 1.5]) for node, demand in EVENING.items()))
 crash_after_resuming()
+crash_on_every_setting()
 long_log()
 rotated_log(lambda log: os.rename(log, "old.log"))
 rotated_log(lambda log: os.truncate(log, 0))

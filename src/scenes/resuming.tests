@@ -57,10 +57,15 @@ fn real_heading(day_and_hour: Str) -> Text {
 
 fn still(day_and_hour: Str) -> Text { "Still b{real_heading(day_and_hour)[1..]}" }
 
-// Why the hillside can't be resumed from this log.
-fn refusal(log: Str) -> Text {
+// Rehearses one hour from where this log left the valves.
+fn resume_from(log: Str, network: Str = hillside) -> CommandResult {
   write_file("log", log)
-  ran = rehearse(hillside, [["town,45"]], "--hours 1 --resume")
+  rehearse(network, [["town,45"]], "--hours 1 --resume")
+}
+
+// Why the network can't be resumed from this log.
+fn refusal(log: Str, network: Str = hillside) -> Text {
+  ran = resume_from(log, network)
   expect ran.exit_code == 2 and ran.stdout == "" and log_text() == log
   ran.stderr.trim_prefix("rebalancer: can't resume from log: ").trim_end()
 }
@@ -139,6 +144,28 @@ test "valves that didn't move resume at their run's own Resumed line" with scena
       2027-01-07 22:00 +0000  balanced, 1 valve moved, 23.627 kWh
         Ahead: 23:00 ok, 00:00 ok
       """)
+  })
+}
+
+test "valves that didn't move resume at their restated openings" with scenarios {
+  with_tool(() => {
+    log = "Rehearsing a.net from 2027-01-06 23:00 +0000\n{moved("06 23", 20, 25)}"
+      + "{still("06 22")}  Openings: feed 25%, bypass 9%.\n  Moved in: 2027-01-06 22:00 +0000\n"
+      + moved("06 23", 25, 30)
+    expect resume_from(log, "{hillside}\nvalve bypass hill town 50 8 0 100 2 3") == printed(0, """
+        Resumed: feed 30%, bypass 9%
+      2027-01-07 22:00 +0000  balanced, 2 valves moved, 22.594 kWh
+      """)
+  })
+}
+
+test "a safe note changes nothing, whatever it says" with scenarios {
+  with_tool(() => {
+    log = "{real_heading("06 22")}# Überprüft\n{moved("06 22", 20, 25)}"
+      + "# Rehearsing this gave the same. AB\n{moved("06 23", 25, 30)}"
+      + "# Balancing a.net from 2027-01-07 06:00 +0000"
+    expect resume_from(log)
+      == printed(0, "  Resumed: feed 30%\n{at_ten}  balanced, 1 valve moved, 22.869 kWh")
   })
 }
 
@@ -280,6 +307,20 @@ test "entries that have lost their heading are refused" with scenarios {
   })
 }
 
+test "a rotated log whose openings are cut short is refused" with scenarios {
+  with_tool(() => {
+    expect refusal("{still("06 22")}  Openings: feed 25%")
+      == "a run's heading and openings are lost, at line 1"
+  })
+}
+
+test "a valve whose only move is now outside its limits is refused" with scenarios {
+  with_tool(() => {
+    expect refusal(real_heading("06 22") + moved("06 22", 20, 25), hillside.replace("5 80", "5 24"))
+      == "feed was left at 25%, which is outside its limits"
+  })
+}
+
 test "an entry under what may be a damaged heading is refused, with that line" with scenarios {
   with_tool(() => {
     night = real_heading("06 22") + moved("06 22", 20, 25)
@@ -300,6 +341,16 @@ test "a log whose real runs overlap is refused" with scenarios {
   })
 }
 
+test "an entry under an Overlap line is refused" with scenarios {
+  with_tool(() => {
+    entry = moved("06 22", 20, 25)
+    log = "{real_heading("06 22").repeat(2)}Rehearsing a.net from 2027-01-06 22:00 +0000\n{entry}"
+      + "{still("06 22")}  Overlap: a later run has the same heading.\n{entry}"
+    expect refusal(log)
+      == "its real runs overlap: the entry at line 10, under line 9, is an earlier run's"
+  })
+}
+
 test "a later real run clears an overlap, and headings without entries are harmless"
     with scenarios {
   with_tool(() => {
@@ -309,8 +360,7 @@ test "a later real run clears an overlap, and headings without entries are harml
     last = real_heading("07 22")
       + moved("07 22", 20, 25)
       + "Seen, AB\nRehearsing a.net from 2027-01-0\n{still("07 22")}{moved("07 23", 25, 30)}"
-    write_file("log", "{lost}{overlap}{last}Rehearsing this gave the same. AB\n")
-    expect rehearse(hillside, [["town,45"]], "--hours 1 --resume")
+    expect resume_from("{lost}{overlap}{last}Rehearsing this gave the same. AB\n")
       == printed(0, "  Resumed: feed 30%\n{at_ten}  balanced, 1 valve moved, 22.869 kWh")
   })
 }
