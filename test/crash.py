@@ -7,20 +7,13 @@ import subprocess
 import time
 from pathlib import Path
 
-TOWN = (Path(__file__).parent.parent / "example" / "town.net").read_text()
-EVENING = {"station": 2, "market": 12, "harbour": 8, "school": 6, "heights": 4}
+from town import HARD_TOWN, TOWN, forecast, rehearsal
+
 signal.alarm(300)
 
 
-def forecast(scales):
-    rows = [f"2027-01-07T{hour:02}:00:00Z,{node},{demand * scale}\n"
-            for hour, scale in enumerate(scales) for node, demand in EVENING.items()]
-    return "hour,node,demand\n" + "".join(rows)
-
-
 def start(name, hours, *options):
-    arguments = [f"{name}.net", f"{name}.csv", f"{name}.log", "--rehearse", "--hours", str(hours)]
-    return subprocess.Popen([os.environ["PROGRAM"], *arguments, *options, "--from", "2027-01-07T00:00:00Z"],
+    return subprocess.Popen(rehearsal([f"{name}.net", f"{name}.csv", f"{name}.log"], hours, *options),
                             stdout=subprocess.DEVNULL, stderr=open(f"{name}.err", "w"))
 
 
@@ -42,10 +35,10 @@ def descendants(pid):
 
 
 def hard_hour():
-    """With few iterations allowed, the solver aborts on an hour with no demand."""
+    """The solver aborts on the hour with no demand, and the others are as on a calm night."""
     scales = [1.5, 1.5, 0, 1.5]
     calm = run("calm", TOWN, scales, 1)
-    hard = run("hard", TOWN + "iterations 9\n", scales, 1)
+    hard = run("hard", HARD_TOWN, scales, 1)
     assert "Recovered" not in "".join(calm)
     assert "UNBALANCED" in hard[2] and "replaying 2 changes" in hard[2], hard[2]
     assert "valve north  30% -> " in calm[3], calm[3]
@@ -54,7 +47,7 @@ def hard_hour():
 
 def hard_hour_ahead():
     """The crashes come while it looks ahead, and the hour is balanced all the same."""
-    hard = run("ahead", TOWN + "iterations 9\n", [1.5, 1.5, 0], 1, "--look-ahead", "1")
+    hard = run("ahead", HARD_TOWN, [1.5, 1.5, 0], 1, "--look-ahead", "1")
     assert "balanced, 2 valves moved" in hard[1] and "valve north  25% -> 30%" in hard[1], hard[1]
     assert "\n  Ahead: 02:00 at risk\n  Tried 187 settings.\n  Recovered from " in hard[1], hard[1]
     assert "replaying 1 change." in hard[1] and "Passed over" not in hard[1], hard[1]
@@ -92,7 +85,6 @@ def killed_while_idle():
     assert [entry.replace(recovery, "") for entry in killed] == calm, killed
 
 
-os.environ["TZ"] = "UTC"
 hard_hour()
 hard_hour_ahead()
 killed_while_idle()

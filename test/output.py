@@ -4,7 +4,7 @@ import os
 import subprocess
 from pathlib import Path
 
-EXAMPLE = Path(__file__).parent.parent / "example"
+from town import EXAMPLE
 
 
 def night(name, stdout):

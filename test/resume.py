@@ -6,26 +6,23 @@ import sys
 from datetime import datetime, timedelta, timezone
 from pathlib import Path
 
-EXAMPLE = Path(__file__).parent.parent / "example"
-TOWN = (EXAMPLE / "town.net").read_text()
-EVENING = {"station": 2, "market": 12, "harbour": 8, "school": 6, "heights": 4}
+from town import HARD_TOWN, TOWN, forecast, rehearsal, timestamp
+
 LAST_NIGHT = "Balancing town.net from 2027-01-06 22:00 +0000\n  Resumed: north 27%, east 36%\n"
 LOGGED_HOURS = int(sys.argv[1]) if len(sys.argv) > 1 else 300
 
 
 def rehearse(network, log, hours, *options, csv="town.csv", stdout=subprocess.PIPE):
     Path("town.net").write_text(network)
-    return subprocess.run([os.environ["PROGRAM"], "town.net", csv, log, "--rehearse", "--hours", str(hours),
-                           "--from", "2027-01-07T00:00:00Z", *options],
+    return subprocess.run(rehearsal(["town.net", csv, log], hours, *options),
                           stdout=stdout, stderr=subprocess.PIPE, text=True, timeout=300)
 
 
 def crash_after_resuming():
     """The solver aborts all through the first hour, and the second is as if the file had the openings."""
-    hard = TOWN + "iterations 9\n"
-    edited = hard.replace("5     20\n", "5     27\n").replace("8     25\n", "8     36\n")
+    edited = HARD_TOWN.replace("5     20\n", "5     27\n").replace("8     25\n", "8     36\n")
     Path("resumed.log").write_text(LAST_NIGHT)
-    assert rehearse(hard, "resumed.log", 2, "--resume").returncode == 1
+    assert rehearse(HARD_TOWN, "resumed.log", 2, "--resume").returncode == 1
     assert rehearse(edited, "edited.log", 2).returncode == 1
     (first, second), (_, expected) = [Path(log).read_text().split("2027-01-07 01:00")
                                       for log in ("resumed.log", "edited.log")]
@@ -65,21 +62,21 @@ def long_log():
 def rotated_log(rotate):
     """A real run's log is rotated before its hour, and a rehearsal is the first to write to the new one."""
     Path("live.log").write_text(LAST_NIGHT)
-    hour = f"{datetime.now(timezone.utc):%Y-%m-%dT%H:%M:%SZ}"
-    forecast = "hour,node,demand\n" + "".join(f"{hour},{node},{demand * 1.5}\n" for node, demand in EVENING.items())
+    now = datetime.now(timezone.utc)
+    busy_hour = forecast([1.5], now)
     Path("live.net").write_text(TOWN.replace("8     25\n", "0     25\n"))  # The east valve can't move.
 
     # With a pipe for a forecast, the run waits for this script once it has written its heading.
     os.mkfifo("live.csv")
-    run = subprocess.Popen([os.environ["PROGRAM"], "live.net", "live.csv", "live.log", "--resume", "--from", hour,
-                            "--hours", "1"], stdout=subprocess.DEVNULL)
+    run = subprocess.Popen([os.environ["PROGRAM"], "live.net", "live.csv", "live.log", "--resume",
+                            "--from", timestamp(now), "--hours", "1"], stdout=subprocess.DEVNULL)
     try:
         with open("live.csv", "w") as pipe:
             rotate("live.log")
             rehearse(TOWN, "live.log", 2)
-            Path("next.csv").write_text(forecast)
+            Path("next.csv").write_text(busy_hour)
             os.replace("next.csv", "live.csv")
-            pipe.write(forecast)
+            pipe.write(busy_hour)
         assert run.wait(120) == 0
     finally:
         run.kill()
@@ -99,10 +96,7 @@ def stream_for_a_log():
         assert (ran.returncode, ran.stdout) == (2, "") and "can't resume" in ran.stderr, ran
 
 
-os.environ["TZ"] = "UTC"
-Path("town.csv").write_text("hour,node,demand\n" + "".join(
-    f"2027-01-07T{hour:02}:00:00Z,{node},{demand * scale}\n"
-    for hour, scale in enumerate([0, 1.5]) for node, demand in EVENING.items()))
+Path("town.csv").write_text(forecast([0, 1.5]))
 crash_after_resuming()
 crash_on_every_setting()
 long_log()
