@@ -54,12 +54,13 @@ typedef enum { BACKWARDS = -1, EITHER_WAY = 0, FORWARDS = 1 } Direction;
 
 /* A link in the course of one solve. */
 typedef struct {
-  double resistance; /* The factor of the flow's power in the head loss. */
+  double resistance; /* The factor of the flow's power in the head loss. A shut valve or a leak has none. */
   double flow;
   double conductance; /* The change in flow for each metre of head. */
   double head_error;  /* The drop in head along the link, less its loss at this flow. */
   Direction direction;
   bool is_closed; /* It carries nothing. Only a one-way link can open again. */
+  bool is_leak;   /* It would carry nothing, but that cut-off nodes have to draw their demand by it. */
   int switches;   /* How often it has been closed or opened. */
 } LinkState;
 
@@ -72,9 +73,14 @@ typedef struct {
   bool *is_reached;
 } Ways;
 
-/* Takes the links with every pump open, and makes leaks of those that cut a node off. */
-Ways ways_new(const HydNetwork *network, LinkState *states);
+Ways ways_new(const HydNetwork *network);
 void ways_free(Ways *ways);
+
+/* Takes the links with every pump open, and makes leaks of those that cut a node off. */
+void ways_add_leaks(Ways *ways, LinkState *states);
+
+/* Lists the links that `ways_update` may switch. A leak can be one, so this comes after adding those. */
+void ways_list_one_way(Ways *ways, const LinkState *states);
 
 /* Closes each link whose flow has turned the wrong way, and opens each that the heads would drive
  * water through. Every node is left with an open way from a reservoir. Some links wait until the

@@ -36,18 +36,19 @@ static LinkState first_guess(const Link *link, const int *openings) {
     state.resistance = link->pump.head / 3 / (link->pump.flow * link->pump.flow);
     state.flow = link->pump.flow;
     state.direction = FORWARDS;
+  } else if (openings[link->valve.number] == 0) {
+    state.is_closed = true;
   } else {
     double open_area = area(link->valve.diameter) * openings[link->valve.number] / 100;
-    state.resistance = open_area > 0 ? link->valve.loss / (2 * GRAVITY * open_area * open_area) : INFINITY;
+    state.resistance = link->valve.loss / (2 * GRAVITY * open_area * open_area);
     state.flow = 0.3 * open_area;
-    state.is_closed = open_area == 0;
   }
   return state;
 }
 
 static Loss head_loss(const Link *link, const LinkState *state) {
   double flow = state->flow, gain = shutoff_head(link);
-  if (isinf(state->resistance)) return (Loss){LEAK_RESISTANCE * flow - gain, LEAK_RESISTANCE};
+  if (state->is_leak) return (Loss){LEAK_RESISTANCE * flow - gain, LEAK_RESISTANCE};
 
   double exponent = link->kind == HYD_PIPE ? PIPE_EXPONENT : 2;
   double slope = state->resistance * pow(fabs(flow), exponent - 1);
@@ -82,7 +83,7 @@ static bool measure(const HydNetwork *network, const double *demands, const doub
     state->conductance = 1 / loss.gradient;
     state->head_error = heads[link->from] - heads[link->to] - loss.head;
     double rounding = 1e-13 * (fabs(heads[link->from]) + fabs(heads[link->to]));
-    if (isinf(state->resistance)) rounding += 1e-13 * LEAK_RESISTANCE; /* A leak magnifies its flow's rounding. */
+    if (state->is_leak) rounding += 1e-13 * LEAK_RESISTANCE; /* A leak magnifies its flow's rounding. */
     is_solved &= fabs(state->head_error) <= HEAD_TOLERANCE + rounding;
     if (link->from < network->node_count) surplus[link->from] -= state->flow;
     if (link->to < network->node_count) surplus[link->to] += state->flow;
@@ -125,7 +126,9 @@ double hyd_solve(const HydNetwork *network, const int *openings, const double *d
   for (size_t i = 0; i < places; i++)
     heads[i] = i < nodes ? network->nodes[i].elevation : network->reservoirs[i - nodes].head;
   for (size_t i = 0; i < network->link_count; i++) states[i] = first_guess(&network->links[i], openings);
-  Ways ways = ways_new(network, states);
+  Ways ways = ways_new(network);
+  ways_add_leaks(&ways, states);
+  ways_list_one_way(&ways, states);
 
   for (int iteration = 0;; iteration++) {
     bool is_solved = measure(network, demands, heads, states, work);

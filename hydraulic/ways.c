@@ -54,18 +54,18 @@ static void flood_from_reservoirs(Ways *ways, const LinkState *states) {
 
 /* Makes a leak of each link that keeps water from a place, such that none can come back out by it.
  * Returns false if there's no such link. */
-static bool add_leaks(const Ways *ways, LinkState *states) {
+static bool add_inward_leaks(const Ways *ways, LinkState *states) {
   bool has_added_any = false;
   for (size_t i = 0; i < ways->network->link_count; i++) {
     const Link *link = &ways->network->links[i];
     if (ways->is_reached[link->from] == ways->is_reached[link->to]) continue;
-    states[i] = (LinkState){.resistance = INFINITY, .direction = ways->is_reached[link->from] ? FORWARDS : BACKWARDS};
+    states[i] = (LinkState){.is_leak = true, .direction = ways->is_reached[link->from] ? FORWARDS : BACKWARDS};
     has_added_any = true;
   }
   return has_added_any;
 }
 
-Ways ways_new(const HydNetwork *network, LinkState *states) {
+Ways ways_new(const HydNetwork *network) {
   size_t places = place_count(network);
   Ways ways = {
     .network = network,
@@ -76,15 +76,6 @@ Ways ways_new(const HydNetwork *network, LinkState *states) {
     .is_reached = hyd_allocate(places, sizeof(bool)),
   };
   index_links(&ways);
-  flood_from_reservoirs(&ways, states);
-
-  /* Nodes that are cut off still get their demand, by leaks. Among them, a valve leaks either way. */
-  for (size_t i = 0; i < network->link_count; i++)
-    if (!ways.is_reached[network->links[i].from] && !ways.is_reached[network->links[i].to]) states[i].is_closed = false;
-  while (add_leaks(&ways, states)) flood_from_reservoirs(&ways, states);
-
-  for (size_t i = 0; i < network->link_count; i++)
-    if (states[i].direction != EITHER_WAY) ways.one_way[ways.one_way_count++] = i;
   return ways;
 }
 
@@ -94,6 +85,23 @@ void ways_free(Ways *ways) {
   free(ways->one_way);
   free(ways->queue);
   free(ways->is_reached);
+}
+
+void ways_add_leaks(Ways *ways, LinkState *states) {
+  flood_from_reservoirs(ways, states);
+
+  /* Between two nodes that are cut off, a shut valve leaks either way. */
+  for (size_t i = 0; i < ways->network->link_count; i++) {
+    const Link *link = &ways->network->links[i];
+    if (states[i].is_closed && !ways->is_reached[link->from] && !ways->is_reached[link->to])
+      states[i] = (LinkState){.is_leak = true, .direction = EITHER_WAY};
+  }
+  while (add_inward_leaks(ways, states)) flood_from_reservoirs(ways, states);
+}
+
+void ways_list_one_way(Ways *ways, const LinkState *states) {
+  for (size_t i = 0; i < ways->network->link_count; i++)
+    if (states[i].direction != EITHER_WAY) ways->one_way[ways->one_way_count++] = i;
 }
 
 /* The head that would drive water through a one-way link that's carrying none. */
@@ -129,7 +137,7 @@ bool ways_update(Ways *ways, const double *heads, LinkState *states, bool is_set
     bool is_wrong = state->is_closed ? head > HEAD_TOLERANCE : state->direction * state->flow < 0;
     if (!is_wrong || (state->switches >= EARLY_SWITCHES && !is_settled)) continue;
     state->is_closed = !state->is_closed;
-    state->flow = state->is_closed ? 0 : sqrt(head / state->resistance);
+    state->flow = state->is_closed || state->is_leak ? 0 : sqrt(head / state->resistance);
     state->switches++;
     has_switched_any = true;
   }
