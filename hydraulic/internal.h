@@ -90,9 +90,9 @@ bool ways_update(Ways *ways, const double *heads, LinkState *states, bool is_set
 Layout layout_new(const HydNetwork *network);
 void layout_free(Layout *layout);
 
-/* Replaces each node's surplus of water with the rise in its head that would carry it away. Takes a
+/* Finds the rise in each node's head that would carry its surplus of water away. Takes a
  * conductance `between` two nodes for each cell, and `to_reservoirs` for each column, and spoils both. */
-void matrix_solve(const Layout *layout, double *between, double *to_reservoirs, double *values);
+void matrix_solve(const Layout *layout, double *between, double *to_reservoirs, const double *surplus, double *rise);
 
 _Noreturn void hyd_fatal(const char *reason);
 

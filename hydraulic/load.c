@@ -187,7 +187,7 @@ static size_t find_place(Loader *loader, size_t places, const char *name) {
 
 static void connect_links(Loader *loader) {
   HydNetwork *network = loader->network;
-  size_t nodes = network->node_count, places = nodes + network->reservoir_count;
+  size_t nodes = network->node_count, places = place_count(network);
   loader->names = hyd_allocate(places + network->link_count, sizeof(Name));
   for (size_t i = 0; i < network->link_count; i++) loader->names[i] = (Name){network->links[i].name, i};
   sort_names(loader, network->link_count);
@@ -213,7 +213,7 @@ static size_t find_group(size_t *groups, size_t place) {
 /* A node with no path to a reservoir has no pressure that the equations could settle. */
 static void check_supply(Loader *loader) {
   HydNetwork *network = loader->network;
-  size_t nodes = network->node_count, places = nodes + network->reservoir_count;
+  size_t nodes = network->node_count, places = place_count(network);
   if (!nodes) reject(loader, "it has no nodes");
 
   /* Every reservoir starts in the group of the first. */

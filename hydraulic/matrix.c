@@ -50,12 +50,12 @@ static void eliminate(const Layout *layout, Column *columns, double *between, do
   free(gained);
 }
 
-void matrix_solve(const Layout *layout, double *between, double *to_reservoirs, double *values) {
+void matrix_solve(const Layout *layout, double *between, double *to_reservoirs, const double *surplus, double *rise) {
   Column *columns = hyd_allocate(layout->size, sizeof(Column));
   double *by_column = hyd_allocate(layout->size, sizeof(double));
   for (size_t node = 0; node < layout->size; node++) {
     columns[node].first = NONE;
-    by_column[layout->column_of[node]] = values[node];
+    by_column[layout->column_of[node]] = surplus[node];
   }
   eliminate(layout, columns, between, to_reservoirs, by_column);
   for (size_t column = layout->size; column-- > 0;) {
@@ -64,7 +64,7 @@ void matrix_solve(const Layout *layout, double *between, double *to_reservoirs, 
       sum += between[i] * by_column[layout->rows[i]];
     by_column[column] = sum / columns[column].total;
   }
-  for (size_t node = 0; node < layout->size; node++) values[node] = by_column[layout->column_of[node]];
+  for (size_t node = 0; node < layout->size; node++) rise[node] = by_column[layout->column_of[node]];
   free(columns);
   free(by_column);
 }

@@ -19,6 +19,12 @@ typedef struct {
   double head, gradient;
 } Loss;
 
+/* The room that each Newton step works in. */
+typedef struct {
+  double *between, *to_reservoirs; /* The conductances, as `matrix_solve` takes them. */
+  double *rise;                    /* The change in each place's head. A reservoir's stays 0. */
+} Step;
+
 static double area(double diameter) { return M_PI * diameter * diameter / 4; }
 
 /* A pump's efficiency is a parabola that peaks at the design flow, which makes its power linear. */
@@ -92,23 +98,38 @@ static bool measure(const HydNetwork *network, const double *demands, const doub
   return is_solved;
 }
 
-/* Takes one Newton step. `rise` holds each node's surplus, and then its change in head. Solving for
- * the change, and not the head itself, lets the next step mend this one's rounding. */
-static void improve(const HydNetwork *network, double *heads, LinkState *states, double *rise, double *matrix) {
+static Step step_new(const HydNetwork *network) {
+  return (Step){
+    .between = hyd_allocate(network->layout.start[network->node_count], sizeof(double)),
+    .to_reservoirs = hyd_allocate(network->node_count, sizeof(double)),
+    .rise = hyd_allocate(place_count(network), sizeof(double)),
+  };
+}
+
+static void step_free(Step *step) {
+  free(step->between);
+  free(step->to_reservoirs);
+  free(step->rise);
+}
+
+/* Takes one Newton step, and spoils `surplus`. Solving for the change in head, and not the head
+ * itself, lets the next step mend this one's rounding. */
+static void improve(const HydNetwork *network, double *heads, LinkState *states, double *surplus, Step *step) {
   const Layout *layout = &network->layout;
-  size_t nodes = network->node_count, cells = layout->start[nodes];
-  double *between = matrix, *to_reservoirs = matrix + cells;
-  memset(matrix, 0, (cells + nodes) * sizeof *matrix);
+  size_t nodes = network->node_count;
+  double *between = step->between, *to_reservoirs = step->to_reservoirs, *rise = step->rise;
+  memset(between, 0, layout->start[nodes] * sizeof *between);
+  memset(to_reservoirs, 0, nodes * sizeof *to_reservoirs);
   for (size_t i = 0; i < network->link_count; i++) {
     size_t from = network->links[i].from, to = network->links[i].to;
     double conductance = states[i].conductance, correction = conductance * states[i].head_error;
-    if (from < nodes) rise[from] -= correction;
-    if (to < nodes) rise[to] += correction;
+    if (from < nodes) surplus[from] -= correction;
+    if (to < nodes) surplus[to] += correction;
     if (from < nodes && to < nodes) between[layout->cell_of[i]] += conductance;
     else if (from < nodes || to < nodes) to_reservoirs[layout->column_of[from < nodes ? from : to]] += conductance;
   }
 
-  matrix_solve(layout, between, to_reservoirs, rise);
+  matrix_solve(layout, between, to_reservoirs, surplus, rise);
   for (size_t i = 0; i < nodes; i++) heads[i] += rise[i];
   for (size_t i = 0; i < network->link_count; i++) {
     const Link *link = &network->links[i];
@@ -120,8 +141,8 @@ double hyd_solve(const HydNetwork *network, const int *openings, const double *d
                  double *flows) {
   size_t nodes = network->node_count, places = place_count(network);
   double *heads = hyd_allocate(places, sizeof(double));
-  double *work = hyd_allocate(places, sizeof(double)); /* A reservoir's entry stays 0. */
-  double *matrix = hyd_allocate(network->layout.start[nodes] + nodes, sizeof(double));
+  double *surplus = hyd_allocate(nodes, sizeof(double));
+  Step step = step_new(network);
   LinkState *states = hyd_allocate(network->link_count, sizeof(LinkState));
   for (size_t i = 0; i < places; i++)
     heads[i] = i < nodes ? network->nodes[i].elevation : network->reservoirs[i - nodes].head;
@@ -131,13 +152,13 @@ double hyd_solve(const HydNetwork *network, const int *openings, const double *d
   ways_list_one_way(&ways, states);
 
   for (int iteration = 0;; iteration++) {
-    bool is_solved = measure(network, demands, heads, states, work);
+    bool is_solved = measure(network, demands, heads, states, surplus);
     if (is_solved && ways_update(&ways, heads, states, true))
-      is_solved = measure(network, demands, heads, states, work);
+      is_solved = measure(network, demands, heads, states, surplus);
     if (is_solved) break;
     if (iteration == network->max_iterations) hyd_fatal("the flows don't converge");
     if (iteration == 0) guess_pipe_gradients(network, states);
-    improve(network, heads, states, work, matrix);
+    improve(network, heads, states, surplus, &step);
     ways_update(&ways, heads, states, false);
   }
 
@@ -149,8 +170,8 @@ double hyd_solve(const HydNetwork *network, const int *openings, const double *d
   }
   ways_free(&ways);
   free(heads);
-  free(work);
-  free(matrix);
+  free(surplus);
+  step_free(&step);
   free(states);
   return power;
 }
