@@ -110,7 +110,7 @@ fn find_route(
   }
 
   sweep.find_route(valves, plan.held, first_settings(plan, search), hours.size, (leg, setting) => {
-    scout.verdict(edit session, hours[leg], setting) is some(verdict) and verdict.is_in_band()
+    scout.score(edit session, hours[leg], setting).is_in_band()
   })
 }
 
@@ -120,7 +120,7 @@ fn drag_route(plan: Plan, edit scout: Scout, edit session: Session, hours: [Size
 
   route = plan.legs.map(leg => copy leg.trial.setting) + [copy plan.last_setting()]
   drag.find_route(plan.network.valves, plan.held, route, hours[0] == 0, (leg, setting) => {
-    scout.verdict(edit session, hours[leg], setting)
+    scout.score(edit session, hours[leg], setting)
   })
 }
 

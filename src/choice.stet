@@ -67,10 +67,15 @@ pub fn Choice.consider(edit self, trial: Trial) {
 }
 
 // Lower is better. At equal energy, the setting that moves the valves least wins.
-pub fn cost(held: [Opening], trial: Trial) -> (Int, Int) {
-  claim result.0 == trial.solution.watt_hours and result.1 == travel(held, trial.setting)
+pub data Cost { watt_hours: Int, travel: Int }
+
+Cost is Ordered
+
+pub fn cost(held: [Opening], trial: Trial) -> Cost {
+  claim result.watt_hours == trial.solution.watt_hours
+    and result.travel == travel(held, trial.setting)
 
   var moved = 0
   for at, opening in trial.setting { moved += (opening - held[at]).abs() }
-  (trial.solution.watt_hours, moved)
+  Cost { watt_hours: trial.solution.watt_hours, travel: moved }
 }

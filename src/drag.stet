@@ -2,15 +2,9 @@
 // valves in one leg, and drags the other legs along just enough to keep them a step apart.
 
 import ./network { Opening, Route, Valve }
-import ./scout { Verdict }
+import ./score { Score, Shortfall }
 
 type Aim = in_band | cheaper_start
-
-// Lower is better: the settings that crash the solver, the nodes that are cut off, and the metres
-// by which the others miss their bands.
-type Shortfall = (Int, Int, F64)
-
-const no_shortfall: Shortfall = (0, 0, 0.0)
 
 // The route's first setting stays within a step of `held`.
 type Descent { valves: [Valve], held: [Opening], route: Route, aim: Aim }
@@ -22,7 +16,7 @@ pub fn find_route<E>(
   held: [Opening],
   route: Route,
   starts_now: Bool,
-  judge: fn(Size, [Opening]) -> Verdict? fails E,
+  judge: fn(Size, [Opening]) -> Score fails E,
 ) -> Route? {
   if not starts_now { return mend(valves, held, route, judge) }
   rest = mend(valves, route[0], route[1..], (leg, setting) => judge(leg + 1, setting))
@@ -34,11 +28,11 @@ fn mend<E>(
   valves: [Valve],
   held: [Opening],
   route: Route,
-  judge: fn(Size, [Opening]) -> Verdict? fails E,
+  judge: fn(Size, [Opening]) -> Score fails E,
 ) -> Route? {
   var descent = Descent { valves, held, route, aim: :in_band }
   descent.run(judge)
-  if total_shortfall(descent.route, judge) == no_shortfall { descent.route } else { none }
+  if total_shortfall(descent.route, judge).is_zero() { descent.route } else { none }
 }
 
 // Takes a route whose settings all work, and lowers the first one's cost as far as that stays so.
@@ -46,28 +40,20 @@ fn cheapen<E>(
   valves: [Valve],
   held: [Opening],
   route: Route,
-  judge: fn(Size, [Opening]) -> Verdict? fails E,
+  judge: fn(Size, [Opening]) -> Score fails E,
 ) -> Route {
   var descent = Descent { valves, held, route, aim: :cheaper_start }
   descent.run(judge)
   descent.route
 }
 
-fn shortfall(verdict: Verdict?) -> Shortfall {
-  if verdict is some(known) { (0, known.dry_nodes, known.miss) } else { (1, 0, 0.0) }
-}
-
-fn total_shortfall<E>(route: Route, judge: fn(Size, [Opening]) -> Verdict? fails E) -> Shortfall {
-  var total = no_shortfall
-  for leg, setting in route {
-    (crashes, dry_nodes, miss) = shortfall(judge(leg, setting))
-    total = (total.0 + crashes, total.1 + dry_nodes, total.2 + miss)
-  }
-
+fn total_shortfall<E>(route: Route, judge: fn(Size, [Opening]) -> Score fails E) -> Shortfall {
+  var total = Shortfall {}
+  for leg, setting in route { total.add(judge(leg, setting).shortfall) }
   total
 }
 
-fn Descent.run<E>(edit self, judge: fn(Size, [Opening]) -> Verdict? fails E) {
+fn Descent.run<E>(edit self, judge: fn(Size, [Opening]) -> Score fails E) {
   var stride: Int = @valves.map(valve => valve.hourly_step).max() else return
   while stride > 0 {
     has_moved = @move_each(stride, judge) or @move_pairs(stride, judge)
@@ -78,7 +64,7 @@ fn Descent.run<E>(edit self, judge: fn(Size, [Opening]) -> Verdict? fails E) {
 fn Descent.move_each<E>(
   edit self,
   stride: Int,
-  judge: fn(Size, [Opening]) -> Verdict? fails E,
+  judge: fn(Size, [Opening]) -> Score fails E,
 ) -> Bool {
   var has_moved = false
   for leg in 0..@route.size {
@@ -96,7 +82,7 @@ fn Descent.move_each<E>(
 fn Descent.move_pairs<E>(
   edit self,
   stride: Int,
-  judge: fn(Size, [Opening]) -> Verdict? fails E,
+  judge: fn(Size, [Opening]) -> Score fails E,
 ) -> Bool {
   var has_moved = false
   for leg in 0..@route.size {
@@ -115,10 +101,10 @@ fn Descent.move_if_better<E>(
   edit self,
   leg: Size,
   nudges: [(Size, Int)],
-  judge: fn(Size, [Opening]) -> Verdict? fails E,
+  judge: fn(Size, [Opening]) -> Score fails E,
 ) -> Bool {
   is_aimed_at = match @aim {
-    :in_band => shortfall(judge(leg, @route[leg])) != no_shortfall
+    :in_band => not judge(leg, @route[leg]).is_in_band()
     :cheaper_start => leg == 0
   }
 
@@ -129,13 +115,12 @@ fn Descent.move_if_better<E>(
   before = judge(leg, @route[leg])
   after = judge(leg, route[leg])
   is_better = match @aim {
-    :in_band => shortfall(after) < shortfall(before)
+    :in_band => after.shortfall < before.shortfall
       and total_shortfall(route, judge) < total_shortfall(@route, judge)
-    :cheaper_start => before is some(was)
-      and after is some(now)
-      and now.is_in_band()
-      and now.cost < was.cost
-      and total_shortfall(route, judge) == no_shortfall
+    :cheaper_start => before.is_solved()
+      and after.is_in_band()
+      and after.cost < before.cost
+      and total_shortfall(route, judge).is_zero()
   }
 
   if is_better { @route = route }

@@ -1,17 +1,22 @@
 import random
+import ./choice { Cost }
 import ./samples { plain_valve }
 
 // For each leg, the lowest and highest opening of each valve that keep its own node in band.
 type Windows = List<List<(Int, Int)>>
 
+fn missing_by(metres: Int, watt_hours: Int = 0) -> Score {
+  Score { shortfall: Shortfall { miss: F64(metres) }, cost: Cost { watt_hours, travel: 0 } }
+}
+
 // A wider valve takes less energy.
-fn judged(windows: Windows, leg: Size, setting: [Opening]) -> Verdict? {
+fn judged(windows: Windows, leg: Size, setting: [Opening]) -> Score {
   var miss = 0
   for at, (low, high) in windows[leg] {
     miss += max(low - setting[at], 0) + max(setting[at] - high, 0)
   }
 
-  Verdict { dry_nodes: 0, miss: F64(miss), cost: (-setting.sum(), 0) }
+  missing_by(miss, watt_hours: -setting.sum())
 }
 
 // The widest first opening from which one valve can keep to its windows.
@@ -61,7 +66,7 @@ const two_valves: List<Valve> = List.filled(2, plain_valve())
 test "one valve opens as another closes, where either alone does harm" {
   route = mend(two_valves, [50, 50], [[50, 50], [50, 50]], (leg, to) => {
     miss = 9 * (to[0] + to[1] - 100).abs() + if leg == 1 { max(60 - to[0], 0) } else { 0 }
-    Verdict { dry_nodes: 0, miss: F64(miss), cost: (0, 0) }
+    missing_by(miss)
   })
 
   expect route == [[55, 45], [60, 40]]
@@ -69,7 +74,7 @@ test "one valve opens as another closes, where either alone does harm" {
 
 test "the present hour's setting is kept if a later move will do" {
   route = find_route(two_valves, [50, 50], [[50, 50], [50, 50]], true, (leg, to) => {
-    Verdict { dry_nodes: 0, miss: F64(max(110 * leg - to[0] - to[1], 0)), cost: (0, 0) }
+    missing_by(max(110 * leg - to[0] - to[1], 0))
   })
 
   expect route == [[50, 50], [55, 55]]
@@ -77,7 +82,7 @@ test "the present hour's setting is kept if a later move will do" {
 
 test "a route leaves a setting that crashes the solver" {
   route = mend(two_valves, [50, 50], [[50, 50]], (_, to) => {
-    if to[1] >= 50 { none } else { Verdict { dry_nodes: 0, miss: 0.0, cost: (0, 0) } }
+    if to[1] >= 50 { score.no_answer } else { missing_by(0) }
   })
 
   expect route == [[50, 45]]

@@ -102,23 +102,6 @@ pub fn Network.is_balanced(self, setting: [Opening], demands: [F64], pressures: 
   true
 }
 
-// How far a setting is from working: the nodes that are cut off, and then the metres by which the
-// others miss their bands.
-pub fn Network.shortfall(self, setting: [Opening], demands: [F64], pressures: [F64]) -> (Int, F64) {
-  cut_off = find_cut_off(self, setting)
-  var miss = 0.0, lacks_water = false
-  for at, node in @nodes {
-    if not cut_off[at] {
-      miss += node.miss(pressures[at]).abs()
-    } else if node.needs_water(demands[at]) {
-      lacks_water = true
-    }
-  }
-
-  // While a node lacks water, those that need none count too, since its way may lead through them.
-  (if lacks_water { cut_off.count(is_dry => is_dry) } else { 0 }, miss)
-}
-
 // A node that doesn't may be shut off on purpose.
 pub fn Node.needs_water(self, demand: F64) -> Bool { @min_pressure != 0.0 or demand != 0.0 }
 

@@ -1,24 +1,20 @@
 // Asks the solver about settings while looking ahead, for as long as there's time.
 
-import ./choice { Choice, cost }
+import ./choice { Choice }
 import ./network { Opening }
 import ./plan { Forecasts, is_for_hour }
+import ./score { Score }
 import ./search { Search }
 import ./session { Session, Trial, is_unchanged }
 
 // This leaves five minutes in which to move the valves.
 const ahead_window = 25m
 
-// How many openings the verdicts' settings may hold between them. A descent on a hundred valves
+// How many openings the scores' settings may hold between them. A descent on a hundred valves
 // would otherwise take gigabytes. This is enough for 20,000 settings of 15 valves in 13 hours.
 const most_remembered = 4_000_000
 
 pub type OutOfTime {}
-
-// What's remembered of a trial, whose pressures would take too much memory. Lower is better.
-pub data Verdict { dry_nodes: Int, miss: F64, cost: (Int, Int) }
-
-pub fn Verdict.is_in_band(self) -> Bool { @dry_nodes == 0 and @miss == 0.0 }
 
 pub type Scout {
   // Goes on from the search's, with any more trials for this hour.
@@ -27,8 +23,8 @@ pub type Scout {
   deadline: MonotonicTime,
   hour_start: Moment?,
 
-  // By hour and setting. There's no verdict on a setting that kept crashing the solver.
-  verdicts: Map<(Size, List<Opening>), Verdict?> = Map(),
+  // By hour and setting. The trials' pressures would take too much memory.
+  scores: Map<(Size, List<Opening>), Score> = Map(),
   room: Size = most_remembered,
 }
   claim starts_with_hour(@forecasts, @choice)
@@ -69,8 +65,8 @@ fn Scout.solve(edit self, edit session: Session, hour: Size, setting: [Opening])
   @check_time()
   demands = @forecasts[hour] else panic("only an hour with a forecast is tried")
   answer = session.solve(setting, demands)
-  if @verdicts.size * setting.size >= @room { @verdicts.retain((_, known) => known is none) }
-  @verdicts[(hour, copy setting)] = answer.map(trial => @judge(demands, trial))
+  if @scores.size * setting.size >= @room { @scores.retain((_, known) => not known.is_solved()) }
+  @scores[(hour, copy setting)] = Score.new(@choice.network, @choice.held, demands, answer)
   if hour == 0 and answer is some(trial) { @choice.consider(trial) }
   answer
 }
@@ -81,18 +77,13 @@ pub fn Scout.confirm(edit self, edit session: Session, hour: Size, setting: [Ope
   claim if succeeds and result is some(trial) { is_for_hour(@forecasts, hour, trial) }
 
   trial = try @solve(edit session, hour, setting)
-  if @verdicts[(hour, copy setting)]?.is_in_band() == true { trial } else { none }
+  if @scores[(hour, copy setting)].is_in_band() { trial } else { none }
 }
 
-pub fn Scout.verdict(edit self, edit session: Session, hour: Size, setting: [Opening]) -> Verdict? {
+pub fn Scout.score(edit self, edit session: Session, hour: Size, setting: [Opening]) -> Score {
   claim is_unchanged(session, old session) and identical(@forecasts, old @forecasts)
 
   key = (hour, copy setting)
-  if not @verdicts.has(key) { _ = @solve(edit session, hour, setting) }
-  @verdicts[key]
-}
-
-fn Scout.judge(self, demands: [F64], trial: Trial) -> Verdict {
-  (dry_nodes, miss) = @choice.network.shortfall(trial.setting, demands, trial.solution.pressures)
-  Verdict { dry_nodes, miss, cost: cost(@choice.held, trial) }
+  if not @scores.has(key) { _ = @solve(edit session, hour, setting) }
+  @scores[key]
 }

@@ -13,9 +13,10 @@ fn scout_for(session: Session, time_limit: Duration = 15m, hour_start: Moment? =
 test "a setting is judged by its own hour's demands, and counts only for that hour" {
   var session = Session.load(street)
   var scout = scout_for(session)
-  expect scout.verdict(edit session, 1, [58])?.is_in_band() == false
-  expect scout.verdict(edit session, 1, [64])?.is_in_band() == true and scout.choice.best is none
-  expect scout.verdict(edit session, 0, [58])?.is_in_band() == true
+  expect not scout.score(edit session, 1, [58]).is_in_band()
+  expect scout.score(edit session, 1, [58]).is_solved()
+  expect scout.score(edit session, 1, [64]).is_in_band() and scout.choice.best is none
+  expect scout.score(edit session, 0, [58]).is_in_band()
   expect scout.choice.best?.setting == [58] and Process.accepted().is_empty()
 }
 
@@ -24,7 +25,7 @@ test "a setting that crashes the solver twice isn't asked about again" {
   var session = Session.load(street)
   var scout = scout_for(session)
   Process.make_hard([64])
-  for _ in 0..2 { expect scout.verdict(edit session, 1, [64]) is none }
+  for _ in 0..2 { expect scout.score(edit session, 1, [64]) == score.no_answer }
   expect session.recoveries == 2
 }
 
@@ -33,8 +34,8 @@ test "once it's out of room, it remembers only the settings that crash the solve
   var session = Session.load(street)
   var scout = Scout { ..scout_for(session), room: 3 }
   Process.make_hard([64])
-  for opening in 64..=70 { _ = scout.verdict(edit session, 1, [opening]) }
-  expect scout.verdicts.keys() == [(1, [64]), (1, [69]), (1, [70])]
+  for opening in 64..=70 { _ = scout.score(edit session, 1, [opening]) }
+  expect scout.scores.keys() == [(1, [64]), (1, [69]), (1, [70])]
 }
 
 test "it stops with the search's time, or 25 minutes into the hour"

@@ -1,8 +1,9 @@
 // Proposes the settings to try in an hour.
 
-import ./choice { Choice, cost, is_same_hour }
+import ./choice { Choice, Cost, cost, is_same_hour }
 import ./network { Opening, is_allowed, within_limits }
 import ./odometer { precedes, setting_count }
+import ./score { Score }
 import ./session { Session, Trial }
 import ./solver { Solver }
 
@@ -20,7 +21,7 @@ pub type Search {
   pub readonly unchanged: Trial? = none,
 
   // If it set out to try every setting, those that were solved, each with its cost.
-  pub readonly costs: List<((Int, Int), List<Opening>)> = [],
+  pub readonly costs: List<(Cost, List<Opening>)> = [],
   pub readonly deadline: MonotonicTime,
 }
   claim within_limits(@choice.network.valves, @choice.held)
@@ -139,20 +140,16 @@ fn Search.try_all(edit self, edit session: Session) {
   }
 }
 
-// A setting that a descent has reached. Lower is better: first the nodes that are cut off, then the
-// metres by which the others miss their bands, and then the cost. There's no score if the solver
-// crashed on it.
-type Point { setting: List<Opening>, score: (Int, F64, (Int, Int))? }
+// A setting that a descent has reached.
+type Point { setting: List<Opening>, score: Score }
 
-fn Search.score(self, trial: Trial) -> (Int, F64, (Int, Int)) {
-  (dry_nodes, miss) =
-    @choice.network.shortfall(trial.setting, @choice.demands, trial.solution.pressures)
-  (dry_nodes, miss, cost(@choice.held, trial))
+fn Search.score(self, answer: Trial?) -> Score {
+  Score.new(@choice.network, @choice.held, @choice.demands, answer)
 }
 
 // Starts from the valves as they are, and follows any move that helps, with ever shorter strides.
 fn Search.descend(edit self, edit session: Session) {
-  var point = Point { setting: @choice.held, score: @unchanged.map(trial => @score(trial)) }
+  var point = Point { setting: @choice.held, score: @score(@unchanged) }
   var stride: Int = @choice.network.valves.map(valve => valve.hourly_step).max() else return
   while stride > 0 and @has_time() {
     has_moved =
@@ -204,9 +201,9 @@ fn Search.move_if_better(
   setting: [Opening],
 ) -> Bool {
   if not @has_time() { return false }
-  trial = @attempt(edit session, setting) else return false
-  score = @score(trial)
-  is_better = point.score is not some(current) or score < current
+  answer = @attempt(edit session, setting)
+  score = @score(answer)
+  is_better = score < point.score
   if is_better { point = Point { setting, score } }
   is_better
 }
