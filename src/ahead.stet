@@ -6,8 +6,8 @@ import ./drag
 import ./network { Opening, Route, within_limits }
 import ./odometer
 import ./plan { Forecasts, Leg, Outlook, Plan }
-import ./scout { OutOfTime, Scout, starts_with_hour }
-import ./search { Search }
+import ./scout { Scout, starts_with_hour }
+import ./search { OutOfTime, Search }
 import ./session { Session, is_unchanged }
 import ./solver { Solver }
 import ./sweep

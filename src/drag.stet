@@ -1,13 +1,14 @@
 // Improves a route by a descent, where there are too many settings to sweep. It moves one or two
 // valves in one leg, and drags the other legs along just enough to keep them a step apart.
 
+import ./descent { Nudge, descend }
 import ./network { Opening, Route, Valve }
 import ./score { Score, Shortfall }
 
 type Aim = in_band | cheaper_start
 
 // The route's first setting stays within a step of `held`.
-type Descent { valves: [Valve], held: [Opening], route: Route, aim: Aim }
+type Drag { valves: [Valve], held: [Opening], route: Route, aim: Aim }
 
 // Returns a route like this one whose settings all work, if it finds one. If it starts with the
 // present hour, that setting is changed only as a last resort, and is then made cheap again.
@@ -30,9 +31,9 @@ fn mend<E>(
   route: Route,
   judge: fn(Size, [Opening]) -> Score fails E,
 ) -> Route? {
-  var descent = Descent { valves, held, route, aim: :in_band }
-  descent.run(judge)
-  if total_shortfall(descent.route, judge).is_zero() { descent.route } else { none }
+  var drag = Drag { valves, held, route, aim: :in_band }
+  drag.run(judge)
+  if total_shortfall(drag.route, judge).is_zero() { drag.route } else { none }
 }
 
 // Takes a route whose settings all work, and lowers the first one's cost as far as that stays so.
@@ -42,9 +43,9 @@ fn cheapen<E>(
   route: Route,
   judge: fn(Size, [Opening]) -> Score fails E,
 ) -> Route {
-  var descent = Descent { valves, held, route, aim: :cheaper_start }
-  descent.run(judge)
-  descent.route
+  var drag = Drag { valves, held, route, aim: :cheaper_start }
+  drag.run(judge)
+  drag.route
 }
 
 fn total_shortfall<E>(route: Route, judge: fn(Size, [Opening]) -> Score fails E) -> Shortfall {
@@ -53,54 +54,14 @@ fn total_shortfall<E>(route: Route, judge: fn(Size, [Opening]) -> Score fails E)
   total
 }
 
-fn Descent.run<E>(edit self, judge: fn(Size, [Opening]) -> Score fails E) {
-  var stride: Int = @valves.map(valve => valve.hourly_step).max() else return
-  while stride > 0 {
-    has_moved = @move_each(stride, judge) or @move_pairs(stride, judge)
-    if not has_moved { stride /= 2 }
-  }
+fn Drag.run<E>(edit self, judge: fn(Size, [Opening]) -> Score fails E) {
+  descend(@valves, @route.size, (leg, nudges) => @move_if_better(leg, nudges, judge))
 }
 
-fn Descent.move_each<E>(
-  edit self,
-  stride: Int,
-  judge: fn(Size, [Opening]) -> Score fails E,
-) -> Bool {
-  var has_moved = false
-  for leg in 0..@route.size {
-    for valve in 0..@valves.size {
-      for by in [stride, -stride] {
-        if @move_if_better(leg, [(valve, by)], judge) { has_moved = true }
-      }
-    }
-  }
-
-  has_moved
-}
-
-// At the edge of a band, one valve can often open further only if another closes.
-fn Descent.move_pairs<E>(
-  edit self,
-  stride: Int,
-  judge: fn(Size, [Opening]) -> Score fails E,
-) -> Bool {
-  var has_moved = false
-  for leg in 0..@route.size {
-    for opens in 0..@valves.size {
-      for closes in 0..@valves.size {
-        if opens == closes { continue }
-        if @move_if_better(leg, [(opens, stride), (closes, -stride)], judge) { has_moved = true }
-      }
-    }
-  }
-
-  has_moved
-}
-
-fn Descent.move_if_better<E>(
+fn Drag.move_if_better<E>(
   edit self,
   leg: Size,
-  nudges: [(Size, Int)],
+  nudges: [Nudge],
   judge: fn(Size, [Opening]) -> Score fails E,
 ) -> Bool {
   is_aimed_at = match @aim {
@@ -128,11 +89,15 @@ fn Descent.move_if_better<E>(
 }
 
 // Moves each valve in `nudges` as far that way as it can get by this leg.
-fn Descent.dragged(self, leg: Size, nudges: [(Size, Int)]) -> Route {
+fn Drag.dragged(self, leg: Size, nudges: [Nudge]) -> Route {
   var route = copy @route
-  for (at, by) in nudges {
+  for nudge in nudges {
+    at = nudge.valve
     reach = @valves[at].over_hours(leg + 1)
-    to = (route[leg][at] + by).clamp(reach.lowest_after(@held[at]), reach.highest_after(@held[at]))
+    to = (route[leg][at] + nudge.by).clamp(
+      reach.lowest_after(@held[at]),
+      reach.highest_after(@held[at]),
+    )
     for other in 0..route.size {
       slack = @valves[at].hourly_step * (other - leg).abs()
       route[other][at] = route[other][at].clamp(to - slack, to + slack)

@@ -4,7 +4,7 @@ import ./choice { Choice }
 import ./network { Opening }
 import ./plan { Forecasts, is_for_hour }
 import ./score { Score }
-import ./search { Search }
+import ./search { OutOfTime, Search }
 import ./session { Session, Trial, is_unchanged }
 
 // This leaves five minutes in which to move the valves.
@@ -13,8 +13,6 @@ const ahead_window = 25m
 // How many openings the scores' settings may hold between them. A descent on a hundred valves
 // would otherwise take gigabytes. This is enough for 20,000 settings of 15 valves in 13 hours.
 const most_remembered = 4_000_000
-
-pub type OutOfTime {}
 
 pub type Scout {
   // Goes on from the search's, with any more trials for this hour.

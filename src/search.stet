@@ -1,6 +1,7 @@
 // Proposes the settings to try in an hour.
 
 import ./choice { Choice, Cost, cost, is_same_hour }
+import ./descent { Nudge }
 import ./network { Opening, is_allowed, within_limits }
 import ./odometer { precedes, setting_count }
 import ./score { Score }
@@ -9,6 +10,8 @@ import ./solver { Solver }
 
 // If the valves allow more settings than this, only some are tried.
 const most_to_try_all = 5000
+
+pub data OutOfTime {}
 
 pub type Search {
   pub readonly choice: Choice,
@@ -147,63 +150,37 @@ fn Search.score(self, answer: Trial?) -> Score {
   Score.new(@choice.network, @choice.held, @choice.demands, answer)
 }
 
-// Starts from the valves as they are, and follows any move that helps, with ever shorter strides.
+// Starts from the valves as they are.
 fn Search.descend(edit self, edit session: Session) {
   var point = Point { setting: @choice.held, score: @score(@unchanged) }
-  var stride: Int = @choice.network.valves.map(valve => valve.hourly_step).max() else return
-  while stride > 0 and @has_time() {
-    has_moved =
-      @move_each(edit session, edit point, stride) or @move_pairs(edit session, edit point, stride)
-    if not has_moved { stride /= 2 }
-  }
-}
-
-fn Search.move_each(edit self, edit session: Session, edit point: Point, stride: Int) -> Bool {
-  var has_moved = false
-  for valve in 0..point.setting.size {
-    for by in [stride, -stride] {
-      setting = @nudged(point.setting, valve, by) else continue
-      if @move_if_better(edit session, edit point, setting) { has_moved = true }
-    }
-  }
-
-  has_moved
-}
-
-// At the edge of a band, one valve can often open further only if another closes.
-fn Search.move_pairs(edit self, edit session: Session, edit point: Point, stride: Int) -> Bool {
-  var has_moved = false
-  for opens in 0..point.setting.size {
-    for closes in 0..point.setting.size {
-      if opens == closes { continue }
-      opened = @nudged(point.setting, opens, stride) else break
-      setting = @nudged(opened, closes, -stride) else continue
-      if @move_if_better(edit session, edit point, setting) { has_moved = true }
-    }
-  }
-
-  has_moved
-}
-
-// Moves one valve as far that way as this hour allows. Returns none if it can't move at all.
-fn Search.nudged(self, setting: [Opening], valve: Size, by: Int) -> List<Opening>? {
-  to = (setting[valve] + by).clamp(@lowest(valve), @highest(valve))
-  if to == setting[valve] { return none }
-  var moved = copy setting
-  moved[valve] = to
-  moved
+  descent.descend(copy @choice.network.valves, 1, (_, nudges) => {
+    @move_if_better(edit session, edit point, nudges)
+  }) catch OutOfTime(_) {}
 }
 
 fn Search.move_if_better(
   edit self,
   edit session: Session,
   edit point: Point,
-  setting: [Opening],
+  nudges: [Nudge],
 ) -> Bool {
-  if not @has_time() { return false }
+  setting = @nudged(point.setting, nudges) else return false
+  if not @has_time() { fail OutOfTime {} }
   answer = @attempt(edit session, setting)
   score = @score(answer)
   is_better = score < point.score
   if is_better { point = Point { setting, score } }
   is_better
+}
+
+// Moves each valve as far that way as this hour allows. Returns none if one can't move at all.
+fn Search.nudged(self, setting: [Opening], nudges: [Nudge]) -> List<Opening>? {
+  if nudges.any(nudge => @opening_after(setting, nudge) == setting[nudge.valve]) { return none }
+  var moved = copy setting
+  for nudge in nudges { moved[nudge.valve] = @opening_after(setting, nudge) }
+  moved
+}
+
+fn Search.opening_after(self, setting: [Opening], nudge: Nudge) -> Opening {
+  (setting[nudge.valve] + nudge.by).clamp(@lowest(nudge.valve), @highest(nudge.valve))
 }
