@@ -133,10 +133,11 @@ fn Run.add(edit self, line: Line) -> Bool {
       @moves_due -= 1
       @openings[valve] = to
     }
-    :note | :other => return @stage is not :heading  // It may be what's left of the Resumed line.
+    // It may be what's left of the Resumed line.
+    :unsafe_note | :other => return @stage is not :heading
     :garbled => return false
     :balancing(_, _) | :still_balancing(_, _) | :rehearsing(_) | :still_rehearsing => {}
-    :cut_heading | :garbled_heading | :restated(_) | :moved_in(_) | :overlap | :comment => {}
+    :cut_heading | :garbled_heading | :restated(_) | :moved_in(_) | :overlap | :safe_note => {}
   }
 
   true
@@ -191,7 +192,7 @@ fn Section.start_entry(edit self, hour: Moment, real_run_hour: Moment?) {
 
 pub type History {
   ends_in_line_break: Bool,
-  ends_in_comment: Bool = false,
+  ends_in_safe_note: Bool = false,
   line_count: Int = 0,
   names: Set<Text> = Set(),  // Of the real runs so far.
   section: Section = Section { doubt: :no_heading },
@@ -284,9 +285,9 @@ pub fn History.add(edit self, line: Line) {
   }
 
   if not fits { @damaged_line = @damaged_line else @line_count }
-  if line is :note { @section.suspect_line = @line_count }
-  if line is :note | :comment { @section.has_note = true }
-  @ends_in_comment = line is :comment
+  if line is :unsafe_note { @section.suspect_line = @line_count }
+  if line is :unsafe_note | :safe_note { @section.has_note = true }
+  @ends_in_safe_note = line is :safe_note
   @lines = proof_only(@lines + [line])
 }
 
@@ -320,7 +321,7 @@ fn History.is_older_log(self, heading: Heading) -> Bool {
 // A Resumed line that's cut off just after an opening looks whole. So does the log, once a
 // rehearsal has added the line break, but one with --resume would have refused to.
 fn History.may_lack_openings(self, stage: Stage) -> Bool {
-  may_be_cut = not @ends_in_line_break and not @ends_in_comment
+  may_be_cut = not @ends_in_line_break and not @ends_in_safe_note
   match stage {
     :heading => @is_in_run() and may_be_cut
     :resumed_line => if @is_in_run() { may_be_cut } else { not @was_resumed }

@@ -24,9 +24,9 @@ pub type Line =
   | cut_heading      // It begins as a heading does, but a note may too.
   | garbled_heading  // It may have been any line, even a heading.
   | garbled          // It's what's left of a line under a heading.
-  | note
-  | comment  // A blank line, or a note that can't be anything else.
-  | other
+  | safe_note        // It's blank or begins with "# ", so it can't be anything else.
+  | unsafe_note      // It looks like a person's note, but may be what's left of a heading.
+  | other            // It's indented, and says nothing about the valves.
 
 // The moves are written as a table, which replaces or drops a few unprintable characters.
 pub fn logged_name(valve: Valve) -> Text {
@@ -61,30 +61,46 @@ pub fn continuation_line(heading: Str) -> Text {
   "Still {heading[..1].lower_ascii()}{heading[1..]}"
 }
 
+// A line may pass several of these tests, so their order matters.
 pub fn parse(line: Str) -> Line {
-  if line is "" | "#" or line.starts_with("# ") { return :comment }
+  // A safe note may quote anything, even a whole heading.
+  if line is "" | "#" or line.starts_with("# ") { return :safe_note }
+
+  // An indented line that ends as a heading does has run into one, by losing its line break.
   first_hour = heading_hour(line)
   if line.starts_with(" ") and first_hour is none { return parse_detail(line) }
+
+  // A heading's first words say whose it is, however damaged the rest may be.
+  if parse_heading(line, first_hour) is some(heading) { return heading }
+
+  // An indented line of a log that was saved as UTF-16 has NUL bytes, but they hide no heading.
+  if line.starts_with("\0 \0 \0") { return :garbled }
+
+  // Any other line may hide one, even if it begins as a sound headline or a note does.
+  if line.has(0) or first_hour is not none { return :garbled_heading }
+  if parse_headline(line) is some(headline) { return headline }
+  if parse_hour(line.first_bytes(hour_size)) is not none { return :garbled }
+  if is_note(line) { :unsafe_note } else { :garbled_heading }
+}
+
+// Returns none unless the line begins as a heading does.
+fn parse_heading(line: Str, first_hour: Moment?) -> Line? {
+  // A real run's heading counts even without its hour, so that an older run isn't resumed instead.
   if line.strip_prefix("Balancing") is some(run) { return :balancing(run, first_hour) }
+
+  // A rehearsal's has to be whole, since the moves under it are passed over.
   if first_hour is some(hour) {
     if line.starts_with("Rehearsing ") { return :rehearsing(hour) }
     if line.starts_with("Still rehearsing ") { return :still_rehearsing }
   }
 
+  // This takes "Still" alone before the next test can, since that may be either kind of run's.
   if ["Balancing", "Rehearsing", "Still rehearsing"].any(word => begins_as(line, word)) {
     return :cut_heading
   }
 
-  if begins_as(line, "Still balancing") {
-    return :still_balancing(line.strip_prefix("Still balancing") else "", first_hour)
-  }
-
-  // That's an indented line in a log that was saved as UTF-16.
-  if line.starts_with("\0 \0 \0") { return :garbled }
-  if line.has(0) or first_hour is not none { return :garbled_heading }
-  if parse_headline(line) is some(headline) { return headline }
-  if parse_hour(line.first_bytes(hour_size)) is not none { return :garbled }
-  if is_note(line) { :note } else { :garbled_heading }
+  if not begins_as(line, "Still balancing") { return none }
+  :still_balancing(line.strip_prefix("Still balancing") else "", first_hour)
 }
 
 fn parse_detail(line: Str) -> Line {

@@ -79,9 +79,14 @@ test "a network without valves has its openings restated too" {
 
 test "other lines say nothing, unless they may be what's left of the record" {
   expect parse(each("  Tried 11 settings.", "  node valve  5.00 m  (5 to 60)")) == :other
-  expect parse("Seen, AB") == :note
-  expect parse(each("", "#", "# Balancing a from 2027-01-07 22:00 +0000")) == :comment
+  expect parse("Seen, AB") == :unsafe_note
+  expect parse(each("", "#", "# Balancing a from 2027-01-07 22:00 +0000")) == :safe_note
   expect parse("2027-01-07 22:00 +0000  balanc") == :garbled
   expect parse(each("\u{0}\u{0}", "x\u{0}", "2027-01", "Rexearsing a from 2027-01-07 22:00 +0000"))
     == :garbled_heading
+}
+
+test "a line that has run into a heading may be one, however it begins" {
+  start = each("  Tried 11 settings.", "2027-01-07 22:00 +0000  UNBALANCED", "Seen, AB")
+  expect parse("{start}Balancing a from 2027-01-07 22:00 +0000") == :garbled_heading
 }
