@@ -3,6 +3,8 @@
 
 import ./log_line { Line, logged_name }
 import ./network { Opening, Valve, within_limits }
+import ./real_runs { RealRuns, Stage }
+import ./section { Doubt, Section }
 
 pub type CannotResume { pub readonly reason: Text }
 
@@ -98,60 +100,6 @@ pub proof fn rehearsal_changes_nothing(log: [Line], rehearsal: [Line], valve: St
   }
 }
 
-// How far a run's record goes.
-type Stage = heading | resumed_line | entries
-
-// A real run's heading.
-data Heading { name: Text, first_hour: Moment? }
-
-// What the log has said so far about one real run.
-type Run {
-  heading: Heading,
-  has_twin: Bool = false,  // Whether an earlier run in the log has the same name.
-  stage: Stage = :heading,
-  next_hour: Moment?,  // Any may follow restated openings.
-  moves_due: Int = 0,  // The latest headline's moves that have yet to be read.
-  openings: Map<Text, Opening> = Map(),
-}
-  claim if @stage is :heading { @openings.is_empty() and @moves_due == 0 }
-
-// Returns false if the line can't be the run's next, so that part of its record is lost or wrong.
-fn Run.add(edit self, line: Line) -> Bool {
-  match line {
-    :resumed(openings) => {
-      if @stage is not :heading { return false }
-      (@stage, @openings) = (:resumed_line, openings)
-    }
-    :headline(hour, move_count) => {
-      if (@next_hour else hour) != hour or @moves_due != 0 { return false }
-      (@stage, @next_hour, @moves_due) = (:entries, hour + 1h, move_count)
-    }
-
-    // A first move isn't compared with the network file, which may have been edited since.
-    :move(valve, from, to) => {
-      if @moves_due == 0 or (@openings.get(valve) else from) != from { return false }
-      @moves_due -= 1
-      @openings[valve] = to
-    }
-    // It may be what's left of the Resumed line.
-    :unsafe_note | :other => return @stage is not :heading
-    :garbled => return false
-    :balancing(_, _) | :still_balancing(_, _) | :rehearsing(_) | :still_rehearsing => {}
-    :cut_heading | :garbled_heading | :restated(_) | :moved_in(_) | :overlap | :safe_note => {}
-  }
-
-  true
-}
-
-// Whether all of its hours so far, and at least its first, had ended by then.
-fn Run.is_over_by(self, moment: Moment) -> Bool {
-  first = @heading.first_hour else return true
-  max(first + 1h, @next_hour else first) <= moment
-}
-
-// Why an entry can't be taken for the last real run's or for a rehearsal's.
-type Doubt = no_heading | damaged_heading(line: Int) | earlier_run(line: Int)
-
 // An entry that there's a doubt about.
 data Stray { line: Int, doubt: Doubt }
 
@@ -165,50 +113,41 @@ fn Stray.reason(self) -> Text {
   }
 }
 
-// The lines since the latest one that is or may be a heading.
-type Section {
-  writer: Heading? = none,         // If that's a real run's.
-  rehearsal_hour: Moment? = none,  // The next hour, if it's a rehearsal's.
-  doubt: Doubt? = none,            // About an entry that came next.
-  suspect_line: Int? = none,       // What would be to blame, if that entry came out of turn.
-  has_note: Bool = false,
+// What the end of the log shows of whether the last real run's Resumed line is whole. One that's
+// cut off just after an opening looks whole itself.
+type Ending {
+  has_line_break: Bool,
+  is_safe_note: Bool = false,  // A person may leave the line break out.
+  was_resumed: Bool = false,   // Whether a rehearsal has resumed from that run.
 }
 
-fn Section.stray_at(self, line: Int) -> Stray? { Stray { line, doubt: try @doubt } }
+fn Ending.add(edit self, line: Line, is_in_run: Bool) {
+  @is_safe_note = line is :safe_note
+  if line is :balancing(_, _) { @was_resumed = false }
+  if line is :resumed(_) and not is_in_run { @was_resumed = true }
+}
 
-// An entry that isn't for its run's next hour may be another run's, whose heading is lost.
-fn Section.start_entry(edit self, hour: Moment, real_run_hour: Moment?) {
-  if (real_run_hour else @rehearsal_hour else hour) != hour {
-    if @suspect_line is some(number) {
-      @doubt = :damaged_heading(number)
-    } else if @writer is none {
-      @doubt = :no_heading
-    }
-  }
-
-  @suspect_line = none
-  if @writer is none { @rehearsal_hour = hour + 1h }
+// A rehearsal hides a cut by adding the line break, but one with --resume would have refused to.
+fn Ending.may_lack_openings(self, stage: Stage, is_in_run: Bool) -> Bool {
+  if not is_in_run { return stage is :resumed_line and not @was_resumed }
+  stage is not :entries and not @has_line_break and not @is_safe_note
 }
 
 pub type History {
-  ends_in_line_break: Bool,
-  ends_in_safe_note: Bool = false,
   line_count: Int = 0,
-  names: Set<Text> = Set(),  // Of the real runs so far.
-  section: Section = Section { doubt: :no_heading },
-
-  // The last real run, and what has come since it began.
-  run: Run? = none,
-  damaged_line: Int? = none,  // The first one in its record.
-  stray: Stray? = none,       // The first since it began.
-  was_resumed: Bool = false,  // Whether a rehearsal has resumed from it.
+  section: Section = Section.new(),
+  runs: RealRuns = RealRuns.new(),
+  stray: Stray? = none,  // The first since the last real run began.
+  ending: Ending,
 
   // The start of each hour in which a real run moved a valve, or one that may have been real did.
   pub readonly move_hours: Set<Moment> = Set(),
   pub readonly lines: ProofOnly<List<Line>> = proof_only([]),
 }
-  claim @run?.heading.name == last_real_run(@lines) and @section.writer?.name == writer(@lines)
-  claim if @run is some(run) and @damaged_line is none {
+  claim @runs.last?.heading.name == last_real_run(@lines)
+  claim @section.real_run()?.name == writer(@lines)
+  claim (@section.author is :rehearsal(_)) == ends_in_rehearsal(@lines)
+  claim if @runs.last is some(run) and run.damaged_line is none {
     every valve: Text { run.openings.get(valve) == left_at(@lines, valve) }
   }
 
@@ -218,115 +157,51 @@ pub type History {
     if was_moved_in(@lines, hour) { @move_hours.has(hour) }
   }
 
-pub fn History.new(ends_in_line_break: Bool) -> History { History { ends_in_line_break } }
-
-fn History.is_in_run(self) -> Bool {
-  @section.writer is some(heading) and @run is some(run) and heading.name == run.heading.name
+pub fn History.new(ends_in_line_break: Bool) -> History {
+  History { ending: Ending { has_line_break: ends_in_line_break } }
 }
 
 pub fn History.add(edit self, line: Line) {
   claim identical(@lines, old @lines + [line])
 
   @line_count += 1
-  is_in_run = @is_in_run()
-  if line is :headline(hour, _) {
-    @section.start_entry(hour, if is_in_run { @run?.next_hour } else { none })
-  }
+  was_in_run = @section.is_last_run(@runs)
 
-  if @belongs_to_entry(line) { @stray = @stray else @section.stray_at(@line_count) }
-  if @section.writer is not none or @section.doubt is not none {
-    if line is :headline(hour, move_count) and move_count > 0 { @move_hours.add(hour) }
-    if line is :moved_in(hours) { @move_hours.extend(hours) }
-  }
+  // These two judge the line by the runs above it, so they come before it's added to those.
+  @section.add(line, @line_count, @runs)
+  note_stray(edit @stray, line, @line_count, @section, @runs)
 
-  var fits = true
-  match line {
-    :balancing(name, first_hour) => {
-      heading = Heading { name, first_hour }
-      @run = Run { heading, has_twin: @names.has(name), next_hour: first_hour }
-      (@damaged_line, @stray, @was_resumed) = (none, none, false)
-      @names.add(name)
-      @section = Section { writer: heading }
-      fits = first_hour is not none
-    }
-    :still_balancing(name, first_hour) => {
-      @section = Section { writer: Heading { name, first_hour }, doubt: @doubt_about(name) }
-
-      // There has been a real run, even if its entry was lost too.
-      if @run is none { @stray = @stray else @section.stray_at(@line_count) }
-      fits = first_hour is not none
-    }
-    :restated(openings) => if copy @section.writer is some(heading) {
-      if is_in_run {
-        @section.doubt = none
-      } else if @is_older_log(heading) {
-        (@stray, @section.doubt) = (none, none)
-      } else {
-        @stray = @stray else @section.stray_at(@line_count)
-      }
-
-      @names.add(heading.name)
-      @run = Run { heading, stage: :entries, next_hour: none, openings }
-      @damaged_line = none
-    }
-    :overlap => @section.doubt = :earlier_run(@line_count)
-    :rehearsing(first_hour) => @section = Section {
-      rehearsal_hour: first_hour,
-      suspect_line: @line_count,
-    }
-    :still_rehearsing => @section = Section {}
-    :cut_heading | :garbled_heading => {
-      @section = Section { doubt: :damaged_heading(@line_count) }
-      fits = line is :cut_heading or not is_in_run
-    }
-    :resumed(_) if not is_in_run => @was_resumed = true
-    :garbled if not is_in_run => @section.rehearsal_hour = none
-    else => if is_in_run and edit @run is some(run) { fits = run.add(line) }
-  }
-
-  if not fits { @damaged_line = @damaged_line else @line_count }
-  if line is :unsafe_note { @section.suspect_line = @line_count }
-  if line is :unsafe_note | :safe_note { @section.has_note = true }
-  @ends_in_safe_note = line is :safe_note
+  @runs.add(line, @line_count, @section.real_run(), was_in_run)
+  if not @section.is_surely_rehearsal() { add_move_hours(edit @move_hours, line) }
+  @ending.add(line, was_in_run)
   @lines = proof_only(@lines + [line])
 }
 
-// A Resumed line counts as an entry if a real run may be lacking it.
-fn History.belongs_to_entry(self, line: Line) -> Bool {
+// Keeps the first entry that there's a doubt about, until a later real run begins.
+fn note_stray(edit stray: Stray?, line: Line, number: Int, section: Section, runs: RealRuns) {
+  if line is :balancing(_, _) or (line is :restated(_) and section.follows_older_log(runs)) {
+    stray = none
+  } else if stray is none and section.doubt is some(doubt) and counts_as_entry(line, runs) {
+    stray = Stray { line: number, doubt }
+  }
+}
+
+fn counts_as_entry(line: Line, runs: RealRuns) -> Bool {
   match line {
-    :headline(_, _) | :move(_, _, _) | :garbled => true
-    :resumed(_) => @run?.stage is none | some(:heading)
-    :restated(_) => @section.writer is none
+    :headline(_, _) | :move(_, _, _) | :restated(_) | :garbled => true
+
+    // A real run may be lacking it.
+    :resumed(_) => runs.last?.stage is none | some(:heading)
+
+    // There has been a real run, even if its entry was lost too.
+    :still_balancing(_, _) => runs.last is none
     else => false
   }
 }
 
-// About the entries of the real run that says that it's going on.
-fn History.doubt_about(self, name: Str) -> Doubt? {
-  run = @run else return :no_heading
-
-  // A run has no reason to name itself just below its own lines.
-  is_twin = run.has_twin and @is_in_run() and not @section.has_note
-  if name != run.heading.name or is_twin { :earlier_run(@line_count) } else { none }
-}
-
-// Whether the lines so far can't overlap this run, whose log they've replaced. They don't show
-// which run began first, so they're taken to be older if their last real run was over by its first
-// hour.
-fn History.is_older_log(self, heading: Heading) -> Bool {
-  run = @run else return true
-  not @names.has(heading.name) and heading.first_hour is some(first) and run.is_over_by(first)
-}
-
-// A Resumed line that's cut off just after an opening looks whole. So does the log, once a
-// rehearsal has added the line break, but one with --resume would have refused to.
-fn History.may_lack_openings(self, stage: Stage) -> Bool {
-  may_be_cut = not @ends_in_line_break and not @ends_in_safe_note
-  match stage {
-    :heading => @is_in_run() and may_be_cut
-    :resumed_line => if @is_in_run() { may_be_cut } else { not @was_resumed }
-    :entries => false
-  }
+fn add_move_hours(edit move_hours: Set<Moment>, line: Line) {
+  if line is :headline(hour, move_count) and move_count > 0 { move_hours.add(hour) }
+  if line is :moved_in(hours) { move_hours.extend(hours) }
 }
 
 // Returns where each valve starts, or none if there's no real run. `loaded` has the network file's
@@ -352,8 +227,8 @@ pub fn History.openings(self, valves: [Valve], loaded: [Opening]) -> List<Openin
   claim if succeeds { not has_stray_entry(@lines) }
 
   if @stray is some(stray) { fail cannot(stray.reason()) }
-  run = @run else return none
-  if @damaged_line is some(number) {
+  run = @runs.last else return none
+  if run.damaged_line is some(number) {
     fail cannot("its last real run is garbled or cut short, at line {number}")
   }
 
@@ -368,9 +243,10 @@ pub fn History.openings(self, valves: [Valve], loaded: [Opening]) -> List<Openin
     if count > 1 { fail cannot("more than one valve is logged as {name}") }
   }
 
+  may_lack_openings = @ending.may_lack_openings(run.stage, @section.is_last_run(@runs))
   var openings = List<Opening>()
   for at, valve in valves {
-    if not run.openings.has(names[at]) and @may_lack_openings(run.stage) {
+    if not run.openings.has(names[at]) and may_lack_openings {
       fail cannot("its last real run may be cut short, and has no opening for {valve.name}")
     }
 
