@@ -1,7 +1,7 @@
 // What one line of the log says about the runs in it and their valves.
 
 import unicode
-import zone { Zone }
+import zone
 import ./network { Opening, Valve }
 
 // How an hour is written, in local time.
@@ -33,33 +33,8 @@ pub fn logged_name(valve: Valve) -> Text {
   unicode.format_table([[valve.name]], []).trim_suffix("\n")
 }
 
-fn list_openings(valves: [Valve], openings: [Opening]) -> Text {
-  require openings.size == valves.size
-
-  List.filled_by(valves.size, at => "{logged_name(valves[at])} {openings[at]}%").join(", ")
-}
-
-pub fn resumed_line(valves: [Valve], openings: [Opening]) -> Text {
-  "  Resumed: {list_openings(valves, openings)}"
-}
-
-// Tells a log that has been replaced where the valves stand. The full stop shows that it's whole.
-pub fn restated_line(valves: [Valve], openings: [Opening]) -> Text {
-  "  Openings: {if valves.is_empty() { "none" } else { list_openings(valves, openings) }}."
-}
-
-// Tells a log that has been replaced which hours have had their step.
-pub fn moved_in_line(hours: [Moment], local: Zone) -> Text {
-  "  Moved in: {hours.map(hour => local.format(hour_format, hour)).join(", ")}"
-}
-
 // A run's name can't show that it's the earlier of two that have the same heading.
 pub const overlap_line = "  Overlap: a later run has the same heading."
-
-// Goes before a run's entry, if that wouldn't otherwise stand under its heading.
-pub fn continuation_line(heading: Str) -> Text {
-  "Still {heading[..1].lower_ascii()}{heading[1..]}"
-}
 
 // A line may pass several of these tests, so their order matters.
 pub fn parse(line: Str) -> Line {

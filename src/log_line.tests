@@ -1,5 +1,4 @@
 import time
-import ./samples { plain_valve }
 
 fn at(text: Str) -> Moment { time.parse(text) else panic("that's a time") }
 
@@ -17,14 +16,6 @@ test "a heading that's cut short has no hour" {
   for whole in ["Rehearsing{rest}", "Still rehearsing{rest}"] {
     for size in 1..whole.size { expect parse(whole[..size]) == :cut_heading }
   }
-}
-
-test "a run that goes on after another names itself by its heading" {
-  run = " a.net from 2027-01-07 22:00 +0000"
-  expect continuation_line("Balancing{run}") == "Still balancing{run}"
-  expect parse(continuation_line("Balancing{run}"))
-    == :still_balancing(run, at("2027-01-07T22:00:00Z"))
-  expect parse(continuation_line("Rehearsing{run}")) == :still_rehearsing
 }
 
 test "a headline says how many moves follow it" {
@@ -57,24 +48,6 @@ test "a Resumed line gives each valve one opening" {
   for rest in ["", "a", "a 3", "a 35%,", "a 35%, b", "a 35% b 2%", "a 35%, a 35%", "a 350%"] {
     expect parse("  Resumed: {rest}") == :garbled
   }
-}
-
-test "any name that a network file allows is read back" (first: Opening, second: Opening) {
-  name = each("a,", "5%,", "->", "Resumed:", "valve", "é\u{a0}b", "a\u{200e}b", "a\u{85}b")
-  valves = [plain_valve(name: name), plain_valve(name: "z")]
-  openings = Map.of_pairs([(logged_name(valves[0]), first), ("z", second)])
-  expect parse(resumed_line(valves, [first, second])) == :resumed(openings)
-  expect parse(restated_line(valves, [first, second])) == :restated(openings)
-}
-
-test "the hours that have had their step are read back" {
-  hours = [at("2027-01-07T22:00:00Z"), at("2027-01-08T00:30:00Z")]
-  line = moved_in_line(hours, zone.parse_posix("IST-5:30") else panic("that's a zone"))
-  expect parse(line) == :moved_in(hours) and parse(line[..line.size - 1]) == :garbled
-}
-
-test "a network without valves has its openings restated too" {
-  expect parse(restated_line([], [])) == :restated(Map())
 }
 
 test "other lines say nothing, unless they may be what's left of the record" {

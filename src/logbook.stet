@@ -3,7 +3,8 @@
 
 import io
 import ./history { History }
-import ./log_line { continuation_line, overlap_line }
+import ./identity { Identity, Standing }
+import ./log_line
 
 // Another program's lock on the log mustn't hold up the night.
 const lock_wait = 5s
@@ -11,8 +12,8 @@ const lock_wait = 5s
 pub type Logbook {
   path: Path,
   is_stream: Bool,
-  heading: Text,
-  restatement: Text,              // What a new log has to be told, ahead of the unwritten entries.
+  identity: Identity,
+  standing: Standing,             // As it was before the unwritten entries.
   bookmark: io.Bookmark? = none,  // The log as this run last left it.
   has_begun: Bool = false,
   unwritten: Text = "",
@@ -44,9 +45,13 @@ pub fn read_history(path: Path) -> History {
 }
 
 // Fails if the first lines can't be written, while the operator is still there to see it.
-pub fn Logbook.open(path: Path, first_lines: Str, restatement: Str) -> Logbook {
-  (heading, _) = first_lines.cut('\n')
-  var logbook = Logbook { path, is_stream: is_stream(path), heading, restatement }
+pub fn Logbook.open(
+  path: Path,
+  identity: Identity,
+  standing: Standing,
+  first_lines: Str,
+) -> Logbook {
+  var logbook = Logbook { path, is_stream: is_stream(path), identity, standing }
   logbook.append("{first_lines}\n")
   logbook.has_begun = true
   logbook
@@ -54,21 +59,21 @@ pub fn Logbook.open(path: Path, first_lines: Str, restatement: Str) -> Logbook {
 
 // What has to come before this run's next entry, for a reader to tell whose it is. After a write
 // that failed there's no bookmark, so the log is taken to have been replaced.
-fn Logbook.introduction(self, log: io.Appender) -> Text {
-  continuation = "{continuation_line(@heading)}\n"
+fn Logbook.introduction(self, log: io.Appender) -> Text? {
   match log.change {
-    :grown(from) if @has_twin_after(log.file, from) => "{continuation}{overlap_line}\n"
-    :grown(from) if from < log.size => continuation
-    :same | :grown(_) => ""
-    :other => continuation + @restatement
+    :grown(from) if @has_twin_after(log.file, from) => @identity.overlap_notice()
+    :grown(from) if from < log.size => @identity.continuation()
+    :same | :grown(_) => none
+    :other => @identity.restatement(@standing)
   }
 }
 
 // Whether another real run has begun under this one's heading.
 fn Logbook.has_twin_after(self, file: io.File, from: Size) -> Bool {
-  if log_line.parse(@heading) is not :balancing(_, _) { return false }
+  if not @identity.is_real { return false }
+  heading = @identity.heading()
   var is_found = false
-  file.reader(at: from).each_line(line => { is_found = is_found or line == @heading.bytes })
+  file.reader(at: from).each_line(line => { is_found = is_found or line == heading.bytes })
   is_found
 }
 
@@ -77,14 +82,14 @@ fn Logbook.append(edit self, lines: Str) {
   if @is_stream { return io.append_lines(@path, lines, wait: lock_wait) }
   var log = io.open_appender(@path, @bookmark.take(), wait: lock_wait)
   var text = if ends_in_line_break(log.file, log.size) { "" } else { "\n" }
-  if @has_begun { text.add(@introduction(log)) }
+  if @has_begun and @introduction(log) is some(introduction) { text.add("{introduction}\n") }
   log.add(text + lines)
   log.sync()
   @bookmark = log.into_bookmark()
 }
 
-// `restatement` is for the run as these lines leave it.
-pub fn Logbook.add(edit self, lines: Str, restatement: Str) {
+// `standing` is where these lines leave the run.
+pub fn Logbook.add(edit self, lines: Str, take standing: Standing) {
   // The command may be stopped at any time, so the lines are never left only in memory.
   claim (any io.append_lines(_, written) returned _ { written.ends_with(lines) })
     or ((any io.Appender.add(_, written) returned _ { written.ends_with(lines) })
@@ -98,7 +103,7 @@ pub fn Logbook.add(edit self, lines: Str, restatement: Str) {
   }
 
   @unwritten.clear()
-  @restatement = restatement
+  @standing = standing
 }
 
 pub fn Logbook.unwritten_text(self) -> Str { @unwritten }

@@ -12,8 +12,8 @@ import time
 import zone { Zone }
 import ./forecast
 import ./history { CannotResume, History, was_moved_in }
+import ./identity { Identity, Standing }
 import ./journal { Journal }
-import ./log_line { hour_format, moved_in_line, restated_line, resumed_line }
 import ./logbook { Logbook, read_history }
 import ./network { within_step }
 import ./rebalance { is_still_before, rebalance }
@@ -47,12 +47,14 @@ const exit_log_incomplete: u8 = 3
 const output_wait = 2s
 
 type Night {
+  identity: Identity,
   session: Session,
   logbook: Logbook,
-  local: Zone,
-  first_hour: Moment,
   move_hours: Set<Moment>,  // The start of each hour that's known to have had its step.
 }
+
+// What a night takes over from the log, besides the openings.
+data Handover { is_resumed: Bool = false, move_hours: Set<Moment> = Set() }
 
 // The claims on `run_hour` cover the whole night, since there's no other way to move a valve, and
 // the valves never go back to the file's openings.
@@ -82,38 +84,52 @@ fn next_full_hour(now: Moment, local: Zone) -> Moment {
   if into_hour == 0 { now } else { now + 1h - 1us * into_hour }
 }
 
-fn label(hour: Moment, local: Zone) -> Text { local.format(hour_format, hour) }
-
 // Standard output only repeats the log, so a reader that has gone or stalled just misses the line.
 fn show(line: Str) {
   tasks.limit_waits(output_wait, () => io.write_stdout("{line}\n")) catch _ {}
 }
 
-// The lines that let a real run be resumed from a log that lacks its earlier ones.
-fn restatement(
-  options: Options,
-  session: Session,
-  move_hours: Set<Moment>,
-  first_hour: Moment,
-  local: Zone,
-) -> Text {
-  if options.rehearse { return "" }
-  var lines = "{restated_line(session.network.valves, session.journal.openings)}\n"
-
-  // An earlier one can't overlap any hour that's still going on when this run's first begins.
-  hours = move_hours.keys().filter(moved => moved > first_hour - 2h).sorted()
-  if not hours.is_empty() { lines.add("{moved_in_line(hours, local)}\n") }
-  lines
+fn standing_of(session: Session, move_hours: Set<Moment>) -> Standing {
+  Standing { valves: session.network.valves, openings: session.journal.openings, move_hours }
 }
 
-// Starts the valves where the log's last real run left them. Returns none if there's no such run,
-// or no valve.
-fn resume(options: Options, edit session: Session) -> History? {
+fn identify(options: Options) -> Identity {
+  local = zone.local(system.time_zone())
+  first_hour = options.from.map(from => from.moment()) else next_full_hour(Clock.now(), local)
+  if not options.rehearse and Clock.now() >= first_hour + 1h {
+    fail error.other("the hour at --from is over")
+  }
+
+  Identity { is_real: not options.rehearse, network_file: "{options.network}", first_hour, local }
+}
+
+fn load_network(options: Options) -> Session {
+  file = io.read_text(options.network.path())
+  Session.load(file) catch e {
+    fail error.other("{options.network}: {system.unquoted_line(e.message)}")
+  }
+}
+
+// The forecast may not be there yet, and only files that exist can be compared, so this creates the
+// log.
+fn check_log_is_no_input(options: Options) {
+  log = options.log.path()
+  if io.stat(log) is none { io.append_lines(log, "") }
+  if io.is_same_file(log, options.network.path()) or io.is_same_file(log, options.forecast.path()) {
+    fail error.other("the log can't be one of the inputs")
+  }
+}
+
+// Starts the valves where the log's last real run left them. It isn't resumed if there's no such
+// run, or no valve.
+fn resume(options: Options, edit session: Session) -> Handover {
   {
     history = read_history(options.log.path())
-    openings = history.openings(session.network.valves, session.journal.openings) else return none
+    openings = history.openings(session.network.valves, session.journal.openings)
+      else return Handover {}
     session.resume(openings)
-    if openings.is_empty() { none } else { history }
+    if openings.is_empty() { return Handover {} }
+    Handover { is_resumed: true, move_hours: history.move_hours }
   } catch e {
     reason = match e {
       CannotResume(refusal) => copy refusal.reason
@@ -145,35 +161,16 @@ fn start(options: Options) -> Night {
       and (History.openings returned none or result.move_hours == found.move_hours)
   }
 
-  local = zone.local(system.time_zone())
-  first_hour = options.from.map(from => from.moment()) else next_full_hour(Clock.now(), local)
-  if not options.rehearse and Clock.now() >= first_hour + 1h {
-    fail error.other("the hour at --from is over")
-  }
+  identity = identify(options)
+  var session = load_network(options)
+  check_log_is_no_input(options)
+  handover = if options.resume { resume(options, edit session) } else { Handover {} }
 
-  file = io.read_text(options.network.path())
-  var session = Session.load(file) catch e {
-    fail error.other("{options.network}: {system.unquoted_line(e.message)}")
-  }
-
-  // The forecast may not be there yet, and only files that exist can be compared.
-  log = options.log.path()
-  if io.stat(log) is none { io.append_lines(log, "") }
-  if io.is_same_file(log, options.network.path()) or io.is_same_file(log, options.forecast.path()) {
-    fail error.other("the log can't be one of the inputs")
-  }
-
-  var heading = "{if options.rehearse { "Rehearsing" } else { "Balancing" }} {options.network}"
-    + " from {label(first_hour, local)}"
-  history = if options.resume { resume(options, edit session) } else { none }
-  if history is not none {
-    heading.add("\n{resumed_line(session.network.valves, session.journal.openings)}")
-  }
-
-  move_hours = history?.move_hours else Set()
-  logbook = Logbook.open(log, heading, restatement(options, session, move_hours, first_hour, local))
-  show(heading)
-  Night { session, logbook, local, first_hour, move_hours }
+  standing = standing_of(session, handover.move_hours)
+  first_lines = identity.first_lines(standing, handover.is_resumed)
+  logbook = Logbook.open(options.log.path(), identity, standing, first_lines)
+  show(first_lines)
+  Night { identity, session, logbook, move_hours: handover.move_hours }
 }
 
 // Returns the forecast's text as well.
@@ -187,7 +184,7 @@ fn read_demands(options: Options, hour: Moment, session: Session) -> (List<F64>,
 }
 
 fn check_forecast(options: Options, night: Night) {
-  (_, text) = read_demands(options, night.first_hour, night.session)
+  (_, text) = read_demands(options, night.identity.first_hour, night.session)
   if forecast.may_be_cut_short(text) {
     fail error.other("{options.forecast}: its last row has no line break, so it won't be used")
   }
@@ -302,17 +299,19 @@ fn run_hour(
 // Returns whether every hour was balanced.
 fn Night.run(edit self, options: Options) -> Bool {
   // The hours are run in order, and none is repeated or left out.
-  claim before run_hour(_, hour, _, _) { hour == old @first_hour + 1h * run_hour.calls.size }
+  claim before run_hour(_, hour, _, _) {
+    hour == old @identity.first_hour + 1h * run_hour.calls.size
+  }
+
   claim if options.hours is some(hours) { run_hour.calls.size == hours }
 
   var hours_done = 0, all_balanced = true
   while options.hours != hours_done {
-    hour = @first_hour + 1h * hours_done
+    hour = @identity.first_hour + 1h * hours_done
     entry = run_hour(options, hour, edit @move_hours, edit @session)
-    var summary = "{label(hour, @local)}  {system.unquoted_line(entry.headline)}"
-    if entry.ahead_line(hour, @local) is some(line) { summary.add("\n{line}") }
-    restated = restatement(options, @session, @move_hours, @first_hour, @local)
-    @logbook.add("{summary}\n{entry.details}", restated)
+    var summary = "{@identity.label(hour)}  {system.unquoted_line(entry.headline)}"
+    if entry.ahead_line(hour, @identity.local) is some(line) { summary.add("\n{line}") }
+    @logbook.add("{summary}\n{entry.details}", standing_of(@session, @move_hours))
     show(summary)
     all_balanced = all_balanced and entry.is_balanced
     hours_done += 1

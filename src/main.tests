@@ -135,6 +135,13 @@ test "the log can't be a forecast that has yet to be written" with scenarios {
 test "the night starts on a full hour of local time" {
   india = zone.parse_posix("IST-5:30") else panic("that's a zone")
   now = time.parse("2027-01-07T16:10:00Z") else panic("that's a time")
-  expect label(next_full_hour(now, india), india) == "2027-01-07 22:00 +0530"
+  run = Identity {
+    is_real: true,
+    network_file: "net",
+    first_hour: next_full_hour(now, india),
+    local: india,
+  }
+
+  expect run.heading() == "Balancing net from 2027-01-07 22:00 +0530"
   expect next_full_hour(now + 20m, india) == now + 20m
 }
