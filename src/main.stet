@@ -70,15 +70,6 @@ claim before Session.load(_) { not Session.load called }
 claim never uses Session.resume except [resume]
 claim before Session.resume(_, _) { not Session.resume called and not Night.run called }
 
-// Whether `demands` are what the latest reading of the forecast file gave for `hour`.
-spec fn is_forecast(options: Options, hour: Moment, session: Session, demands: [F64]) -> Bool {
-  last io.read_text(path, _) returned text
-    and path == options.forecast.path()
-    and forecast.gives(text, hour, session.network.nodes, demands)
-}
-
-spec fn are_apart(hour: Moment, other: Moment) -> Bool { hour >= other + 1h or other >= hour + 1h }
-
 fn next_full_hour(now: Moment, local: Zone) -> Moment {
   into_hour = (now.micros() + local.offset_at(now).seconds * 1_000_000).floor_mod(1h.micros())
   if into_hour == 0 { now } else { now + 1h - 1us * into_hour }
@@ -190,10 +181,35 @@ fn check_forecast(options: Options, night: Night) {
   }
 }
 
-fn has_had_step(hour: Moment, move_hours: Set<Moment>) -> Bool {
-  claim result or every moved: Moment {
+// Whether `demands` are what the latest reading of the forecast file gave for `hour`.
+spec fn is_forecast(options: Options, hour: Moment, session: Session, demands: [F64]) -> Bool {
+  last io.read_text(path, _) returned text
+    and path == options.forecast.path()
+    and forecast.gives(text, hour, session.network.nodes, demands)
+}
+
+spec fn are_apart(hour: Moment, other: Moment) -> Bool { hour >= other + 1h or other >= hour + 1h }
+
+spec fn is_apart_from_all(hour: Moment, move_hours: Set<Moment>) -> Bool {
+  every moved: Moment {
     if move_hours.has(moved) { are_apart(hour, moved) }
   }
+}
+
+// A resumed real run has tried to read the log, and found no real move that overlaps `hour`.
+spec fn log_shows_no_step(options: Options, hour: Moment) -> Bool {
+  (options.rehearse or not options.resume or read_history called)
+    and every read_history returned found {
+      every moved: Moment {
+        if was_moved_in(found.lines, moved) { are_apart(hour, moved) }
+      }
+    }
+}
+
+spec fn has_waited_for(hour: Moment) -> Bool { clock.sleep_until(hour) returned :woke }
+
+fn has_had_step(hour: Moment, move_hours: Set<Moment>) -> Bool {
+  claim result or is_apart_from_all(hour, move_hours)
 
   move_hours.any(moved => hour < moved + 1h and moved < hour + 1h)
 }
@@ -210,15 +226,33 @@ fn run_hour(
   edit move_hours: Set<Moment>,
   edit session: Session,
 ) -> Entry {
-  claim within_step(session.network.valves, old session.journal.openings, session.journal.openings)
-  claim result.is_balanced or session.journal == old session.journal
+  // Rule: an unbalanced hour moves nothing.
+  // It's balanced just if a setting was applied.
   claim result.is_balanced == (Session.apply returned _)
+  claim result.is_balanced or session.journal == old session.journal
 
+  // Rule: a valve takes one step an hour.
+  // This call applies one setting at most, within a step of the last.
+  claim Session.apply.calls.size <= 1
+  claim within_step(session.network.valves, old session.journal.openings, session.journal.openings)
+
+  // It applies none if the hour has had its step, by this run's own memory or by the log.
+  claim before Session.apply(_, _, _) {
+    (options.rehearse or is_apart_from_all(hour, old move_hours))
+      and log_shows_no_step(options, hour)
+  }
+
+  // The log is read only once the hour has begun, so that it has the moves made during the wait.
+  claim before read_history(path) { path == options.log.path() and has_waited_for(hour) }
+
+  // No hour that has had its step is forgotten.
+  claim move_hours.has_all(old move_hours)
+
+  // Rule: each hour goes by its own forecast.
   // What's applied was solved for this hour's demands, as they were read in this call.
   claim before Session.apply(_, trial, _) { is_forecast(options, hour, old session, trial.demands) }
-  claim Session.apply.calls.size <= 1
 
-  // A later hour is ok only if the plan balances it, for its own demands in that same reading.
+  // The later hours are planned for their own demands, in that same reading.
   claim before rebalance(_, _, _, later) {
     later.size == (options.look_ahead else 0) and every at, usable in later {
       if usable is some(demands) {
@@ -227,6 +261,7 @@ fn run_hour(
     }
   }
 
+  // A later hour is ok only if that plan balances it.
   claim every at, outlook in result.outlooks {
     if outlook is :ok {
       last rebalance returned round
@@ -235,12 +270,13 @@ fn run_hour(
     }
   }
 
-  // It's applied only after waiting for the hour, and seeing that the hour isn't over.
+  // Rule: a real run keeps to the clock.
+  // It applies a setting only after waiting for the hour, and seeing that the hour isn't over.
   claim before Session.apply(_, _, _) {
-    options.rehearse
-      or (clock.sleep_until(hour) returned :woke and any Clock.now returned now { now < hour + 1h })
+    options.rehearse or (has_waited_for(hour) and any Clock.now returned now { now < hour + 1h })
   }
 
+  // An hour that ends during its search isn't balanced.
   claim if result.is_balanced and not options.rehearse {
     last Clock.now returned now and now < hour + 1h
   }
@@ -248,32 +284,6 @@ fn run_hour(
   // Nor can a long search or a recovery carry a move past the hour's first 30 minutes. Every
   // change that the solver accepts is recorded, so this covers them all.
   claim before Journal.record(_, _) { options.rehearse or is_still_before(hour + 30m) }
-
-  // It's not applied in an hour that overlaps any in which a valve is known to have moved, or with
-  // --resume, any that the log has a real move for once the hour has begun.
-  claim before Session.apply(_, _, _) {
-    options.rehearse or every moved: Moment {
-      if (old move_hours).has(moved) { are_apart(hour, moved) }
-    }
-  }
-
-  claim before Session.apply(_, _, _) {
-    options.rehearse or not options.resume or read_history called
-  }
-
-  claim before read_history(path) {
-    path == options.log.path() and clock.sleep_until(hour) returned :woke
-  }
-
-  claim before Session.apply(_, _, _) {
-    every read_history returned found {
-      every moved: Moment {
-        if was_moved_in(found.lines, moved) { are_apart(hour, moved) }
-      }
-    }
-  }
-
-  claim move_hours.has_all(old move_hours)
 
   if not options.rehearse {
     if clock.sleep_until(hour) is not :woke { panic("nothing cancels main's task") }

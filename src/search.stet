@@ -5,7 +5,7 @@ import ./descent { Nudge }
 import ./network { Opening, is_allowed, within_limits }
 import ./odometer { precedes, setting_count }
 import ./score { Score }
-import ./session { Session, Trial }
+import ./session { Session, Trial, is_unchanged }
 import ./solver { Solver }
 
 // If the valves allow more settings than this, only some are tried.
@@ -50,7 +50,7 @@ pub fn Search.new(session: Session, demands: [F64], time_limit: Duration) -> Sea
 }
 
 pub fn Search.run(edit self, edit session: Session) {
-  claim identical(session.network, old session.network) and session.journal == old session.journal
+  claim is_unchanged(session, old session)
   claim is_same_hour(@choice, old @choice)
   claim never uses Solver except [Search.attempt]
   claim if succeeds and @unchanged is some(trial) {

@@ -97,7 +97,7 @@ spec fn has_recovered_from_offers(was_owed: Bool) -> Bool {
 // Returns none if the solver keeps crashing on this setting.
 pub fn Session.solve(edit self, setting: [Opening], demands: [F64]) -> Trial? {
   require setting.size == @journal.openings.size, demands.size == @network.nodes.size
-  claim identical(@network, old @network) and @journal == old @journal
+  claim is_unchanged(self, old self)
   claim if succeeds and result is some(trial) {
     trial.setting == setting and identical(trial.demands, demands)
   }
@@ -236,7 +236,7 @@ fn Session.recover_if_needed(edit self) {
 }
 
 fn Session.recover(edit self) {
-  claim identical(@network, old @network) and @journal == old @journal
+  claim is_unchanged(self, old self)
   claim before replay(_, replayed) { replayed == old @journal }
   claim if succeeds { replay returned true } else { @needs_recovery }
 
