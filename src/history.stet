@@ -146,6 +146,7 @@ pub type History {
 }
   claim @runs.last?.heading.name == last_real_run(@lines)
   claim @section.real_run()?.name == writer(@lines)
+  claim @section.is_last_run == ends_in_real_run(@lines)
   claim (@section.author is :rehearsal(_)) == ends_in_rehearsal(@lines)
   claim if @runs.last is some(run) and run.damaged_line is none {
     every valve: Text { run.openings.get(valve) == left_at(@lines, valve) }
@@ -165,7 +166,7 @@ pub fn History.add(edit self, line: Line) {
   claim identical(@lines, old @lines + [line])
 
   @line_count += 1
-  was_in_run = @section.is_last_run(@runs)
+  was_in_run = @section.is_last_run
 
   // These two judge the line by the runs above it, so they come before it's added to those.
   @section.add(line, @line_count, @runs)
@@ -243,7 +244,7 @@ pub fn History.openings(self, valves: [Valve], loaded: [Opening]) -> List<Openin
     if count > 1 { fail cannot("more than one valve is logged as {name}") }
   }
 
-  may_lack_openings = @ending.may_lack_openings(run.stage, @section.is_last_run(@runs))
+  may_lack_openings = @ending.may_lack_openings(run.stage, @section.is_last_run)
   var openings = List<Opening>()
   for at, valve in valves {
     if not run.openings.has(names[at]) and may_lack_openings {

@@ -11,7 +11,8 @@ pub type Doubt = no_heading | damaged_heading(line: Int) | earlier_run(line: Int
 // The lines since that heading.
 pub type Section {
   pub readonly author: Author,
-  pub readonly doubt: Doubt? = none,  // About an entry that came next.
+  pub readonly is_last_run: Bool = false,  // Whether the author is the last real run so far.
+  pub readonly doubt: Doubt? = none,       // About an entry that came next.
 
   // The latest line since the last entry that may really be another run's heading. It's blamed if
   // the next entry is out of turn.
@@ -28,11 +29,12 @@ pub fn Section.add(edit self, line: Line, number: Int, runs: RealRuns) {
   match line {
     :balancing(name, first_hour) => self = Section {
       author: :real_run(Heading { name, first_hour }),
+      is_last_run: true,
     }
     :still_balancing(name, first_hour) => {
       heading = Heading { name, first_hour }
       doubt = @doubt_about_going_on(heading, number, runs)
-      self = Section { author: :real_run(heading), doubt }
+      self = Section { author: :real_run(heading), is_last_run: runs.is_last(heading), doubt }
     }
     :rehearsing(first_hour) => self = Section {
       author: :rehearsal(first_hour),
@@ -43,7 +45,7 @@ pub fn Section.add(edit self, line: Line, number: Int, runs: RealRuns) {
       author: :unknown,
       doubt: :damaged_heading(number),
     }
-    :restated(_) => if @is_last_run(runs) or @follows_older_log(runs) { @doubt = none }
+    :restated(_) => if @author is :real_run(_) { @restate(runs) }
     :overlap => @doubt = :earlier_run(number)
     :headline(hour, _) => @start_entry(hour, runs)
     :garbled => @expect_hour(none)  // It may have been a headline.
@@ -58,8 +60,14 @@ fn Section.doubt_about_going_on(self, heading: Heading, number: Int, runs: RealR
   if runs.last is none { return :no_heading }
 
   // A run has no reason to name itself just below its own lines, so that's its twin.
-  is_twin = runs.has_twins(heading) and @is_last_run(runs) and not @has_note
+  is_twin = runs.has_twins(heading) and @is_last_run and not @has_note
   if is_twin or not runs.is_last(heading) { :earlier_run(number) } else { none }
+}
+
+// A run that restates its openings becomes the last, but may still overlap those above it.
+fn Section.restate(edit self, runs: RealRuns) {
+  if @is_last_run or @follows_older_log(runs) { @doubt = none }
+  @is_last_run = true
 }
 
 // An entry that isn't for its run's next hour may be another run's, whose heading is lost. With no
@@ -79,7 +87,7 @@ fn Section.start_entry(edit self, hour: Moment, runs: RealRuns) {
 
 fn Section.is_out_of_turn(self, hour: Moment, runs: RealRuns) -> Bool {
   if @author is :rehearsal(some(next_hour)) { return hour != next_hour }
-  @is_last_run(runs) and runs.last is some(record) and not record.is_next_hour(hour)
+  @is_last_run and runs.last is some(record) and not record.is_next_hour(hour)
 }
 
 // Only a rehearsal's next hour is kept here, since a real run's is in its record.
@@ -89,10 +97,6 @@ fn Section.expect_hour(edit self, next_hour: Moment?) {
 
 pub fn Section.real_run(self) -> read Heading? {
   if @author is :real_run(heading) { heading } else { none }
-}
-
-pub fn Section.is_last_run(self, runs: RealRuns) -> Bool {
-  @author is :real_run(heading) and runs.is_last(heading)
 }
 
 // Whether it's a real run's, and all of `runs` were over before that began.
