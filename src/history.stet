@@ -145,7 +145,11 @@ pub type History {
   pub readonly lines: ProofOnly<List<Line>> = proof_only([]),
 }
   claim @runs.last?.heading.name == last_real_run(@lines)
-  claim @section.real_run()?.name == writer(@lines)
+  claim if @section.author is :real_run(heading) {
+    writer(@lines) == heading.name
+  } else {
+    writer(@lines) is none
+  }
   claim @section.is_last_run == ends_in_real_run(@lines)
   claim (@section.author is :rehearsal(_)) == ends_in_rehearsal(@lines)
   claim if @runs.last is some(run) and run.damaged_line is none {
