@@ -24,6 +24,7 @@
 12. Trying a setting, for this hour or a later one, moves no valve and isn't recorded for replay.
 13. A resumed valve starts exactly where the log's last real run left it. A rehearsal never changes
     that, and nor does rotating the log, once the real run has added an entry to the new one.
+    README.md's limits say where the program falls short of this.
 
 ## Other rules
 ### Searching
@@ -82,9 +83,8 @@
 
 ### Reading the log
 - A log that isn't a file, such as standard output, can't be resumed from.
-- Valves are matched by name, and the network file's name isn't compared with the one in the heading.
-- A valve that a `Resumed:` line leaves out is taken to be new. But the line counts as cut short if
-  it has no line break, or if it's the run's last and a rehearsal without `--resume` follows.
+- A `Resumed:` line that leaves out a valve counts as cut short if it has no line break, or if it's
+  the run's last and a rehearsal without `--resume` follows.
 - A run's record is garbled or cut short if its heading, a line of its openings, a headline or a move
   can't be read, an hour is missing or repeated, an hour has more or fewer moves than its headline
   says, or a move doesn't start where the run had that valve. Other damage, as to the pressures,

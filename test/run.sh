@@ -21,8 +21,14 @@ expect_text() {
 example=$(dirname "$0")/../example
 export TZ=UTC
 
-expect_exit 0 "$PROGRAM" "$example/town.net" "$example/forecast.csv" night.log \
+# This is the example in README.md, which shows all that it prints and the log's first entry.
+cp -R "$example" example
+expect_exit 0 "$PROGRAM" example/town.net example/forecast.csv night.log \
   --rehearse --from 2027-01-07T22:00:00Z --hours 8
+readme=$example/../README.md
+grep -A 8 '^    Rehearsing example/' "$readme" | cut -c 5- | diff - out
+sed -n 2,10p night.log > entry
+grep -B 1 -A 7 '^      Tried ' "$readme" | cut -c 5- | diff - entry
 test "$(grep -c '  balanced, ' night.log)" = 8
 expect_text night.log 'valve north  20% -> 25%'
 
